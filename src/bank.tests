@@ -1,0 +1,50 @@
+import ./piece { Alignment, PieceSize }
+
+fn block(size: PieceSize, alignment: Alignment = 1) -> Piece {
+  Piece { name: "block_{size}_{alignment}", kind: :data, size, alignment }
+}
+
+// Checks a layout by marking each of the bank's bytes.
+fn check_bytes(bank: Bank) {
+  var is_taken = List.filled(16_384, false)
+  for at, piece in bank.pieces {
+    start = bank.offsets[at]
+    expect start % piece.alignment == 0
+    expect not is_taken[start..start + piece.size].has(true)
+    for byte in start..start + piece.size { is_taken[byte] = true }
+  }
+
+  end = (is_taken.find_last_where(taken => taken) else -1) + 1
+  used = is_taken.count(taken => taken)
+  expect bank.usage() == Usage { used, padding: end - used, free: 16_384 - end }
+}
+
+// Generated sizes and alignments that are small enough for several pieces to share a bank.
+type SmallSize = Int where 1 <= it <= 3000
+type Power = Int where 0 <= it <= 12
+
+fn blocks(shapes: [(SmallSize, Power)]) -> List<Piece> {
+  List.filled_by(shapes.size, at => {
+    Piece { ..block(shapes[at].0, 1 << shapes[at].1), name: "block_{at}" }
+  })
+}
+
+test "an aligned piece leaves padding before it" {
+  bank = Bank.in_order([block(10), block(100, 256), block(5)]) else panic("they fit")
+  expect bank.offsets == [0, 256, 356]
+  expect bank.usage() == Usage { used: 115, padding: 246, free: 16_023 }
+}
+
+test "an empty bank is all free" {
+  expect Bank.new().usage() == Usage { used: 0, padding: 0, free: 16_384 }
+}
+
+test "a bank can be filled to its last byte, and no further" {
+  expect Bank.in_order([block(16_000), block(384)])?.offsets == [0, 16_000]
+  expect Bank.in_order([block(16_000), block(385)]) is none
+  expect Bank.in_order([block(1), block(1, 16_384)]) is none
+}
+
+test "every byte is used once, or is padding, or is free" (shapes: List<(SmallSize, Power)>) {
+  if Bank.in_order(blocks(shapes)) is some(bank) { check_bytes(bank) }
+}
