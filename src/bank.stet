@@ -1,7 +1,8 @@
 // One bank, with an offset for each of its pieces. A Bank can only be made here, so its claims hold
 // for every layout that the program shows or saves.
 import ./console { BankNumber, Offset, address, bank_size, image_offset }
-import ./piece { Piece }
+import ./packing
+import ./piece { Name, Piece }
 
 // `end` is just past the last piece.
 pub type Bank {
@@ -50,6 +51,24 @@ pub fn Bank.in_order(pieces: [Piece]) -> Bank? {
   }
 
   bank
+}
+
+// Lays out the pieces in a tighter order if one is found, and otherwise in the order given, so that
+// addresses don't change for nothing. Returns none if neither fits.
+pub fn Bank.packed(pieces: [Piece]) -> Bank? {
+  claim if result is some(bank) { is_permutation(bank.pieces, pieces) }
+
+  given = Bank.in_order(pieces)
+  tight = Bank.in_order(packing.tight_order(pieces)) else return given
+  if given is some(bank) and bank.end <= tight.end { bank } else { tight }
+}
+
+// Returns the layout that closes up after these pieces have left.
+pub fn Bank.without(self, names: Set<Name>) -> Bank {
+  claim is_permutation(result.pieces, @pieces.filter(piece => not names.has(piece.name)))
+
+  staying = @pieces.filter(piece => not names.has(piece.name))
+  Bank.packed(staying) else panic("pieces that fitted still fit in that order when others leave")
 }
 
 pub fn Bank.usage(self) -> Usage {

@@ -48,3 +48,43 @@ test "a bank can be filled to its last byte, and no further" {
 test "every byte is used once, or is padding, or is free" (shapes: List<(SmallSize, Power)>) {
   if Bank.in_order(blocks(shapes)) is some(bank) { check_bytes(bank) }
 }
+
+test "small pieces fill the gaps between aligned ones" {
+  pieces = [block(100, 8192), block(200, 8192), block(7000), block(7500)]
+  expect Bank.in_order(pieces) is none
+
+  bank = Bank.packed(pieces) else panic("they fit")
+  expect bank.pieces.map(piece => piece.size) == [200, 7500, 100, 7000]
+  expect bank.offsets == [0, 200, 8192, 8292]
+}
+
+test "a piece with a ragged end goes after one without" {
+  expect Bank.packed([block(257, 256), block(256, 256)])?.usage().padding == 0
+}
+
+test "pieces keep their order if packing gains nothing" {
+  pieces = [block(1), block(3), block(2)]
+  expect Bank.packed(pieces) == Bank.in_order(pieces)
+}
+
+test "packing is never worse, and packing again moves nothing" (shapes: List<(SmallSize, Power)>) {
+  pieces = blocks(shapes)
+  packed = Bank.packed(pieces)
+  if Bank.in_order(pieces) is some(plain) {
+    expect packed is some(bank) and bank.usage().free >= plain.usage().free
+  }
+
+  if packed is some(bank) {
+    check_bytes(bank)
+    expect Bank.packed(bank.pieces) == bank
+  }
+}
+
+test "a piece can always leave a bank" (shapes: List<(SmallSize, Power)>) {
+  bank = Bank.packed(blocks(shapes)) else return
+  for leaving in bank.pieces {
+    rest = bank.without(Set.of([leaving.name]))
+    expect rest.pieces.size == bank.pieces.size - 1 and rest.usage().free >= bank.usage().free
+    check_bytes(rest)
+  }
+}
