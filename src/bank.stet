@@ -65,9 +65,12 @@ pub fn Bank.packed(pieces: [Piece]) -> Bank? {
 
 // Returns the layout that closes up after these pieces have left.
 pub fn Bank.without(self, names: Set<Name>) -> Bank {
-  claim is_permutation(result.pieces, @pieces.filter(piece => not names.has(piece.name)))
+  claim every piece: Piece {
+    result.pieces.count_of(piece) == if names.has(piece.name) { 0 } else { @pieces.count_of(piece) }
+  }
 
   staying = @pieces.filter(piece => not names.has(piece.name))
+  if staying.size == @pieces.size { return self }
   Bank.packed(staying) else panic("pieces that fitted still fit in that order when others leave")
 }
 

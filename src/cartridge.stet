@@ -1,0 +1,152 @@
+// The hobbyist's pieces, and which bank each is in. This module knows nothing about the screen or
+// files.
+import ./bank { Bank }
+import ./console { BankNumber, fixed_bank, max_banks }
+import ./piece { Name, Piece }
+
+// The fixed bank and one switchable bank.
+pub const min_banks = 2
+
+// The shelf holds the pieces that have no bank yet.
+pub type Lane = bank(BankNumber) | shelf
+
+pub data Entry { piece: Piece, lane: Lane }
+
+pub type Refusal =
+  | name_taken(Name)
+  | no_such_bank(BankNumber)
+  | no_room(BankNumber)
+  | too_many_banks
+  | too_few_banks
+  | last_bank_in_use
+
+// `entries` has every piece, and `banks` has the layouts of those that aren't on the shelf.
+pub type Cartridge { pub readonly entries: Map<Name, Entry>, pub readonly banks: List<Bank> }
+  claim min_banks <= @banks.size <= max_banks
+  claim every name, entry in @entries { entry.piece.name == name }
+  claim every _, entry in @entries {
+    if entry.lane is :bank(number) { number < @banks.size }
+  }
+  // Each bank lays out its own pieces once, and no others.
+  claim every number, layout in @banks {
+    every piece: Piece {
+      layout.pieces.count_of(piece) == if belongs(@entries, piece, number) { 1 } else { 0 }
+    }
+  }
+
+spec fn belongs(entries: Map<Name, Entry>, piece: Piece, number: Int) -> Bool {
+  entries.get(piece.name) is some(entry)
+    and entry.piece == piece
+    and entry.lane is :bank(own)
+    and own == number
+}
+
+pub fn Lane.title(self) -> Text {
+  match self {
+    :bank(number) => if number == fixed_bank { "Fixed" } else { "Bank {number}" }
+    :shelf => "Shelf"
+  }
+}
+
+pub fn Cartridge.new() -> Cartridge {
+  Cartridge { entries: Map(), banks: List.filled(min_banks, Bank.new()) }
+}
+
+// Lists a bank's pieces by address, and the shelf's in the order that they were added.
+pub fn Cartridge.pieces_in(self, lane: Lane) -> List<Piece> {
+  match lane {
+    :bank(number) => @banks[number].pieces
+    :shelf => @entries.values().filter(entry => entry.lane is :shelf).map(entry => entry.piece)
+  }
+}
+
+// A new piece starts on the shelf.
+pub fn Cartridge.add(edit self, piece: Piece) {
+  if @entries.has(piece.name) { fail Refusal.name_taken(piece.name) }
+  @entries[piece.name] = Entry { piece, lane: :shelf }
+}
+
+pub fn Cartridge.remove(edit self, name: Name) {
+  @banks = @banks_without(Set.of([name]))
+  @entries.retain((other, _) => other != name)
+}
+
+// Moves all of these pieces, or none of them. They go after the bank's other pieces, in the set's
+// order, unless another order is tighter.
+pub fn Cartridge.move(edit self, names: Set<Name>, to: Lane) {
+  require names.all(name => @entries.has(name))
+  claim if fails { identical(self, old self) }
+
+  // No piece is lost, added or changed, and only these pieces change lanes.
+  claim every name: Name { @entries.has(name) == (old @entries).has(name) }
+  claim every name, was in old @entries {
+    @entries[name] == if succeeds and names.has(name) { Entry { ..was, lane: to } } else { was }
+  }
+
+  var banks = @banks_without(names)
+  if to is :bank(number) {
+    if number >= banks.size { fail Refusal.no_such_bank(number) }
+    pieces = banks[number].pieces + @pieces_named(names)
+    banks[number] = Bank.packed(pieces) else fail Refusal.no_room(number)
+  }
+
+  @banks = banks
+  for name in names {
+    invariant every other, was in old @entries {
+      @entries.get(other)
+        == if names.has(other) and not _rest.has(other) { Entry { ..was, lane: to } } else { was }
+    }
+
+    @entries[name].lane = to
+  }
+}
+
+fn Cartridge.pieces_named(self, names: Set<Name>) -> List<Piece> {
+  require names.all(name => @entries.has(name))
+  claim every piece: Piece {
+    result.count_of(piece)
+      == if names.has(piece.name) and @entries[piece.name].piece == piece { 1 } else { 0 }
+  }
+
+  var pieces = List<Piece>()
+  for name in names {
+    invariant every piece: Piece {
+      pieces.count_of(piece)
+        == if names.has(piece.name)
+            and not _rest.has(piece.name)
+            and @entries[piece.name].piece == piece {
+              1
+            } else {
+              0
+            }
+    }
+
+    pieces.push(@entries[name].piece)
+  }
+
+  pieces
+}
+
+fn Cartridge.banks_without(self, names: Set<Name>) -> List<Bank> {
+  claim result.size == @banks.size
+  claim every number, layout in result {
+    every piece: Piece {
+      layout.pieces.count_of(piece)
+        == if names.has(piece.name) { 0 } else { @banks[number].pieces.count_of(piece) }
+    }
+  }
+
+  @banks.map(layout => layout.without(names))
+}
+
+pub fn Cartridge.add_bank(edit self) {
+  if @banks.size == max_banks { fail Refusal.too_many_banks }
+  @banks.push(Bank.new())
+}
+
+// Only the last bank can go, so that no other bank's number changes.
+pub fn Cartridge.remove_last_bank(edit self) {
+  if @banks.size == min_banks { fail Refusal.too_few_banks }
+  if not @banks[@banks.size - 1].pieces.is_empty() { fail Refusal.last_bank_in_use }
+  @banks.truncate(@banks.size - 1)
+}

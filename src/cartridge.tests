@@ -1,0 +1,48 @@
+import ./helpers { block, cartridge_with, names_in, routine }
+
+test "a new piece waits on the shelf, and its name has to be free" {
+  var cart = Cartridge.new()
+  cart.add(routine("main"))
+  expect names_in(cart, :shelf) == "main"
+  expect cart.add(block("main")) fails :name_taken("main")
+}
+
+test "pieces from several lanes move together, and the banks that they leave close up" {
+  var cart = cartridge_with([(block("a"), :bank(1)), (block("b"), :bank(1)), (block("c"), :shelf)])
+  cart.move(Set.of(["c", "a"]), :bank(2))
+  expect names_in(cart, :bank(2)) == "c a" and names_in(cart, :shelf) == ""
+  expect names_in(cart, :bank(1)) == "b" and cart.banks[1].offsets == [0]
+}
+
+test "a move that doesn't fit changes nothing" {
+  was = cartridge_with([
+    (block("a", 16_000), :bank(1)),
+    (block("b", 384), :bank(2)),
+    (block("c", 1), :bank(2)),
+  ])
+  var cart = copy was
+  expect cart.move(Set.of(["b", "c"]), :bank(1)) fails :no_room(1)
+  expect cart.move(Set.of(["b"]), :bank(4)) fails :no_such_bank(4)
+  expect cart == was
+
+  cart.move(Set.of(["b"]), :bank(1))
+  expect cart.banks[1].usage().free == 0
+}
+
+test "a removed piece leaves its bank" {
+  var cart = cartridge_with([(block("a"), :bank(1)), (block("b"), :bank(1))])
+  cart.remove("a")
+  expect cart.entries.keys() == ["b"] and names_in(cart, :bank(1)) == "b"
+}
+
+test "a cartridge has from 2 to 256 banks, and only an empty one can be removed" {
+  var cart = Cartridge.new()
+  expect cart.remove_last_bank() fails :too_few_banks
+  for _ in 2..256 { cart.add_bank() }
+  expect cart.add_bank() fails :too_many_banks
+
+  cart.remove_last_bank()
+  cart.add(block("a"))
+  cart.move(Set.of(["a"]), :bank(254))
+  expect cart.remove_last_bank() fails :last_bank_in_use
+}
