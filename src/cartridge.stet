@@ -1,5 +1,5 @@
-// The hobbyist's pieces, and which bank each is in. This module knows nothing about the screen or
-// files.
+// The hobbyist's pieces, which bank each is in, and how they use each other. This module knows
+// nothing about the screen or files.
 import ./bank { Bank }
 import ./console { BankNumber, fixed_bank, max_banks }
 import ./piece { Name, Piece }
@@ -12,8 +12,16 @@ pub type Lane = bank(BankNumber) | shelf
 
 pub data Entry { piece: Piece, lane: Lane }
 
+// `user` calls `target` if that's a routine, and reads it if it's data.
+pub data Use { user: Name, target: Name }
+
+// How many times a use happens in a frame. One that's rarer than that has a rate of 0.
+pub type Rate = Int where 0 <= it < 1 << 32
+
 pub type Refusal =
   | name_taken(Name)
+  | no_such_piece(Name)
+  | data_cant_use(Name)
   | no_such_bank(BankNumber)
   | no_room(BankNumber)
   | too_many_banks
@@ -21,7 +29,11 @@ pub type Refusal =
   | last_bank_in_use
 
 // `entries` has every piece, and `banks` has the layouts of those that aren't on the shelf.
-pub type Cartridge { pub readonly entries: Map<Name, Entry>, pub readonly banks: List<Bank> }
+pub type Cartridge {
+  pub readonly entries: Map<Name, Entry>,
+  pub readonly banks: List<Bank>,
+  pub readonly uses: Map<Use, Rate>,
+}
   claim min_banks <= @banks.size <= max_banks
   claim every name, entry in @entries { entry.piece.name == name }
   claim every _, entry in @entries {
@@ -32,6 +44,12 @@ pub type Cartridge { pub readonly entries: Map<Name, Entry>, pub readonly banks:
     every piece: Piece {
       layout.pieces.count_of(piece) == if belongs(@entries, piece, number) { 1 } else { 0 }
     }
+  }
+  // Every use is by a routine, of a piece that exists.
+  claim every use, _ in @uses {
+    @entries.has(use.target)
+      and @entries.get(use.user) is some(user)
+      and user.piece.kind is :routine
   }
 
 spec fn belongs(entries: Map<Name, Entry>, piece: Piece, number: Int) -> Bool {
@@ -49,7 +67,7 @@ pub fn Lane.title(self) -> Text {
 }
 
 pub fn Cartridge.new() -> Cartridge {
-  Cartridge { entries: Map(), banks: List.filled(min_banks, Bank.new()) }
+  Cartridge { entries: Map(), banks: List.filled(min_banks, Bank.new()), uses: Map() }
 }
 
 // Lists a bank's pieces by address, and the shelf's in the order that they were added.
@@ -66,10 +84,47 @@ pub fn Cartridge.add(edit self, piece: Piece) {
   @entries[piece.name] = Entry { piece, lane: :shelf }
 }
 
+// Removes the piece's uses too, and others' uses of it.
 pub fn Cartridge.remove(edit self, name: Name) {
   @banks = @banks_without(Set.of([name]))
   @entries.retain((other, _) => other != name)
+  @uses.retain((use, _) => use.user != name and use.target != name)
 }
+
+// Replaces the piece that has this name. It keeps its lane, its turn in that bank and its uses.
+pub fn Cartridge.revise(edit self, name: Name, piece: Piece) {
+  require @entries.has(name)
+  claim if fails { identical(self, old self) }
+
+  lane = @entries[name].lane
+  var revised = copy self
+  revised.remove(name)
+  revised.add(piece)
+  if lane is :bank(number) {
+    order = @banks[number].pieces.map(each => renamed(each.name, name, piece.name))
+    revised.move(Set.of(order), lane)
+  }
+
+  for use, rate in @uses {
+    user = renamed(use.user, name, piece.name)
+    revised.set_use(Use { user, target: renamed(use.target, name, piece.name) }, rate)
+  }
+
+  self = revised
+}
+
+fn renamed(name: Name, from: Name, to: Name) -> Name {
+  if name == from { to } else { name }
+}
+
+pub fn Cartridge.set_use(edit self, use: Use, rate: Rate) {
+  user = @entries.get(use.user) else fail Refusal.no_such_piece(use.user)
+  if user.piece.kind is :data { fail Refusal.data_cant_use(use.user) }
+  if not @entries.has(use.target) { fail Refusal.no_such_piece(use.target) }
+  @uses[use] = rate
+}
+
+pub fn Cartridge.remove_use(edit self, use: Use) { @uses.retain((other, _) => other != use) }
 
 // Moves all of these pieces, or none of them. They go after the bank's other pieces, in the set's
 // order, unless another order is tighter.

@@ -46,3 +46,56 @@ test "a cartridge has from 2 to 256 banks, and only an empty one can be removed"
   cart.move(Set.of(["a"]), :bank(254))
   expect cart.remove_last_bank() fails :last_bank_in_use
 }
+
+fn small_game() -> Cartridge {
+  cartridge_with(
+    [(routine("main"), :bank(0)), (routine("draw"), :bank(1)), (block("tiles"), :bank(1))],
+    [("main", "draw", 1), ("draw", "tiles", 8)],
+  )
+}
+
+test "only a routine can use a piece, and only one that exists" {
+  var cart = small_game()
+  expect cart.set_use(Use { user: "tiles", target: "draw" }, 1) fails :data_cant_use("tiles")
+  expect cart.set_use(Use { user: "ghost", target: "draw" }, 1) fails :no_such_piece("ghost")
+  expect cart.set_use(Use { user: "draw", target: "ghost" }, 1) fails :no_such_piece("ghost")
+  expect cart == small_game()
+}
+
+test "a use can be changed or removed" {
+  var cart = small_game()
+  cart.set_use(Use { user: "draw", target: "tiles" }, 3)
+  cart.remove_use(Use { user: "main", target: "draw" })
+  expect cart.uses == Map.of_pairs([(Use { user: "draw", target: "tiles" }, 3)])
+}
+
+test "a removed piece takes its uses with it" {
+  var cart = small_game()
+  cart.remove("tiles")
+  expect cart.uses.keys() == [Use { user: "main", target: "draw" }]
+  cart.remove("main")
+  expect cart.uses.is_empty()
+}
+
+test "a renamed piece keeps its address and its uses" {
+  var cart = small_game()
+  cart.revise("draw", routine("paint"))
+  expect names_in(cart, :bank(1)) == "paint tiles" and not cart.entries.has("draw")
+  expect cart.uses.size == 2
+  expect cart.uses.get(Use { user: "main", target: "paint" }) == 1
+  expect cart.uses.get(Use { user: "paint", target: "tiles" }) == 8
+}
+
+test "a piece that grows pushes the next one along" {
+  var cart = small_game()
+  cart.revise("draw", routine("draw", 16_284))
+  expect cart.banks[1].offsets == [0, 16_284]
+}
+
+test "a revision that's refused changes nothing" {
+  var cart = small_game()
+  expect cart.revise("draw", routine("draw", 16_285)) fails :no_room(1)
+  expect cart.revise("draw", routine("main")) fails :name_taken("main")
+  expect cart.revise("draw", block("draw")) fails :data_cant_use("draw")
+  expect cart == small_game()
+}

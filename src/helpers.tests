@@ -1,5 +1,5 @@
 // Short ways for tests to build a cartridge.
-import ./cartridge { Cartridge, Lane }
+import ./cartridge { Cartridge, Lane, Rate, Use }
 import ./piece { Alignment, Name, Piece, PieceSize }
 
 pub fn routine(name: Name, size: PieceSize = 100) -> Piece { Piece { name, kind: :routine, size } }
@@ -9,7 +9,7 @@ pub fn block(name: Name, size: PieceSize = 100, alignment: Alignment = 1) -> Pie
 }
 
 // Returns a cartridge of four banks.
-pub fn cartridge_with(placed: [(Piece, Lane)]) -> Cartridge {
+pub fn cartridge_with(placed: [(Piece, Lane)], uses: [(Name, Name, Rate)] = []) -> Cartridge {
   var cart = Cartridge.new()
   for _ in 0..2 { cart.add_bank() }
   for (piece, lane) in placed {
@@ -17,6 +17,7 @@ pub fn cartridge_with(placed: [(Piece, Lane)]) -> Cartridge {
     cart.move(Set.of([piece.name]), lane)
   }
 
+  for (user, target, rate) in uses { cart.set_use(Use { user, target }, rate) }
   cart
 }
 
