@@ -1,6 +1,6 @@
 // Short ways for tests to build a cartridge.
 import ./cartridge { Cartridge, Lane, Rate, Use }
-import ./piece { Alignment, Name, Piece, PieceSize }
+import ./piece { Alignment, Kind, Name, Piece, PieceSize }
 
 pub fn routine(name: Name, size: PieceSize = 100) -> Piece { Piece { name, kind: :routine, size } }
 
@@ -23,4 +23,33 @@ pub fn cartridge_with(placed: [(Piece, Lane)], uses: [(Name, Name, Rate)] = []) 
 
 pub fn names_in(cart: Cartridge, lane: Lane) -> Text {
   cart.pieces_in(lane).map(piece => "{piece.name}").join(" ")
+}
+
+// These types make generated cartridges whose pieces often use each other, and whose banks are
+// sometimes full.
+pub type Pick = Int where 0 <= it < 8
+pub type LanePick = Int where 0 <= it <= 4
+pub type Chunks = Int where 1 <= it <= 12
+pub type Power = Int where 0 <= it <= 12
+pub data Sketched { kind: Kind, chunks: Chunks, power: Power, lane: LanePick }
+pub data Sketch { pieces: [Sketched; 8], uses: List<(Pick, Pick, u8)> }
+
+// A piece that doesn't fit stays on the shelf.
+pub fn Sketch.build(self) -> Cartridge {
+  var cart = cartridge_with([])
+  for at, each in @pieces {
+    name: Name = "p{at}"
+    cart.add(Piece { name, kind: each.kind, size: each.chunks * 700, alignment: 1 << each.power })
+    if each.lane < 4 {
+      cart.move(Set.of([name]), :bank(each.lane)) catch :no_room(_) {}
+    }
+  }
+
+  for (user, target, rate) in @uses {
+    if @pieces[user].kind is :routine {
+      cart.set_use(Use { user: "p{user}", target: "p{target}" }, rate)
+    }
+  }
+
+  cart
 }
