@@ -66,15 +66,32 @@ pub fn Lane.title(self) -> Text {
   }
 }
 
+pub Refusal is Shown {
+  fn text(self) -> Text {
+    match self {
+      :name_taken(name) => "There's already a piece named {name}."
+      :no_such_piece(name) => "There's no piece named {name}."
+      :data_cant_use(name) => "Only a routine can use other pieces, so {name} can't be data."
+      :no_such_bank(number) => "There's no bank {number}."
+      :no_room(number) => "There's no room for that in bank {number}."
+      :too_many_banks => "A cartridge can't have more than {max_banks} banks."
+      :too_few_banks => "A cartridge needs at least {min_banks} banks."
+      :last_bank_in_use => "The last bank has to be empty before it's removed."
+    }
+  }
+}
+
 pub fn Cartridge.new() -> Cartridge {
   Cartridge { entries: Map(), banks: List.filled(min_banks, Bank.new()), uses: Map() }
 }
 
-// Lists a bank's pieces by address, and the shelf's in the order that they were added.
+// Lists a bank's pieces by address, and the shelf's by name.
 pub fn Cartridge.pieces_in(self, lane: Lane) -> List<Piece> {
   match lane {
     :bank(number) => @banks[number].pieces
-    :shelf => @entries.values().filter(entry => entry.lane is :shelf).map(entry => entry.piece)
+    :shelf => @entries
+      .filter_map((_, entry) => if entry.lane is :shelf { entry.piece } else { none })
+      .sorted_by(piece => piece.name[..])
   }
 }
 

@@ -1,0 +1,50 @@
+import ./helpers { Pick, Sketch, names_in }
+
+fn why_invalid(contents: Str) -> Text {
+  _ = decode(contents) catch e { return e.reason }
+  "it's valid"
+}
+
+fn with_piece(fields: Str) -> Text { `{"banks": [[{"kind": "data", ` + fields + `}]]}` }
+
+fn with_uses(uses: Str) -> Text {
+  `{"banks": [[{"name": "f", "kind": "routine", "size": 1}]], "uses": [` + uses + `]}`
+}
+
+test "a cartridge reads back with the same addresses" (sketch: Sketch, removed: Pick) {
+  var cart = sketch.build()
+  cart.remove("p{removed}")
+  expect decode(encode(cart)) == cart
+}
+
+test "a short file written by hand is laid out" {
+  small = `{"name": "b", "kind": "data", "size": 9}`
+  aligned = `{"name": "a", "kind": "data", "size": 256, "alignment": 256}`
+  cart = decode("\{\"banks\": [[], [{small}, {aligned}], []]}")
+  expect cart.banks.size == 3 and names_in(cart, :bank(1)) == "a b"
+}
+
+test "a file that breaks a rule is refused, with the reason" {
+  use = `{"user": "f", "target": "f", "per_frame": 1}`
+  expect why_invalid(with_uses(use)) == "it's valid"
+  expect why_invalid(with_uses("{use}, {use}")) == "The use of f by f is listed twice."
+  expect why_invalid(with_uses(use.replace(`t": "f"`, `t": "g"`))) == "There's no piece named g."
+  expect why_invalid(with_uses(use.replace("1", "-1"))).contains("uses[0].per_frame")
+  expect why_invalid(with_piece(`"name": "a b", "size": 1`)).contains("letters, digits")
+  expect why_invalid(with_piece(`"name": "a", "size": 16385`)).contains("banks[0][0].size")
+  expect why_invalid(with_piece(`"name": "a", "size": 1, "alignment": 3`)).contains("power of two")
+  expect why_invalid(with_piece(`"name": "a", "size": 1, "align": 4`)).contains("isn't known")
+  expect why_invalid(with_piece(`"name": "a", "size": 1}, {"kind": "data", "name": "a", "size": 2`))
+    == "There's already a piece named a."
+  expect why_invalid(
+    with_piece(`"name": "a", "size": 16384}, {"kind": "data", "name": "b", "size": 1`)
+  ) == "There's no room for that in bank 0."
+  expect why_invalid(`{"banks": [` + "[], ".repeat(256) + "[]]}")
+    == "A cartridge can't have more than 256 banks."
+}
+
+test "a damaged file is refused or read, with no panic" (sketch: Sketch, position: u16, byte: u8) {
+  var contents = encode(sketch.build()).into_bytes()
+  contents[Int(position) % contents.size] = byte
+  _ = decode(contents) catch _ {}
+}
