@@ -1,6 +1,11 @@
 // Short ways for tests to build a cartridge.
 import ./cartridge { Cartridge, Lane, Rate, Use }
+import ./file_format
 import ./piece { Alignment, Kind, Name, Piece, PieceSize }
+
+pub const example_file: [u8] = embed "../examples/moon_miner.json"
+
+pub fn example() -> Cartridge { file_format.decode(example_file) }
 
 pub fn routine(name: Name, size: PieceSize = 100) -> Piece { Piece { name, kind: :routine, size } }
 
