@@ -6,7 +6,7 @@ import ./bank { Bank }
 import ./cartridge { Lane }
 import ./console { address, bank_size }
 import ./look
-import ./sight
+import ./sight { Link }
 
 // Four lanes fit on a terminal of 80 columns. The widths include the line between two lanes.
 const min_lane_width = 20
@@ -14,12 +14,13 @@ const max_lane_width = 40
 const min_width_for_addresses = 27
 const heading_rows = 5
 
-pub fn draw(edit frame: Frame, state: App) {
+// `links` are those of the selected piece.
+pub fn draw(edit frame: Frame, state: App, links: [Link]) {
   columns = visible_columns(state, max(frame.columns / min_lane_width, 1))
   width = min(frame.columns / columns.size, max_lane_width)
   for place, column in columns {
     var area = Frame.new((max(width - 1, 0), frame.rows))
-    draw_lane(edit area, state, state.version.lane_at(column))
+    draw_lane(edit area, state, links, state.version.lane_at(column))
     frame.put_frame(place * width, 0, area)
 
     // An arrow on the line after a lane says that the lanes next to it are scrolled away.
@@ -51,7 +52,7 @@ fn first_visible(cursor: Size, count: Size, room: Size) -> Size {
   (cursor - room / 2).clamp(0, max(count - room, 0))
 }
 
-fn draw_lane(edit area: Frame, state: App, lane: Lane) {
+fn draw_lane(edit area: Frame, state: App, links: [Link], lane: Lane) {
   draw_title(edit area, state, lane)
   if lane is :bank(number) {
     bank = state.version.cart.banks[number]
@@ -64,7 +65,7 @@ fn draw_lane(edit area: Frame, state: App, lane: Lane) {
   }
 
   area.put(0, heading_rows - 1, "─".repeat(area.columns), look.faint)
-  draw_pieces(edit area, state, lane)
+  draw_pieces(edit area, state, links, lane)
 }
 
 fn draw_title(edit area: Frame, state: App, lane: Lane) {
@@ -102,7 +103,7 @@ fn gauge_cell(bank: Bank, offset: Int) -> (Text, Style) {
   started = bank.offsets.partition_point(start => start <= offset)
   if started > 0 and offset < bank.offsets[started - 1] + bank.pieces[started - 1].size {
     kind = bank.pieces[started - 1].kind
-    return (if kind is :routine { "▓" } else { "▒" }, Style { color: look.kind_color(kind) })
+    return (if kind is :routine { "▓" } else { "▒" }, look.kind_style(kind))
   }
 
   if started < bank.pieces.size { ("░", look.costly) } else { ("·", look.faint) }
@@ -116,7 +117,7 @@ fn draw_usage(edit area: Frame, bank: Bank) {
   }
 }
 
-fn draw_pieces(edit area: Frame, state: App, lane: Lane) {
+fn draw_pieces(edit area: Frame, state: App, links: [Link], lane: Lane) {
   count = state.version.pieces_in(lane).size
   rows = max(area.rows - heading_rows, 0)
 
@@ -125,7 +126,7 @@ fn draw_pieces(edit area: Frame, state: App, lane: Lane) {
   first = if lane == state.lane { first_visible(state.row, count, room) } else { 0 }
   end = min(first + room, count)
   for at in first..end {
-    draw_piece(edit area, heading_rows + at - first, state, lane, at)
+    draw_piece(edit area, heading_rows + at - first, state, links, lane, at)
   }
 
   if room < rows {
@@ -133,11 +134,13 @@ fn draw_pieces(edit area: Frame, state: App, lane: Lane) {
   }
 }
 
-fn draw_piece(edit area: Frame, row: Int, state: App, lane: Lane, at: Size) {
+fn draw_piece(edit area: Frame, row: Int, state: App, links: [Link], lane: Lane, at: Size) {
   piece = state.version.pieces_in(lane)[at]
+  link = links.first_where(each => each.other.piece.name == piece.name)
   style = Style {
-    color: look.kind_color(piece.kind),
-    dim: sight.are_never_seen_together(state.lane, lane),
+    ..look.kind_style(piece.kind),
+    bold: link is not none,
+    dim: link is none and sight.are_never_seen_together(state.lane, lane),
     reverse: lane == state.lane and at == state.row,
   }
 
@@ -150,7 +153,11 @@ fn draw_piece(edit area: Frame, row: Int, state: App, lane: Lane, at: Size) {
   room = max(area.columns - 1 - size.size, 0)
   area.put(1, row, " ".repeat(room) + size, style)
   area.put(1, row, tui.truncate("{start}{piece.name}", room), style)
-  if state.version.flagged.has(piece.name) { area.put(0, row, look.flag, look.wrong) }
+  if state.version.flagged.has(piece.name) {
+    area.put(0, row, look.flag, look.wrong)
+  } else if link is some(found) {
+    area.put(0, row, look.link_sign(found), look.reach_style(found.reach))
+  }
 }
 
 fn put_right(edit area: Frame, row: Int, text: Str, style: Style) {

@@ -1,7 +1,7 @@
 // What the console can see at once, and what it costs to see the rest.
-import ./cartridge { Cartridge, Lane, Rate, Use }
+import ./cartridge { Cartridge, Entry, Lane, Rate, Use }
 import ./console { fixed_bank }
-import ./piece { Kind }
+import ./piece { Kind, Name }
 
 // How a routine gets at a piece that it uses. A read that's out of sight still counts its switches,
 // so that breaking a layout can't make it look faster.
@@ -89,4 +89,22 @@ spec fn reads_another_switchable_bank(cart: Cartridge, use: Use) -> Bool {
     and from >= 1
     and to >= 1
     and to != from
+}
+
+// A use, as one of its two pieces sees it. `other` is the piece at the far end.
+pub data Link { other: Entry, is_outgoing: Bool, reach: Reach, rate: Rate }
+
+// Lists what this piece uses and what uses it, with the ones that need attention first.
+pub fn links_of(cart: Cartridge, name: Name) -> List<Link> {
+  var links = List<Link>()
+  for use, rate in cart.uses {
+    if use.user != name and use.target != name { continue }
+    is_outgoing = use.user == name
+    other = cart.entries[if is_outgoing { use.target } else { use.user }]
+    links.push(Link { other, is_outgoing, reach: reach_of(cart, use), rate })
+  }
+
+  links.sorted_by(
+    link => (link.reach is not :out_of_sight, -link.reach.switches_per_frame(link.rate))
+  )
 }

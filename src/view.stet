@@ -1,14 +1,18 @@
 // What the screen shows, and what each key does.
 import extra/term_ui as ui
 import ./app { App }
+import ./details_view
 import ./lanes_view
 import ./look
+import ./sight
 
 // This runs again after every key or timer, so change the state only inside a handler, such as
 // `if ui.is_pressed(…)`.
 pub fn show(edit state: App) {
+  links = state.selected().map(piece => sight.links_of(state.version.cart, piece.name)) else []
   totals_line(state)
-  ui.canvas((edit frame) => lanes_view.draw(edit frame, state))
+  ui.canvas((edit frame) => lanes_view.draw(edit frame, state, links))
+  details_view.show(state, links)
   cursor_keys(edit state)
   if ui.is_pressed(:char('q'), help: "quit") { ui.quit() }
   ui.key_help()
@@ -42,4 +46,5 @@ fn cursor_keys(edit state: App) {
   if ui.is_pressed(:down) or ui.is_pressed(:char('j')) { state.move_cursor(0, 1) }
   if ui.is_pressed(:home) { state.move_cursor(0, -rows) }
   if ui.is_pressed(:end) { state.move_cursor(0, rows) }
+  if ui.is_pressed(:char('f')) { state.select_next_flagged() }
 }

@@ -1,12 +1,14 @@
 // A Session runs the view with no terminal.
 import extra/tui { Frame }
-import ./cartridge { Cartridge }
-import ./helpers { block, cartridge_with, example }
+import ./cartridge { Cartridge, Lane, Rate }
+import ./helpers { block, cartridge_with, example, routine }
+import ./piece { Name }
 
 const up = "\x1b[A"
 const down = "\x1b[B"
 const right = "\x1b[C"
 const left = "\x1b[D"
+const page_down = "\x1b[6~"
 const end = "\x1b[F"
 
 type Player { state: App, session: ui.Session }
@@ -24,6 +26,11 @@ fn Player.frame(edit self) -> Frame {
 fn Player.press(edit self, keys: Str) -> Text {
   @session.send_keys(keys, uses_alt: false)
   @frame().text()
+}
+
+// Returns true if a line has these words in a row, however they're spaced.
+fn has_words(screen: Str, words: Str) -> Bool {
+  screen.lines().any(line => line.words().list().join(" ").contains(words))
 }
 
 fn Player.selected(self) -> Text {
@@ -68,4 +75,26 @@ test "a wide screen has room for addresses" {
 test "a screen of any size can be drawn" (columns: u8, rows: u8, steps: u8) {
   var player = Player.new(example(), (Int(columns), Int(rows)))
   _ = player.press("lj".repeat(Int(steps) % 6))
+}
+
+test "f goes round the flagged pieces, and the panel says what each can't see" {
+  var player = Player.new(example())
+  screen = player.press("f")
+  expect has_words(screen, "Routine, 1,200 bytes, in bank 1 at $6DB4-$7263")
+  expect has_words(screen, "✗ reads drill_art Bank 2 2 a frame OUT OF SIGHT")
+  expect has_words(screen, "→ calls play_sound Bank 3 1 a frame 2 switches")
+  expect has_words(screen, "← called by miner_move Bank 1 1 a frame in sight")
+  expect screen.contains("←ƒ miner_move") and screen.contains("→ƒ play_sound")
+
+  expect has_words(player.press("f"), "✗ read by drill Bank 1")
+  _ = player.press("fffff")
+  expect player.selected() == "drill"
+}
+
+test "a long list of uses scrolls" {
+  blocks = List.filled_by(20, at => (block("b{at}"), Lane.shelf))
+  uses = blocks.map(((piece, _)) => (Name("main"), piece.name, Rate(0)))
+  var player = Player.new(cartridge_with([(routine("main"), :bank(0))] + blocks, uses))
+  expect not has_words(player.press(""), "reads b19")
+  expect has_words(player.press(page_down.repeat(6)), "reads b19 Shelf now and then not counted")
 }
