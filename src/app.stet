@@ -1,13 +1,19 @@
 // The state of the interface, and what the user can do to it. There are no ports here.
-import ./cartridge { Cartridge, Lane }
+import ./cartridge { Cartridge, Lane, Refusal }
 import ./piece { Name, Piece }
+import ./sight { Report }
 import ./version { Version }
+
+// What the last key did, or why it couldn't.
+pub type Notice = done(Text) | problem(Text)
 
 // The cursor is at `row` of `lane`. In an empty lane, that's row 0.
 pub type App {
   pub readonly version: Frozen<Version>,
   pub readonly lane: Lane = :bank(0),
   pub readonly row: Size = 0,
+  pub readonly marked: Set<Name> = Set(),
+  pub notice: Notice? = none,
 }
 
 pub fn App.new(take cart: Cartridge) -> App { App { version: Frozen.of(Version.new(cart)) } }
@@ -33,4 +39,87 @@ pub fn App.select_next_flagged(edit self) {
   if flagged.is_empty() { return }
   current = if @selected() is some(piece) { flagged.position(piece.name) } else { none }
   @select(flagged.key_at(if current is some(at) { (at + 1) % flagged.size } else { 0 }))
+}
+
+// Marks or unmarks the selected piece, and goes on to the next.
+pub fn App.toggle_mark(edit self) {
+  piece = @selected() else return
+  if not @marked.swap_remove(piece.name) { @marked.add(piece.name) }
+  @move_cursor(0, 1)
+}
+
+pub fn App.clear_marks(edit self) { @marked.clear() }
+
+// Sends the marked pieces to a lane, or the selected one if none are marked. The cursor follows.
+pub fn App.send_to(edit self, to: Lane) {
+  names = if @marked.is_empty() { Set.of([(@selected() else return).name]) } else { @marked }
+  @move(names.filter(name => @version.cart.entries[name].lane != to), to) catch refusal {
+    @notice = :problem("{refusal}")
+  }
+}
+
+pub fn App.bring_marked_here(edit self) {
+  if @marked.is_empty() {
+    @notice = :problem("Mark some pieces with Space first.")
+  } else {
+    @send_to(@lane)
+  }
+}
+
+fn App.move(edit self, names: Set<Name>, to: Lane) {
+  if names.is_empty() { return }
+  what = if names.size == 1 { "{names.key_at(0)}" } else { "{names.size} pieces" }
+  @change("Moved {what} to {to.title()}.", (edit cart) => cart.move(names, to))
+  @select(names.key_at(0))
+  @marked.clear()
+}
+
+pub fn App.add_bank(edit self) {
+  number = @version.cart.banks.size
+  @change("Added bank {number}.", (edit cart) => cart.add_bank()) catch refusal {
+    @notice = :problem("{refusal}")
+  }
+}
+
+pub fn App.remove_last_bank(edit self) {
+  number = @version.cart.banks.size - 1
+  @change("Removed bank {number}.", (edit cart) => cart.remove_last_bank()) catch refusal {
+    @notice = :problem("{refusal}")
+  }
+}
+
+// Every change to the cartridge goes through here. One that's refused partway leaves nothing
+// behind.
+fn App.change(edit self, summary: Str, apply: fn(edit Cartridge) fails Refusal) {
+  claim if fails { identical(self, old self) }
+
+  var cart = copy @version.cart
+  apply(edit cart)
+  @show(Frozen.of(Version.new(cart)), summary)
+}
+
+// The cursor stays on its piece if that's still there.
+fn App.show(edit self, take next: Frozen<Version>, summary: Str) {
+  selected = @selected()
+  @notice = :done("{summary}{difference(@version.report, next.report)}")
+  @version = next
+  @marked.retain(name => @version.cart.entries.has(name))
+  if selected is some(piece) and @version.cart.entries.has(piece.name) {
+    @select(piece.name)
+  } else {
+    @move_cursor(0, 0)
+  }
+}
+
+fn difference(before: Report, after: Report) -> Text {
+  var text = ""
+  if before.switches != after.switches {
+    text.add(" Switches: {before.switches.with_commas()} → {after.switches.with_commas()}.")
+  }
+
+  if before.out_of_sight.size != after.out_of_sight.size {
+    text.add(" Out of sight: {before.out_of_sight.size} → {after.out_of_sight.size}.")
+  }
+
+  text
 }

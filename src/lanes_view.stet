@@ -144,7 +144,8 @@ fn draw_piece(edit area: Frame, row: Int, state: App, links: [Link], lane: Lane,
     reverse: lane == state.lane and at == state.row,
   }
 
-  var start = "{look.kind_sign(piece.kind)} "
+  is_marked = state.marked.has(piece.name)
+  var start = "{if is_marked { look.mark } else { look.kind_sign(piece.kind) }} "
   if lane is :bank(number) and area.columns >= min_width_for_addresses {
     start.add("{hex(address(number, state.version.cart.banks[number].offsets[at]), 4)} ")
   }

@@ -12,6 +12,7 @@ pub const costly = Style { color: :yellow }
 pub const wrong = Style { color: :red, bold: true }
 
 pub const flag = "✗"
+pub const mark = "●"
 
 pub table kind_style(kind: Kind) -> Style {
   :routine => Style { color: :cyan }

@@ -13,7 +13,16 @@ pub fn show(edit state: App) {
   totals_line(state)
   ui.canvas((edit frame) => lanes_view.draw(edit frame, state, links))
   details_view.show(state, links)
+  status_line(state)
+
+  // A notice lasts until the next key.
+  ui.intercept_keys(_ => {
+    state.notice = none
+    false
+  })
+
   cursor_keys(edit state)
+  moving_keys(edit state)
   if ui.is_pressed(:char('q'), help: "quit") { ui.quit() }
   ui.key_help()
 }
@@ -38,6 +47,19 @@ fn totals_line(state: App) {
   ui.separator()
 }
 
+fn status_line(state: App) {
+  match state.notice {
+    some(:done(message)) => ui.label(" {message}")
+    some(:problem(message)) => ui.label(" {message}", style: look.wrong)
+    none if state.marked.is_empty() => ui.label("")
+    none => {
+      bytes = state.marked.keys().sum(name => state.version.cart.entries[name].piece.size)
+      marked = "{state.marked.size} marked, {bytes.with_noun("byte", "bytes")}"
+      ui.label(" {look.mark} {marked}. m brings them to this lane, and Esc unmarks them.")
+    }
+  }
+}
+
 fn cursor_keys(edit state: App) {
   rows = state.version.pieces_in(state.lane).size
   if ui.is_pressed(:left) or ui.is_pressed(:char('h')) { state.move_cursor(-1, 0) }
@@ -47,4 +69,17 @@ fn cursor_keys(edit state: App) {
   if ui.is_pressed(:home) { state.move_cursor(0, -rows) }
   if ui.is_pressed(:end) { state.move_cursor(0, rows) }
   if ui.is_pressed(:char('f')) { state.select_next_flagged() }
+}
+
+fn moving_keys(edit state: App) {
+  if ui.is_pressed(:char(' '), help: "mark") { state.toggle_mark() }
+  if ui.is_pressed(:escape) { state.clear_marks() }
+  if ui.is_pressed(:char('m'), help: "move") { state.bring_marked_here() }
+  if ui.is_pressed(:char('x')) { state.send_to(:shelf) }
+  for number, digit in "0123456789".char_list() {
+    if ui.is_pressed(:char(digit)) { state.send_to(:bank(number)) }
+  }
+
+  if ui.is_pressed(:char('+')) { state.add_bank() }
+  if ui.is_pressed(:char('-')) { state.remove_last_bank() }
 }

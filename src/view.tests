@@ -1,7 +1,7 @@
 // A Session runs the view with no terminal.
 import extra/tui { Frame }
 import ./cartridge { Cartridge, Lane, Rate }
-import ./helpers { block, cartridge_with, example, routine }
+import ./helpers { block, cartridge_with, example, names_in, routine }
 import ./piece { Name }
 
 const up = "\x1b[A"
@@ -9,6 +9,7 @@ const down = "\x1b[B"
 const right = "\x1b[C"
 const left = "\x1b[D"
 const page_down = "\x1b[6~"
+const escape = "\x1b"
 const end = "\x1b[F"
 
 type Player { state: App, session: ui.Session }
@@ -32,6 +33,8 @@ fn Player.press(edit self, keys: Str) -> Text {
 fn has_words(screen: Str, words: Str) -> Bool {
   screen.lines().any(line => line.words().list().join(" ").contains(words))
 }
+
+fn Player.cart(self) -> Cartridge { @state.version.cart }
 
 fn Player.selected(self) -> Text {
   @state.selected().map(piece => "{piece.name}") else "nothing"
@@ -97,4 +100,46 @@ test "a long list of uses scrolls" {
   var player = Player.new(cartridge_with([(routine("main"), :bank(0))] + blocks, uses))
   expect not has_words(player.press(""), "reads b19")
   expect has_words(player.press(page_down.repeat(6)), "reads b19 Shelf now and then not counted")
+}
+
+test "a digit sends the selected piece to that bank, and says what that changed" {
+  var player = Player.new(example())
+  screen = player.press("ff1")
+  expect screen.contains("Moved drill_art to Bank 1. Switches: 82 → 78. Out of sight: 3 → 2.")
+  expect screen.contains("78 switches a frame") and not screen.contains("✗ƒ drill")
+  expect player.selected() == "drill_art" and player.state.lane == :bank(1)
+  expect not player.press(down).contains("Moved")
+}
+
+test "marked pieces move together" {
+  var player = Player.new(example())
+  screen = player.press("l  l")
+  expect screen.contains("● miner_art") and screen.contains("2 marked, 7,300 bytes")
+  expect player.press("m").contains("There's no room for that in bank 2.")
+  expect player.cart() == example() and player.state.marked.size == 2
+
+  expect player.press("lm").contains("Moved 2 pieces to Bank 3.")
+  expect names_in(player.cart(), :bank(1)) == "miner_move miner_draw drill"
+  expect player.state.marked.is_empty()
+}
+
+test "a mark can be taken off" {
+  var player = Player.new(example())
+  expect player.press("  {up} ").contains("1 marked")
+  _ = player.press(escape)
+  expect player.press("m").contains("Mark some pieces with Space first.")
+}
+
+test "x shelves a piece, and a bank has to exist to take one" {
+  var player = Player.new(example())
+  expect player.press("7").contains("There's no bank 7.")
+  _ = player.press("x")
+  expect names_in(player.cart(), :shelf) == "font title title_art"
+}
+
+test "banks are added and removed, even under the cursor" {
+  var player = Player.new(example())
+  expect player.press("-").contains("The last bank has to be empty")
+  expect player.press("+llll").contains("There's nothing here yet.")
+  expect player.press("-").contains("Removed bank 4.") and player.cart() == example()
 }
