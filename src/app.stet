@@ -4,6 +4,12 @@ import ./piece { Name, Piece }
 import ./sight { Report }
 import ./version { Version }
 
+// Each step holds a whole cartridge, so there have to be only so many.
+const max_undo_steps = 200
+
+// `version` is the other side of a change: what came before it in `past`, or after it in `future`.
+type Step { version: Frozen<Version>, summary: Text }
+
 // What the last key did, or why it couldn't.
 pub type Notice = done(Text) | problem(Text)
 
@@ -14,6 +20,8 @@ pub type App {
   pub readonly row: Size = 0,
   pub readonly marked: Set<Name> = Set(),
   pub notice: Notice? = none,
+  past: List<Step> = [],
+  future: List<Step> = [],
 }
 
 pub fn App.new(take cart: Cartridge) -> App { App { version: Frozen.of(Version.new(cart)) } }
@@ -54,13 +62,13 @@ pub fn App.clear_marks(edit self) { @marked.clear() }
 pub fn App.send_to(edit self, to: Lane) {
   names = if @marked.is_empty() { Set.of([(@selected() else return).name]) } else { @marked }
   @move(names.filter(name => @version.cart.entries[name].lane != to), to) catch refusal {
-    @notice = :problem("{refusal}")
+    @report_problem("{refusal}")
   }
 }
 
 pub fn App.bring_marked_here(edit self) {
   if @marked.is_empty() {
-    @notice = :problem("Mark some pieces with Space first.")
+    @report_problem("Mark some pieces with Space first.")
   } else {
     @send_to(@lane)
   }
@@ -77,14 +85,14 @@ fn App.move(edit self, names: Set<Name>, to: Lane) {
 pub fn App.add_bank(edit self) {
   number = @version.cart.banks.size
   @change("Added bank {number}.", (edit cart) => cart.add_bank()) catch refusal {
-    @notice = :problem("{refusal}")
+    @report_problem("{refusal}")
   }
 }
 
 pub fn App.remove_last_bank(edit self) {
   number = @version.cart.banks.size - 1
   @change("Removed bank {number}.", (edit cart) => cart.remove_last_bank()) catch refusal {
-    @notice = :problem("{refusal}")
+    @report_problem("{refusal}")
   }
 }
 
@@ -95,8 +103,25 @@ fn App.change(edit self, summary: Str, apply: fn(edit Cartridge) fails Refusal) 
 
   var cart = copy @version.cart
   apply(edit cart)
+  if @past.size == max_undo_steps { @past.remove_range(0, 1) }
+  @past.push(Step { version: @version, summary })
+  @future.clear()
   @show(Frozen.of(Version.new(cart)), summary)
 }
+
+pub fn App.undo(edit self) {
+  step = @past.pop() else return @report_problem("There's nothing to undo.")
+  @future.push(Step { version: @version, summary: step.summary })
+  @show(step.version, "Undone: {step.summary}")
+}
+
+pub fn App.redo(edit self) {
+  step = @future.pop() else return @report_problem("There's nothing to redo.")
+  @past.push(Step { version: @version, summary: step.summary })
+  @show(step.version, step.summary)
+}
+
+pub fn App.report_problem(edit self, message: Str) { @notice = :problem(message) }
 
 // The cursor stays on its piece if that's still there.
 fn App.show(edit self, take next: Frozen<Version>, summary: Str) {

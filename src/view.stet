@@ -23,6 +23,8 @@ pub fn show(edit state: App) {
 
   cursor_keys(edit state)
   moving_keys(edit state)
+  if ui.is_pressed(:char('z'), help: "undo") { state.undo() }
+  if ui.is_pressed(:char('y')) { state.redo() }
   if ui.is_pressed(:char('q'), help: "quit") { ui.quit() }
   ui.key_help()
 }

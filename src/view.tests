@@ -143,3 +143,23 @@ test "banks are added and removed, even under the cursor" {
   expect player.press("+llll").contains("There's nothing here yet.")
   expect player.press("-").contains("Removed bank 4.") and player.cart() == example()
 }
+
+test "changes are undone and redone, and a new one ends the redoing" {
+  var player = Player.new(example())
+  _ = player.press("ff1+")
+  changed = player.cart()
+  expect player.press("zz").contains("Undone: Moved drill_art to Bank 1. Switches: 78 → 82.")
+  expect player.cart() == example() and player.state.lane == :bank(2)
+  expect player.press("z").contains("There's nothing to undo.")
+
+  _ = player.press("yy")
+  expect player.cart() == changed
+  expect player.press("zxy").contains("There's nothing to redo.")
+}
+
+test "the last 200 changes can be undone" {
+  var state = App.new(Cartridge.new())
+  for _ in 0..201 { state.add_bank() }
+  for _ in 0..201 { state.undo() }
+  expect state.version.cart.banks.size == 3
+}
