@@ -20,6 +20,8 @@ pub type App {
   pub readonly row: Size = 0,
   pub readonly marked: Set<Name> = Set(),
   pub notice: Notice? = none,
+  pub readonly has_unsaved_changes: Bool = false,
+  pub save_problem: Text? = none,
   past: List<Step> = [],
   future: List<Step> = [],
 }
@@ -121,6 +123,11 @@ pub fn App.redo(edit self) {
   @show(step.version, step.summary)
 }
 
+pub fn App.mark_saved(edit self) {
+  @has_unsaved_changes = false
+  @save_problem = none
+}
+
 pub fn App.report_problem(edit self, message: Str) { @notice = :problem(message) }
 
 // The cursor stays on its piece if that's still there.
@@ -128,6 +135,7 @@ fn App.show(edit self, take next: Frozen<Version>, summary: Str) {
   selected = @selected()
   @notice = :done("{summary}{difference(@version.report, next.report)}")
   @version = next
+  @has_unsaved_changes = true
   @marked.retain(name => @version.cart.entries.has(name))
   if selected is some(piece) and @version.cart.entries.has(piece.name) {
     @select(piece.name)

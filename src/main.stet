@@ -1,6 +1,6 @@
 // bankpack FILE
 //
-// Shows the cartridge in FILE on the terminal until the user quits.
+// Shows the cartridge in FILE on the terminal, and saves it there as it changes.
 import cli
 import io
 import screen_io { ScreenIo }
@@ -8,36 +8,44 @@ import system
 import terminal
 import extra/term_ui as ui
 import ./app { App }
-import ./cartridge { Cartridge }
 import ./file_format
+import ./storage { CartridgeFile }
 import ./view
 
-// Arranges a cartridge's routines and data among its banks.
+// Arranges a cartridge's routines and data among its banks. FILE is saved after every change.
 data Options { file: cli.File }
 
 Options is cli.Cli { file as "FILE" }
 
 // How long the program has to finish after a signal such as SIGTERM.
 const time_to_stop = 5s
+const save_delay = 250ms
 
 type Failure { message: Text }
+type State { app: App, file: CartridgeFile }
 
-fn load(path: Path) -> Cartridge {
-  contents = io.read(path) catch e {
-    if e.reason is :missing { return Cartridge.new() }
-    fail Failure { message: "can't read the cartridge: {e}" }
-  }
+fn save(path: Path, edit state: State) {
+  state.file.save(path, state.app.version.cart)
+  state.app.mark_saved()
+}
 
-  file_format.decode(contents) catch e {
-    fail Failure { message: "that file isn't a valid cartridge: {e.reason}" }
+// The user can go on working after a failure, and the save is tried again.
+fn autosave(path: Path, edit state: State) {
+  if state.app.has_unsaved_changes and ui.every("save", save_delay) {
+    save(path, edit state) catch e { state.app.save_problem = e.message }
   }
 }
 
 fn run(path: Path) -> ui.Ending {
-  var state = App.new(load(path))
+  (cart, file) = storage.open(path) catch e {
+    fail Failure { message: "can't open the file: {e.message}" }
+  }
+
+  var state = State { app: App.new(cart), file }
   (ending, received) = terminal.full_screen(time_to_stop, screen => with ScreenIo = screen.io() {
     ui.run(edit state, (edit draft, edit provider) => with ui.View = edit provider {
-      view.show(edit draft)
+      view.show(edit draft.app)
+      autosave(path, edit draft)
     })
   }) catch e {
     fail Failure { message: "can't use the terminal: {e}" }
@@ -45,6 +53,14 @@ fn run(path: Path) -> ui.Ending {
 
   // If a signal stopped the program, it exits by that signal once main has returned.
   if received is some(signal) { Signals.exit_with_signal(signal) }
+
+  if state.app.has_unsaved_changes {
+    save(path, edit state) catch e {
+      Console.print(file_format.encode(state.app.version.cart))
+      fail Failure { message: "can't save the cartridge, so it's printed above: {e.message}" }
+    }
+  }
+
   ending
 }
 

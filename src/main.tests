@@ -2,6 +2,8 @@
 import sockets { FakeSignals }
 import system { FakeDisk, FakeEnv, FakeLog, FakeStdin, FakeStdout }
 import unix { FakeTerminal }
+import ./cartridge { Cartridge }
+import ./helpers { example, example_file }
 
 with Env = FakeEnv { vars: Map(), arguments: ["game.json"] },
   Fs, Disk = FakeDisk.new(),
@@ -11,6 +13,8 @@ with Env = FakeEnv { vars: Map(), arguments: ["game.json"] },
   Stdout, Console = FakeStdout.new(),
   Terminal = FakeTerminal.new()
 
+fn saved() -> Cartridge { file_format.decode(Fs.files["game.json"]) }
+
 test "q quits, and the terminal is put back" {
   // If the q were lost, the program would rightly keep running.
   run_as_written()
@@ -19,17 +23,19 @@ test "q quits, and the terminal is put back" {
   expect Stdout.out.contains("0 switches a frame")
 }
 
-test "Ctrl-C isn't a success" {
+test "Ctrl-C isn't a success, but the work is saved" {
   run_as_written()
-  Stdin.after(1s, "\x03")
-  expect main() == 130
+  Stdin.after(1s, "+\x03")
+  expect main() == 130 and saved().banks.size == 3
 }
 
-test "the terminal is put back after SIGTERM" {
+test "the terminal is put back after SIGTERM, and the work is saved" {
   run_as_written()  // If the signal were lost, the program would rightly keep running.
+  Stdin.after(900ms, "+")
   Signals.after(1s, :term)
   _ = main()
   expect Terminal.mode is :normal and Signals.exit_signal == :term
+  expect saved().banks.size == 3
 }
 
 test "it says so if there's no terminal" {
@@ -42,4 +48,32 @@ test "a file that isn't a cartridge is left alone" {
   Stdin.after(1s, "q")
   expect main() == 1 and Fs.files["game.json"] == "shopping list"
   expect Log.lines.any(line => line.contains("isn't a valid cartridge"))
+}
+
+test "a file that's only looked at isn't rewritten" {
+  run_as_written()
+  Fs.files["game.json"] = copy example_file
+  Stdin.after(1s, "llf")
+  Stdin.after(2s, "q")
+  expect main() == 0 and Fs.files["game.json"] == example_file
+}
+
+test "a move is there the next time" {
+  run_as_written()
+  Fs.files["game.json"] = copy example_file
+  Stdin.after(1s, "ff1q")
+  expect main() == 0
+
+  var moved = example()
+  moved.move(Set.of(["drill_art"]), :bank(1))
+  expect saved() == moved
+}
+
+test "work that can't be saved is printed at the end" {
+  run_as_written()
+  Fs.free_bytes = 0
+  Stdin.after(1s, "+")
+  Stdin.after(2s, "q")
+  expect main() == 1
+  expect Stdout.out.contains("Not saved") and Stdout.out.contains(`"banks"`)
 }

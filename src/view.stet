@@ -13,6 +13,13 @@ pub fn show(edit state: App) {
   totals_line(state)
   ui.canvas((edit frame) => lanes_view.draw(edit frame, state, links))
   details_view.show(state, links)
+  if state.save_problem is some(problem) {
+    ui.text(
+      " Not saved: {problem}. If you quit, your cartridge will be printed.",
+      style: look.wrong,
+    )
+  }
+
   status_line(state)
 
   // A notice lasts until the next key.

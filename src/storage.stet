@@ -1,0 +1,45 @@
+// Reads and writes the user's files. It never replaces something that it didn't read or write
+// itself.
+import io
+import ./cartridge { Cartridge }
+import ./file_format
+
+pub data Error { message: Text }
+
+// `expected` is what the file holds if nobody else has changed it, with none for a missing file. It
+// has two items after a save that failed, since that may still have reached the disk.
+pub type CartridgeFile { expected: Frozen<List<List<u8>?>> }
+
+// A missing file is an empty cartridge, and isn't created until it's saved.
+pub fn open(path: Path) -> (Cartridge, CartridgeFile) {
+  contents = io.read(path) catch e {
+    if e.reason is :missing {
+      return (Cartridge.new(), CartridgeFile { expected: Frozen.of([none]) })
+    }
+
+    fail Error { message: "{e}" }
+  }
+
+  cart = file_format.decode(contents) catch e {
+    fail Error { message: "it isn't a valid cartridge: {e.reason}" }
+  }
+
+  (cart, CartridgeFile { expected: Frozen.of([contents]) })
+}
+
+pub fn CartridgeFile.save(edit self, path: Path, cart: Cartridge) {
+  contents = file_format.encode(cart).into_bytes()
+  io.update(path, wait: 2s, found => {
+    current = found.map(bytes => copy bytes)
+    if not @expected.value.has(current) {
+      fail Error { message: "something else has changed the file" }
+    }
+
+    @expected = Frozen.of([current, contents])
+    contents
+  }) catch io.Error(e) {
+    fail Error { message: "{e}" }
+  }
+
+  @expected = Frozen.of([contents])
+}

@@ -1,0 +1,28 @@
+import system { FakeDisk }
+import ./helpers { example }
+
+with Fs, Disk, FileInfo, FileControl = FakeDisk.new()
+
+fn with_banks(count: Int) -> Cartridge {
+  var cart = example()
+  while cart.banks.size < count { cart.add_bank() }
+  cart
+}
+
+test "a save doesn't overwrite someone else's change" {
+  var file = open("game.json").1
+  file.save("game.json", example())
+  Fs.files["game.json"] = copy "edited by hand".bytes
+  expect file.save("game.json", with_banks(5)) fails Error { .. }
+  expect Fs.files["game.json"] == "edited by hand"
+}
+
+test "a save that failed can be tried again, whether or not it reached the disk" {
+  var file = open("game.json").1
+  file.save("game.json", example())
+  simulate(() => file.save("game.json", with_banks(5)) catch _ {})
+  expect [example(), with_banks(5)].has(open("game.json").0)
+
+  file.save("game.json", with_banks(6))
+  expect open("game.json").0 == with_banks(6)
+}
