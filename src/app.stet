@@ -128,6 +128,14 @@ pub fn App.mark_saved(edit self) {
   @save_problem = none
 }
 
+pub fn App.report_map_written(edit self, file_name: Str) {
+  @notice = if @version.flagged.is_empty() and @version.pieces_in(:shelf).is_empty() {
+    :done("Wrote the address map to {file_name}.")
+  } else {
+    :problem("Wrote the address map to {file_name}, with warnings at its top.")
+  }
+}
+
 pub fn App.report_problem(edit self, message: Str) { @notice = :problem(message) }
 
 // The cursor stays on its piece if that's still there.

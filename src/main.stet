@@ -1,4 +1,4 @@
-// bankpack FILE
+// bankpack FILE [--map MAP]
 //
 // Shows the cartridge in FILE on the terminal, and saves it there as it changes.
 import cli
@@ -13,9 +13,12 @@ import ./storage { CartridgeFile }
 import ./view
 
 // Arranges a cartridge's routines and data among its banks. FILE is saved after every change.
-data Options { file: cli.File }
+data Options {
+  file: cli.File,
+  map: cli.File?,  // where w writes the address map, in place of addresses.map
+}
 
-Options is cli.Cli { file as "FILE" }
+Options is cli.Cli { file as "FILE", map as "--map MAP" }
 
 // How long the program has to finish after a signal such as SIGTERM.
 const time_to_stop = 5s
@@ -36,7 +39,15 @@ fn autosave(path: Path, edit state: State) {
   }
 }
 
-fn run(path: Path) -> ui.Ending {
+fn write_map(map_path: Path, edit state: App) {
+  storage.save_map(map_path, state.version.cart) catch e {
+    return state.report_problem("Can't write the map: {e.message}.")
+  }
+
+  state.report_map_written(map_path.display())
+}
+
+fn run(path: Path, map_path: Path) -> ui.Ending {
   (cart, file) = storage.open(path) catch e {
     fail Failure { message: "can't open the file: {e.message}" }
   }
@@ -44,7 +55,7 @@ fn run(path: Path) -> ui.Ending {
   var state = State { app: App.new(cart), file }
   (ending, received) = terminal.full_screen(time_to_stop, screen => with ScreenIo = screen.io() {
     ui.run(edit state, (edit draft, edit provider) => with ui.View = edit provider {
-      view.show(edit draft.app)
+      if view.show(edit draft.app) is some(:write_map) { write_map(map_path, edit draft.app) }
       autosave(path, edit draft)
     })
   }) catch e {
@@ -66,7 +77,8 @@ fn run(path: Path) -> ui.Ending {
 
 fn main() -> u8 {
   options = cli.read<Options>("bankpack") catch e { return cli.report(e) }
-  ending = run(options.file.path()) catch failure {
+  map_path: Path = if options.map is some(file) { file.path() } else { "addresses.map" }
+  ending = run(options.file.path(), map_path) catch failure {
     return io.report(1, "bankpack: {system.unquoted_line(failure.message)}")
   }
 

@@ -2,6 +2,7 @@
 import sockets { FakeSignals }
 import system { FakeDisk, FakeEnv, FakeLog, FakeStdin, FakeStdout }
 import unix { FakeTerminal }
+import ./address_map
 import ./cartridge { Cartridge }
 import ./helpers { example, example_file }
 
@@ -76,4 +77,23 @@ test "work that can't be saved is printed at the end" {
   Stdin.after(2s, "q")
   expect main() == 1
   expect Stdout.out.contains("Not saved") and Stdout.out.contains(`"banks"`)
+}
+
+test "w writes the address map of the layout that's on the screen" {
+  run_as_written()
+  Fs.files["game.json"] = copy example_file
+  Stdin.after(1s, "wff1w")
+  Stdin.after(2s, "q")
+  expect main() == 0 and Fs.files["addresses.map"] == address_map.render(saved())
+  expect Stdout.out.contains("with warnings")
+}
+
+test "the map can't replace the cartridge" {
+  run_as_written()
+  Env.arguments = ["game.json", "--map", "game.json"]
+  Fs.files["game.json"] = copy example_file
+  Stdin.after(1s, "w")
+  Stdin.after(2s, "q")
+  expect main() == 0 and Fs.files["game.json"] == example_file
+  expect Stdout.out.contains("isn't an address map")
 }

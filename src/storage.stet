@@ -1,8 +1,12 @@
 // Reads and writes the user's files. It never replaces something that it didn't read or write
 // itself.
 import io
+import ./address_map
 import ./cartridge { Cartridge }
 import ./file_format
+
+// The screen freezes while a save waits for another copy's to finish.
+const time_to_wait = 2s
 
 pub data Error { message: Text }
 
@@ -29,7 +33,7 @@ pub fn open(path: Path) -> (Cartridge, CartridgeFile) {
 
 pub fn CartridgeFile.save(edit self, path: Path, cart: Cartridge) {
   contents = file_format.encode(cart).into_bytes()
-  io.update(path, wait: 2s, found => {
+  io.update(path, wait: time_to_wait, found => {
     current = found.map(bytes => copy bytes)
     if not @expected.value.has(current) {
       fail Error { message: "something else has changed the file" }
@@ -42,4 +46,20 @@ pub fn CartridgeFile.save(edit self, path: Path, cart: Cartridge) {
   }
 
   @expected = Frozen.of([contents])
+}
+
+// Replaces only an earlier map, so that a slip in the map's name can't destroy another file.
+pub fn save_map(path: Path, cart: Cartridge) {
+  contents = address_map.render(cart).into_bytes()
+  io.update(path, wait: time_to_wait, found => {
+    if found is some(bytes)
+        and not bytes.is_empty()
+        and not bytes.starts_with(address_map.first_line) {
+      fail Error { message: "{path.display()} is already there, and isn't an address map" }
+    }
+
+    contents
+  }) catch io.Error(e) {
+    fail Error { message: "{e}" }
+  }
 }

@@ -6,9 +6,12 @@ import ./lanes_view
 import ./look
 import ./sight
 
+// What a key asks of main, which has the files.
+pub type Request = write_map
+
 // This runs again after every key or timer, so change the state only inside a handler, such as
 // `if ui.is_pressed(…)`.
-pub fn show(edit state: App) {
+pub fn show(edit state: App) -> Request? {
   links = state.selected().map(piece => sight.links_of(state.version.cart, piece.name)) else []
   totals_line(state)
   ui.canvas((edit frame) => lanes_view.draw(edit frame, state, links))
@@ -32,8 +35,10 @@ pub fn show(edit state: App) {
   moving_keys(edit state)
   if ui.is_pressed(:char('z'), help: "undo") { state.undo() }
   if ui.is_pressed(:char('y')) { state.redo() }
+  wants_map = ui.is_pressed(:char('w'), help: "map")
   if ui.is_pressed(:char('q'), help: "quit") { ui.quit() }
   ui.key_help()
+  if wants_map { :write_map } else { none }
 }
 
 fn totals_line(state: App) {

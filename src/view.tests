@@ -20,7 +20,7 @@ fn Player.new(cart: Cartridge, size: (Int, Int) = (80, 24)) -> Player {
 
 fn Player.frame(edit self) -> Frame {
   edit state = @state
-  @session.render((edit provider) => with ui.View = edit provider { show(edit state) })
+  @session.render((edit provider) => with ui.View = edit provider { _ = show(edit state) })
 }
 
 // Types the keys, and returns the text on the screen.
