@@ -35,9 +35,7 @@ test "the map has every address, and warns of what's still wrong" {
     """
 }
 
-fn from_hex(digits: Str) -> Int {
-  Int(digits.parse_digits(16) else panic("{digits} isn't hex"))
-}
+fn from_hex(digits: Str) -> Int { digits.parse_digits(16) else panic("{digits} isn't hex") }
 
 test "a linker that follows the map places each piece once, on bytes of its own" (sketch: Sketch) {
   cart = sketch.build()

@@ -1,5 +1,5 @@
 // The state of the interface, and what the user can do to it. There are no ports here.
-import ./cartridge { Cartridge, Lane, Refusal }
+import ./cartridge { Cartridge, Lane }
 import ./piece { Name, Piece }
 import ./sight { Report }
 import ./version { Version }
@@ -84,6 +84,33 @@ fn App.move(edit self, names: Set<Name>, to: Lane) {
   @marked.clear()
 }
 
+// The piece goes in the cursor's lane, or on the shelf if it doesn't fit there.
+pub fn App.add(edit self, piece: Piece) {
+  lane = @lane
+  @change("Added {piece.name}.", (edit cart) => {
+    cart.add(piece)
+    cart.move(Set.of([piece.name]), lane) catch :no_room(_) {}
+  })
+
+  @select(piece.name)
+  if @lane != lane {
+    @report_problem("There's no room in {lane.title()}, so {piece.name} is on the shelf.")
+  }
+}
+
+pub fn App.revise(edit self, name: Name, piece: Piece) {
+  if @version.cart.entries[name].piece == piece { return }
+  was_marked = @marked.has(name)
+  @change("Edited {piece.name}.", (edit cart) => cart.revise(name, piece))
+  @select(piece.name)
+  if was_marked { @marked.add(piece.name) }
+}
+
+pub fn App.remove_selected(edit self) {
+  piece = @selected() else return
+  @change("Deleted {piece.name}.", (edit cart) => cart.remove(piece.name))
+}
+
 pub fn App.add_bank(edit self) {
   number = @version.cart.banks.size
   @change("Added bank {number}.", (edit cart) => cart.add_bank()) catch refusal {
@@ -100,7 +127,7 @@ pub fn App.remove_last_bank(edit self) {
 
 // Every change to the cartridge goes through here. One that's refused partway leaves nothing
 // behind.
-fn App.change(edit self, summary: Str, apply: fn(edit Cartridge) fails Refusal) {
+fn App.change<E>(edit self, summary: Str, apply: fn(edit Cartridge) fails E) {
   claim if fails { identical(self, old self) }
 
   var cart = copy @version.cart

@@ -11,7 +11,7 @@ const height: ui.Length = :percent(36)
 
 pub fn show(state: App, links: [Link]) {
   piece = state.selected() else return ui.panel(state.lane.title(), height: height, () => {
-    ui.text("There's nothing here yet.", style: look.faint)
+    ui.text(" There's nothing here yet. Press a to add a routine or some data.", style: look.faint)
   })
 
   // Each piece's list starts at its top.

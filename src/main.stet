@@ -10,7 +10,7 @@ import extra/term_ui as ui
 import ./app { App }
 import ./file_format
 import ./storage { CartridgeFile }
-import ./view
+import ./view { Screen }
 
 // Arranges a cartridge's routines and data among its banks. FILE is saved after every change.
 data Options {
@@ -25,17 +25,17 @@ const time_to_stop = 5s
 const save_delay = 250ms
 
 type Failure { message: Text }
-type State { app: App, file: CartridgeFile }
+type State { screen: Screen, file: CartridgeFile }
 
 fn save(path: Path, edit state: State) {
-  state.file.save(path, state.app.version.cart)
-  state.app.mark_saved()
+  state.file.save(path, state.screen.app.version.cart)
+  state.screen.app.mark_saved()
 }
 
 // The user can go on working after a failure, and the save is tried again.
 fn autosave(path: Path, edit state: State) {
-  if state.app.has_unsaved_changes and ui.every("save", save_delay) {
-    save(path, edit state) catch e { state.app.save_problem = e.message }
+  if state.screen.app.has_unsaved_changes and ui.every("save", save_delay) {
+    save(path, edit state) catch e { state.screen.app.save_problem = e.message }
   }
 }
 
@@ -52,10 +52,10 @@ fn run(path: Path, map_path: Path) -> ui.Ending {
     fail Failure { message: "can't open the file: {e.message}" }
   }
 
-  var state = State { app: App.new(cart), file }
-  (ending, received) = terminal.full_screen(time_to_stop, screen => with ScreenIo = screen.io() {
+  var state = State { screen: Screen.new(App.new(cart)), file }
+  (ending, received) = terminal.full_screen(time_to_stop, display => with ScreenIo = display.io() {
     ui.run(edit state, (edit draft, edit provider) => with ui.View = edit provider {
-      if view.show(edit draft.app) is some(:write_map) { write_map(map_path, edit draft.app) }
+      if draft.screen.show() is some(:write_map) { write_map(map_path, edit draft.screen.app) }
       autosave(path, edit draft)
     })
   }) catch e {
@@ -65,9 +65,9 @@ fn run(path: Path, map_path: Path) -> ui.Ending {
   // If a signal stopped the program, it exits by that signal once main has returned.
   if received is some(signal) { Signals.exit_with_signal(signal) }
 
-  if state.app.has_unsaved_changes {
+  if state.screen.app.has_unsaved_changes {
     save(path, edit state) catch e {
-      Console.print(file_format.encode(state.app.version.cart))
+      Console.print(file_format.encode(state.screen.app.version.cart))
       fail Failure { message: "can't save the cartridge, so it's printed above: {e.message}" }
     }
   }

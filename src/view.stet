@@ -4,14 +4,50 @@ import ./app { App }
 import ./details_view
 import ./lanes_view
 import ./look
+import ./piece_form { PieceForm }
 import ./sight
 
 // What a key asks of main, which has the files.
 pub type Request = write_map
 
+type Dialog = piece(PieceForm)
+
+pub type Screen { pub app: App, dialog: Dialog? = none }
+
+pub fn Screen.new(take state: App) -> Screen { Screen { app: state } }
+
 // This runs again after every key or timer, so change the state only inside a handler, such as
 // `if ui.is_pressed(…)`.
-pub fn show(edit state: App) -> Request? {
+pub fn Screen.show(edit self) -> Request? {
+  overview(@app)
+
+  // A notice lasts until the next key.
+  ui.intercept_keys(_ => {
+    @app.notice = none
+    false
+  })
+
+  cursor_keys(edit @app)
+  @editing_keys()
+  moving_keys(edit @app)
+  wants_map = ui.is_pressed(:char('w'), help: "map")
+  if ui.is_pressed(:char('q'), help: "quit") { ui.quit() }
+  ui.key_help()
+
+  @show_dialog()
+  if wants_map { :write_map } else { none }
+}
+
+fn Screen.show_dialog(edit self) {
+  edit dialog = @dialog else return
+  status = match edit dialog {
+    :piece(form) => form.show(edit @app)
+  }
+
+  if status is :closed { @dialog = none }
+}
+
+fn overview(state: App) {
   links = state.selected().map(piece => sight.links_of(state.version.cart, piece.name)) else []
   totals_line(state)
   ui.canvas((edit frame) => lanes_view.draw(edit frame, state, links))
@@ -24,21 +60,6 @@ pub fn show(edit state: App) -> Request? {
   }
 
   status_line(state)
-
-  // A notice lasts until the next key.
-  ui.intercept_keys(_ => {
-    state.notice = none
-    false
-  })
-
-  cursor_keys(edit state)
-  moving_keys(edit state)
-  if ui.is_pressed(:char('z'), help: "undo") { state.undo() }
-  if ui.is_pressed(:char('y')) { state.redo() }
-  wants_map = ui.is_pressed(:char('w'), help: "map")
-  if ui.is_pressed(:char('q'), help: "quit") { ui.quit() }
-  ui.key_help()
-  if wants_map { :write_map } else { none }
 }
 
 fn totals_line(state: App) {
@@ -83,6 +104,19 @@ fn cursor_keys(edit state: App) {
   if ui.is_pressed(:home) { state.move_cursor(0, -rows) }
   if ui.is_pressed(:end) { state.move_cursor(0, rows) }
   if ui.is_pressed(:char('f')) { state.select_next_flagged() }
+}
+
+fn Screen.editing_keys(edit self) {
+  if ui.is_pressed(:char('a'), help: "add") { @dialog = :piece(PieceForm.blank()) }
+  if @app.selected() is some(piece) {
+    if ui.is_pressed(:char('e'), help: "edit") or ui.is_pressed(:enter) {
+      @dialog = :piece(PieceForm.of(piece))
+    }
+  }
+
+  if ui.is_pressed(:char('d')) or ui.is_pressed(:delete) { @app.remove_selected() }
+  if ui.is_pressed(:char('z'), help: "undo") { @app.undo() }
+  if ui.is_pressed(:char('y')) { @app.redo() }
 }
 
 fn moving_keys(edit state: App) {

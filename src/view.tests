@@ -10,17 +10,18 @@ const right = "\x1b[C"
 const left = "\x1b[D"
 const page_down = "\x1b[6~"
 const escape = "\x1b"
+const clear = "\x15"
 const end = "\x1b[F"
 
-type Player { state: App, session: ui.Session }
+type Player { screen: Screen, session: ui.Session }
 
 fn Player.new(cart: Cartridge, size: (Int, Int) = (80, 24)) -> Player {
-  Player { state: App.new(cart), session: ui.Session.new(size) }
+  Player { screen: Screen.new(App.new(cart)), session: ui.Session.new(size) }
 }
 
 fn Player.frame(edit self) -> Frame {
-  edit state = @state
-  @session.render((edit provider) => with ui.View = edit provider { _ = show(edit state) })
+  edit screen = @screen
+  @session.render((edit provider) => with ui.View = edit provider { _ = screen.show() })
 }
 
 // Types the keys, and returns the text on the screen.
@@ -34,10 +35,10 @@ fn has_words(screen: Str, words: Str) -> Bool {
   screen.lines().any(line => line.words().list().join(" ").contains(words))
 }
 
-fn Player.cart(self) -> Cartridge { @state.version.cart }
+fn Player.cart(self) -> Cartridge { @screen.app.version.cart }
 
 fn Player.selected(self) -> Text {
-  @state.selected().map(piece => "{piece.name}") else "nothing"
+  @screen.app.selected().map(piece => "{piece.name}") else "nothing"
 }
 
 test "the screen shows the totals, and each bank's bytes and flags" {
@@ -107,7 +108,7 @@ test "a digit sends the selected piece to that bank, and says what that changed"
   screen = player.press("ff1")
   expect screen.contains("Moved drill_art to Bank 1. Switches: 82 → 78. Out of sight: 3 → 2.")
   expect screen.contains("78 switches a frame") and not screen.contains("✗ƒ drill")
-  expect player.selected() == "drill_art" and player.state.lane == :bank(1)
+  expect player.selected() == "drill_art" and player.screen.app.lane == :bank(1)
   expect not player.press(down).contains("Moved")
 }
 
@@ -116,11 +117,11 @@ test "marked pieces move together" {
   screen = player.press("l  l")
   expect screen.contains("● miner_art") and screen.contains("2 marked, 7,300 bytes")
   expect player.press("m").contains("There's no room for that in bank 2.")
-  expect player.cart() == example() and player.state.marked.size == 2
+  expect player.cart() == example() and player.screen.app.marked.size == 2
 
   expect player.press("lm").contains("Moved 2 pieces to Bank 3.")
   expect names_in(player.cart(), :bank(1)) == "miner_move miner_draw drill"
-  expect player.state.marked.is_empty()
+  expect player.screen.app.marked.is_empty()
 }
 
 test "a mark can be taken off" {
@@ -149,7 +150,7 @@ test "changes are undone and redone, and a new one ends the redoing" {
   _ = player.press("ff1+")
   changed = player.cart()
   expect player.press("zz").contains("Undone: Moved drill_art to Bank 1. Switches: 78 → 82.")
-  expect player.cart() == example() and player.state.lane == :bank(2)
+  expect player.cart() == example() and player.screen.app.lane == :bank(2)
   expect player.press("z").contains("There's nothing to undo.")
 
   _ = player.press("yy")
@@ -162,4 +163,44 @@ test "the last 200 changes can be undone" {
   for _ in 0..201 { state.add_bank() }
   for _ in 0..201 { state.undo() }
   expect state.version.cart.banks.size == 3
+}
+
+test "a piece is added to the cursor's lane" {
+  var player = Player.new(Cartridge.new())
+  _ = player.press("latiles\t$400\t256\t{right}")
+  expect player.press("\r").contains("Data, 1,024 bytes, aligned to 256, in bank 1 at $4000-$43FF")
+  expect player.cart().pieces_in(:bank(1)) == [block("tiles", 1024, 256)]
+}
+
+test "a form with a mistake stays open at that field" {
+  var player = Player.new(example())
+  expect player.press("a\r").contains("Give it a name")
+  expect player.press("main\r").contains("Give it a size")
+  expect player.press("16385\r").contains("Give it a size")
+  expect player.press("{clear}9\t3\r").contains("power of two")
+  expect player.press("{clear}\r").contains("There's already a piece named main.")
+  expect not player.press(escape).contains("Add a piece") and player.cart() == example()
+}
+
+test "a new piece that doesn't fit goes on the shelf" {
+  var player = Player.new(example())
+  expect player.press("aboss\r9000\r")
+    .contains("There's no room in Fixed, so boss is on the shelf.")
+  expect player.selected() == "boss"
+}
+
+test "a piece is edited, unless it would no longer fit" {
+  var player = Player.new(example())
+  expect player.press("fe2\t{clear}9000\r").contains("There's no room for that in bank 1.")
+  expect player.press("{clear}50\r").contains("Edited drill2.")
+  expect player.cart().entries["drill2"].piece == routine("drill2", 50)
+  expect has_words(player.press(""), "✗ reads drill_art")
+}
+
+test "a deleted piece comes back with its uses" {
+  var player = Player.new(example())
+  expect player.press("f {up}fd").contains("Deleted drill. Switches: 82 → 76. Out of sight: 3 → 2.")
+  expect player.screen.app.marked.is_empty()
+  _ = player.press("z")
+  expect player.cart() == example()
 }
