@@ -1,5 +1,5 @@
 // The state of the interface, and what the user can do to it. There are no ports here.
-import ./cartridge { Cartridge, Lane }
+import ./cartridge { Cartridge, Lane, Rate, Use }
 import ./piece { Name, Piece }
 import ./sight { Report }
 import ./version { Version }
@@ -109,6 +109,18 @@ pub fn App.revise(edit self, name: Name, piece: Piece) {
 pub fn App.remove_selected(edit self) {
   piece = @selected() else return
   @change("Deleted {piece.name}.", (edit cart) => cart.remove(piece.name))
+}
+
+pub fn App.set_use(edit self, use: Use, rate: Rate) {
+  if @version.cart.uses.get(use) == rate { return }
+  @change("{use.user} uses {use.target}.", (edit cart) => cart.set_use(use, rate)) catch refusal {
+    @report_problem("{refusal}")
+  }
+}
+
+pub fn App.remove_use(edit self, use: Use) {
+  if not @version.cart.uses.has(use) { return }
+  @change("{use.user} no longer uses {use.target}.", (edit cart) => cart.remove_use(use))
 }
 
 pub fn App.add_bank(edit self) {

@@ -7,6 +7,9 @@ import ./piece { Name, Piece }
 // The fixed bank and one switchable bank.
 pub const min_banks = 2
 
+// Far more than any console could manage, and small enough for the totals to be exact.
+pub const max_rate = 0xffff_ffff
+
 // The shelf holds the pieces that have no bank yet.
 pub type Lane = bank(BankNumber) | shelf
 
@@ -16,7 +19,7 @@ pub data Entry { piece: Piece, lane: Lane }
 pub data Use { user: Name, target: Name }
 
 // How many times a use happens in a frame. One that's rarer than that has a rate of 0.
-pub type Rate = Int where 0 <= it < 1 << 32
+pub type Rate = Int where 0 <= it <= max_rate
 
 pub type Refusal =
   | name_taken(Name)

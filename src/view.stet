@@ -6,11 +6,12 @@ import ./lanes_view
 import ./look
 import ./piece_form { PieceForm }
 import ./sight
+import ./uses_form { UsesForm }
 
 // What a key asks of main, which has the files.
 pub type Request = write_map
 
-type Dialog = piece(PieceForm)
+type Dialog = piece(PieceForm) | uses(UsesForm)
 
 pub type Screen { pub app: App, dialog: Dialog? = none }
 
@@ -42,6 +43,7 @@ fn Screen.show_dialog(edit self) {
   edit dialog = @dialog else return
   status = match edit dialog {
     :piece(form) => form.show(edit @app)
+    :uses(form) => form.show(edit @app)
   }
 
   if status is :closed { @dialog = none }
@@ -111,6 +113,14 @@ fn Screen.editing_keys(edit self) {
   if @app.selected() is some(piece) {
     if ui.is_pressed(:char('e'), help: "edit") or ui.is_pressed(:enter) {
       @dialog = :piece(PieceForm.of(piece))
+    }
+
+    if ui.is_pressed(:char('u'), help: "uses") {
+      match piece.kind {
+        :routine => @dialog = :uses(UsesForm.new(piece.name))
+        :data =>
+          @app.report_problem("Select the routine that reads {piece.name}, and then press u.")
+      }
     }
   }
 

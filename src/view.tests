@@ -1,6 +1,6 @@
 // A Session runs the view with no terminal.
 import extra/tui { Frame }
-import ./cartridge { Cartridge, Lane, Rate }
+import ./cartridge { Cartridge, Lane, Rate, Use }
 import ./helpers { block, cartridge_with, example, names_in, routine }
 import ./piece { Name }
 
@@ -202,5 +202,31 @@ test "a deleted piece comes back with its uses" {
   expect player.press("f {up}fd").contains("Deleted drill. Switches: 82 → 76. Out of sight: 3 → 2.")
   expect player.screen.app.marked.is_empty()
   _ = player.press("z")
+  expect player.cart() == example()
+}
+
+test "a routine's uses are listed first, and one is added by part of its name" {
+  var player = Player.new(example())
+  screen = player.press("fu")
+  expect has_words(screen, "▦ drill_art Bank 2 2 a frame")
+  expect player.press("WAV\r").contains("How many times a frame does drill use waves?")
+  expect player.press("-1\r").contains("That has to be a whole number")
+  expect player.press("{clear}0\r").contains("4 reads out of sight")
+  expect player.cart().uses.get(Use { user: "drill", target: "waves" }) == 0
+}
+
+test "a use is changed, or removed by emptying its rate" {
+  var player = Player.new(example())
+  expect player.press("fu{down}\r0\r").contains("100 switches a frame")
+  expect player.press("\r{clear}\r").contains("drill no longer uses drill_art.")
+  expect not player.press(escape).contains("What drill uses")
+  expect player.cart().uses.size == example().uses.size - 1
+}
+
+test "the list of uses changes nothing until a rate is entered" {
+  var player = Player.new(example())
+  expect player.press("u").contains("Select the routine that reads font")
+  expect player.press("funothing\r").contains("No other piece has such a name.")
+  expect player.press("{clear}\r5{escape}").contains("type part of its name")
   expect player.cart() == example()
 }
