@@ -1,0 +1,93 @@
+import ./helpers { Sketch, block, cartridge_with, example, routine }
+
+fn summary(suggestion: Suggestion) -> Text {
+  "{suggestion.names.keys().sorted().map(name => "{name}").join(" ")} to {suggestion.bank}"
+}
+
+fn after_taking(cart: Cartridge, suggestion: Suggestion) -> Cartridge {
+  var moved = copy cart
+  moved.move(suggestion.names, :bank(suggestion.bank))
+  moved
+}
+
+// Takes the best suggestion until there are none.
+fn settled(take cart: Cartridge) -> Cartridge {
+  while suggestions(cart, 1) is [best] { cart = after_taking(cart, best) }
+  cart
+}
+
+test "a routine takes its data along, and the smallest move comes first" {
+  cart = cartridge_with(
+    [
+      (block("full", 16_384), :bank(0)),
+      (routine("think", 16_000), :bank(1)),
+      (routine("draw"), :bank(2)),
+      (block("tiles"), :bank(2)),
+    ],
+    [("think", "draw", 5), ("draw", "tiles", 1)],
+  )
+  expect suggestions(cart, 9).map(summary)
+    == ["draw tiles to 1", "think to 2", "draw think tiles to 3"]
+  expect suggestions(cart, 1)[0].gain == Gain { switches_saved: 10 }
+}
+
+test "data that two full banks read goes to the fixed bank" {
+  cart = cartridge_with(
+    [(routine("a", 16_000), :bank(1)), (routine("b", 16_000), :bank(2)), (block("sine"), :bank(1))],
+    [("a", "sine", 1), ("b", "sine", 0)],
+  )
+  expect suggestions(cart, 9).map(summary) == ["sine to 0", "b to 0"]
+}
+
+test "a move that has the bytes but not the alignment isn't suggested" {
+  cart = cartridge_with(
+    [
+      (routine("main"), :bank(0)),
+      (block("a", 1, 16_384), :bank(0)),
+      (block("b", 1, 16_384), :bank(1)),
+    ],
+    [("main", "b", 1)],
+  )
+  expect suggestions(cart, 9).map(summary) == ["main to 1"]
+}
+
+test "a cartridge that can't be bettered has no suggestions" {
+  expect suggestions(Cartridge.new(), 9).is_empty()
+  cart = cartridge_with(
+    [(routine("a"), :bank(1)), (block("b"), :bank(1))],
+    [("a", "b", 9), ("a", "a", 9)],
+  )
+  expect suggestions(cart, 9).is_empty()
+}
+
+test "following the suggestions mends the example" {
+  cart = settled(example())
+  report = sight.report(cart)
+  expect report.out_of_sight.is_empty() and cart.pieces_in(:shelf).is_empty()
+  expect report.switches < sight.report(example()).switches / 2
+}
+
+test "each suggestion fits, does what it says, and puts no read out of sight" (sketch: Sketch) {
+  cart = sketch.build()
+  before = sight.report(cart)
+  shelved = cart.pieces_in(:shelf).size
+  for suggestion in suggestions(cart, 100) {
+    moved = after_taking(cart, suggestion)
+    after = sight.report(moved)
+    still_shelved = moved.pieces_in(:shelf).size
+
+    expect after.out_of_sight.all(use => before.out_of_sight.has(use))
+    expect suggestion.gain == Gain {
+      reads_mended: before.out_of_sight.size - after.out_of_sight.size,
+      pieces_placed: shelved - still_shelved,
+      switches_saved: before.switches - after.switches,
+    }
+
+    expect suggestion.bytes
+      == moved.banks[suggestion.bank].usage().used - cart.banks[suggestion.bank].usage().used
+
+    // Something always falls, so following suggestions can't go round in circles.
+    expect (after.out_of_sight.size, still_shelved, after.switches)
+      < (before.out_of_sight.size, shelved, before.switches)
+  }
+}
