@@ -58,14 +58,19 @@ pub fn App.toggle_mark(edit self) {
   @move_cursor(0, 1)
 }
 
+pub fn App.mark_only(edit self, names: Set<Name>) {
+  require not names.is_empty()
+
+  @marked = names
+  @select(names.key_at(0))
+}
+
 pub fn App.clear_marks(edit self) { @marked.clear() }
 
 // Sends the marked pieces to a lane, or the selected one if none are marked. The cursor follows.
 pub fn App.send_to(edit self, to: Lane) {
   names = if @marked.is_empty() { Set.of([(@selected() else return).name]) } else { @marked }
-  @move(names.filter(name => @version.cart.entries[name].lane != to), to) catch refusal {
-    @report_problem("{refusal}")
-  }
+  @move_to(names.filter(name => @version.cart.entries[name].lane != to), to)
 }
 
 pub fn App.bring_marked_here(edit self) {
@@ -76,10 +81,13 @@ pub fn App.bring_marked_here(edit self) {
   }
 }
 
-fn App.move(edit self, names: Set<Name>, to: Lane) {
+pub fn App.move_to(edit self, names: Set<Name>, to: Lane) {
   if names.is_empty() { return }
   what = if names.size == 1 { "{names.key_at(0)}" } else { "{names.size} pieces" }
-  @change("Moved {what} to {to.title()}.", (edit cart) => cart.move(names, to))
+  @change("Moved {what} to {to.title()}.", (edit cart) => cart.move(names, to)) catch refusal {
+    return @report_problem("{refusal}")
+  }
+
   @select(names.key_at(0))
   @marked.clear()
 }

@@ -6,12 +6,13 @@ import ./lanes_view
 import ./look
 import ./piece_form { PieceForm }
 import ./sight
+import ./suggestions_dialog { SuggestionsDialog }
 import ./uses_form { UsesForm }
 
 // What a key asks of main, which has the files.
 pub type Request = write_map
 
-type Dialog = piece(PieceForm) | uses(UsesForm)
+type Dialog = piece(PieceForm) | uses(UsesForm) | suggestions(SuggestionsDialog)
 
 pub type Screen { pub app: App, dialog: Dialog? = none }
 
@@ -31,9 +32,13 @@ pub fn Screen.show(edit self) -> Request? {
   cursor_keys(edit @app)
   @editing_keys()
   moving_keys(edit @app)
+  if ui.is_pressed(:char('s'), help: "suggest") {
+    @dialog = :suggestions(SuggestionsDialog.new(@app.version.cart))
+  }
+
   wants_map = ui.is_pressed(:char('w'), help: "map")
   if ui.is_pressed(:char('q'), help: "quit") { ui.quit() }
-  ui.key_help()
+  if @dialog is none { ui.key_help() } else { ui.label("") }
 
   @show_dialog()
   if wants_map { :write_map } else { none }
@@ -44,6 +49,7 @@ fn Screen.show_dialog(edit self) {
   status = match edit dialog {
     :piece(form) => form.show(edit @app)
     :uses(form) => form.show(edit @app)
+    :suggestions(offer) => offer.show(edit @app)
   }
 
   if status is :closed { @dialog = none }

@@ -230,3 +230,23 @@ test "the list of uses changes nothing until a rate is entered" {
   expect player.press("{clear}\r5{escape}").contains("type part of its name")
   expect player.cart() == example()
 }
+
+test "a suggestion is taken, and does what it said" {
+  var player = Player.new(example())
+  screen = player.press("s")
+  expect has_words(screen, "To Bank 3: bat_think, song_cave 5,000 bytes")
+  expect screen.contains("brings 2 reads into sight, saves 24 switches")
+  expect player.press("\r")
+    .contains("Moved 2 pieces to Bank 3. Switches: 82 → 58. Out of sight: 3 → 1.")
+}
+
+test "a suggestion's pieces can be marked, to look at them first" {
+  var player = Player.new(example())
+  expect player.press("s{down} ").contains("● bat_art") and player.cart() == example()
+}
+
+test "it says so if there's nothing to suggest" {
+  var player = Player.new(Cartridge.new())
+  expect player.press("s\r").contains("No move was found")
+  expect not player.press(escape).contains("No move was found")
+}
