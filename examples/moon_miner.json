@@ -1,8 +1,8 @@
 {
   "banks": [
     [
-      {"name": "main", "kind": "routine", "size": 2200},
-      {"name": "vblank", "kind": "routine", "size": 900},
+      {"name": "main", "kind": "routine", "size": 2200, "pinned": true},
+      {"name": "vblank", "kind": "routine", "size": 900, "pinned": true},
       {"name": "unpack", "kind": "routine", "size": 1300},
       {"name": "text_box", "kind": "routine", "size": 2600},
       {"name": "collide", "kind": "routine", "size": 3100},

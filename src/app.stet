@@ -119,6 +119,18 @@ pub fn App.remove_selected(edit self) {
   @change("Deleted {piece.name}.", (edit cart) => cart.remove(piece.name))
 }
 
+pub fn App.toggle_pin(edit self) {
+  name = (@selected() else return).name
+  is_pinned = not @version.cart.entries[name].is_pinned
+  summary = if is_pinned {
+    "Pinned {name}, so no suggestion will move it."
+  } else {
+    "Unpinned {name}."
+  }
+
+  @change(summary, (edit cart) => cart.set_pinned(name, is_pinned))
+}
+
 pub fn App.set_use(edit self, use: Use, rate: Rate) {
   if @version.cart.uses.get(use) == rate { return }
   @change("{use.user} uses {use.target}.", (edit cart) => cart.set_use(use, rate)) catch refusal {

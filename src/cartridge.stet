@@ -13,7 +13,8 @@ pub const max_rate = 0xffff_ffff
 // The shelf holds the pieces that have no bank yet.
 pub type Lane = bank(BankNumber) | shelf
 
-pub data Entry { piece: Piece, lane: Lane }
+// No suggestion moves a pinned piece, though the user still can.
+pub data Entry { piece: Piece, lane: Lane, is_pinned: Bool = false }
 
 // `user` calls `target` if that's a routine, and reads it if it's data.
 pub data Use { user: Name, target: Name }
@@ -111,7 +112,8 @@ pub fn Cartridge.remove(edit self, name: Name) {
   @uses.retain((use, _) => use.user != name and use.target != name)
 }
 
-// Replaces the piece that has this name. It keeps its lane, its turn in that bank and its uses.
+// Replaces the piece that has this name. It keeps its lane, its turn in that bank, its pin and its
+// uses.
 pub fn Cartridge.revise(edit self, name: Name, piece: Piece) {
   require @entries.has(name)
   claim if fails { identical(self, old self) }
@@ -120,6 +122,7 @@ pub fn Cartridge.revise(edit self, name: Name, piece: Piece) {
   var revised = copy self
   revised.remove(name)
   revised.add(piece)
+  revised.set_pinned(piece.name, @entries[name].is_pinned)
   if lane is :bank(number) {
     order = @banks[number].pieces.map(each => renamed(each.name, name, piece.name))
     revised.move(Set.of(order), lane)
@@ -135,6 +138,12 @@ pub fn Cartridge.revise(edit self, name: Name, piece: Piece) {
 
 fn renamed(name: Name, from: Name, to: Name) -> Name {
   if name == from { to } else { name }
+}
+
+pub fn Cartridge.set_pinned(edit self, name: Name, is_pinned: Bool) {
+  require @entries.has(name)
+
+  @entries[name].is_pinned = is_pinned
 }
 
 pub fn Cartridge.set_use(edit self, use: Use, rate: Rate) {

@@ -36,12 +36,15 @@ pub fn Network.of(cart: Cartridge) -> Network {
 }
 
 // Returns each piece by itself, the groups within each lane, and the groups that are spread over
-// lanes. The last leave out the fixed bank, whose pieces would tie everything to everything.
+// lanes. The last leave out the fixed bank, whose pieces would tie everything to everything. A
+// pinned piece is in no cluster.
 pub fn Network.clusters(self) -> List<Cluster> {
   within_lanes = @grow((user, target) => user.lane == target.lane)
   across_lanes =
     @grow((user, target) => user.lane != :bank(fixed_bank) and target.lane != :bank(fixed_bank))
-  @singles() + within_lanes + across_lanes
+  @singles().filter(single => not @entries[single.members[0]].is_pinned)
+    + within_lanes
+    + across_lanes
 }
 
 fn Network.singles(self) -> List<Cluster> {
@@ -55,7 +58,8 @@ fn Network.grow(self, may_join: fn(Entry, Entry) -> Bool) -> List<Cluster> {
   var found = List<Cluster>(), groups = @singles(), sets = UnionFind.new()
   var size_when_found = List.filled(groups.size, 1)
   for edge in @strongest_first {
-    if not may_join(@entries[edge.user], @entries[edge.target]) { continue }
+    (user, target) = (@entries[edge.user], @entries[edge.target])
+    if user.is_pinned or target.is_pinned or not may_join(user, target) { continue }
     (a, b) = (sets.find(edge.user), sets.find(edge.target))
     if a == b or groups[a].bytes + groups[b].bytes > bank_size { continue }
 

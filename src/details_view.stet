@@ -40,6 +40,7 @@ fn description(state: App, piece: Piece) -> Text {
     }
   })
 
+  if state.version.cart.entries[piece.name].is_pinned { parts.push("pinned") }
   parts.join(", ")
 }
 

@@ -11,7 +11,14 @@ data SavedCartridge {
   uses: List<SavedUse> = [],
 }
 
-data SavedPiece { name: Name, kind: Kind, size: PieceSize, alignment: Alignment = 1 }
+data SavedPiece {
+  name: Name,
+  kind: Kind,
+  size: PieceSize,
+  alignment: Alignment = 1,
+  pinned: Bool = false,
+}
+
 data SavedUse { user: Name, target: Name, per_frame: Rate }
 
 SavedCartridge is Json { is_saved = true }
@@ -20,8 +27,8 @@ pub data Invalid { reason: Text }
 
 pub fn encode(cart: Cartridge) -> Text {
   saved = SavedCartridge {
-    banks: cart.banks.map(bank => bank.pieces.map(piece => saved_piece(piece))),
-    shelf: cart.pieces_in(:shelf).map(piece => saved_piece(piece)),
+    banks: cart.banks.map(bank => bank.pieces.map(piece => saved_piece(cart, piece))),
+    shelf: cart.pieces_in(:shelf).map(piece => saved_piece(cart, piece)),
     uses: cart.uses.map((use, per_frame) => SavedUse {
       user: use.user,
       target: use.target,
@@ -32,8 +39,14 @@ pub fn encode(cart: Cartridge) -> Text {
   "{json.pretty(json.encode(saved))}\n"
 }
 
-fn saved_piece(piece: Piece) -> SavedPiece {
-  SavedPiece { name: piece.name, kind: piece.kind, size: piece.size, alignment: piece.alignment }
+fn saved_piece(cart: Cartridge, piece: Piece) -> SavedPiece {
+  SavedPiece {
+    name: piece.name,
+    kind: piece.kind,
+    size: piece.size,
+    alignment: piece.alignment,
+    pinned: cart.entries[piece.name].is_pinned,
+  }
 }
 
 pub fn decode(contents: [u8]) -> Cartridge {
@@ -63,6 +76,7 @@ fn rebuild(saved: SavedCartridge) -> Cartridge {
 fn add_all(edit cart: Cartridge, pieces: [SavedPiece], lane: Lane) {
   for each in pieces {
     cart.add(Piece { name: each.name, kind: each.kind, size: each.size, alignment: each.alignment })
+    cart.set_pinned(each.name, each.pinned)
   }
 
   cart.move(Set.of(pieces.map(each => each.name)), lane)

@@ -36,7 +36,7 @@ pub type Pick = Int where 0 <= it < 8
 pub type LanePick = Int where 0 <= it <= 4
 pub type Chunks = Int where 1 <= it <= 12
 pub type Power = Int where 0 <= it <= 12
-pub data Sketched { kind: Kind, chunks: Chunks, power: Power, lane: LanePick }
+pub data Sketched { kind: Kind, chunks: Chunks, power: Power, lane: LanePick, pin: Pick }
 pub data Sketch { pieces: [Sketched; 8], uses: List<(Pick, Pick, u8)> }
 
 // A piece that doesn't fit stays on the shelf.
@@ -45,6 +45,7 @@ pub fn Sketch.build(self) -> Cartridge {
   for at, each in @pieces {
     name: Name = "p{at}"
     cart.add(Piece { name, kind: each.kind, size: each.chunks * 700, alignment: 1 << each.power })
+    cart.set_pinned(name, each.pin == 7)
     if each.lane < 4 {
       cart.move(Set.of([name]), :bank(each.lane)) catch :no_room(_) {}
     }

@@ -150,10 +150,11 @@ fn draw_piece(edit area: Frame, row: Int, state: App, links: [Link], lane: Lane,
     start.add("{hex(address(number, state.version.cart.banks[number].offsets[at]), 4)} ")
   }
 
+  pin = if state.version.cart.entries[piece.name].is_pinned { " {look.pin}" } else { "" }
   size = " {piece.size}"
   room = max(area.columns - 1 - size.size, 0)
   area.put(1, row, " ".repeat(room) + size, style)
-  area.put(1, row, tui.truncate("{start}{piece.name}", room), style)
+  area.put(1, row, tui.truncate("{start}{piece.name}{pin}", room), style)
   if state.version.flagged.has(piece.name) {
     area.put(0, row, look.flag, look.wrong)
   } else if link is some(found) {

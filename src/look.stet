@@ -13,6 +13,7 @@ pub const wrong = Style { color: :red, bold: true }
 
 pub const flag = "✗"
 pub const mark = "●"
+pub const pin = "⚑"
 
 pub table kind_style(kind: Kind) -> Style {
   :routine => Style { color: :cyan }

@@ -139,6 +139,7 @@ fn moving_keys(edit state: App) {
   if ui.is_pressed(:char(' '), help: "mark") { state.toggle_mark() }
   if ui.is_pressed(:escape) { state.clear_marks() }
   if ui.is_pressed(:char('m'), help: "move") { state.bring_marked_here() }
+  if ui.is_pressed(:char('p')) { state.toggle_pin() }
   if ui.is_pressed(:char('x')) { state.send_to(:shelf) }
   for number, digit in "0123456789".char_list() {
     if ui.is_pressed(:char(digit)) { state.send_to(:bank(number)) }

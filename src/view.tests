@@ -250,3 +250,14 @@ test "it says so if there's nothing to suggest" {
   expect player.press("s\r").contains("No move was found")
   expect not player.press(escape).contains("No move was found")
 }
+
+test "a pinned piece isn't suggested, even after it's renamed" {
+  placed = [(routine("main"), Lane.bank(0)), (routine("draw"), Lane.bank(1))]
+  var player = Player.new(cartridge_with(placed, [("main", "draw", 1)]))
+  expect player.press("s").contains("To Bank 1: main")
+  expect player.press("{escape}pe2\r").contains("main2 ⚑")
+
+  screen = player.press("s")
+  expect screen.contains("To Fixed: draw") and not screen.contains("To Bank 1")
+  expect player.press("{escape}p").contains("Unpinned main2.")
+}
