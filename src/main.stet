@@ -24,6 +24,9 @@ Options is cli.Cli { file as "FILE", map as "--map MAP" }
 const time_to_stop = 5s
 const save_delay = 250ms
 
+// Without the mouse, the terminal lets the user select and copy an address.
+const screen_options = ui.Options { uses_mouse: false }
+
 type Failure { message: Text }
 type State { screen: Screen, file: CartridgeFile }
 
@@ -54,7 +57,7 @@ fn run(path: Path, map_path: Path) -> ui.Ending {
 
   var state = State { screen: Screen.new(App.new(cart)), file }
   (ending, received) = terminal.full_screen(time_to_stop, display => with ScreenIo = display.io() {
-    ui.run(edit state, (edit draft, edit provider) => with ui.View = edit provider {
+    ui.run(edit state, screen_options, (edit draft, edit provider) => with ui.View = edit provider {
       if draft.screen.show() is some(:write_map) { write_map(map_path, edit draft.screen.app) }
       autosave(path, edit draft)
     })

@@ -2,6 +2,7 @@
 import extra/term_ui as ui
 import ./app { App }
 import ./details_view
+import ./help_dialog
 import ./lanes_view
 import ./look
 import ./piece_form { PieceForm }
@@ -12,7 +13,7 @@ import ./uses_form { UsesForm }
 // What a key asks of main, which has the files.
 pub type Request = write_map
 
-type Dialog = piece(PieceForm) | uses(UsesForm) | suggestions(SuggestionsDialog)
+type Dialog = piece(PieceForm) | uses(UsesForm) | suggestions(SuggestionsDialog) | help
 
 pub type Screen { pub app: App, dialog: Dialog? = none }
 
@@ -29,6 +30,7 @@ pub fn Screen.show(edit self) -> Request? {
     false
   })
 
+  if ui.is_pressed(:char('?'), help: "help") { @dialog = :help }
   cursor_keys(edit @app)
   @editing_keys()
   moving_keys(edit @app)
@@ -50,6 +52,7 @@ fn Screen.show_dialog(edit self) {
     :piece(form) => form.show(edit @app)
     :uses(form) => form.show(edit @app)
     :suggestions(offer) => offer.show(edit @app)
+    :help => help_dialog.show()
   }
 
   if status is :closed { @dialog = none }
@@ -131,7 +134,7 @@ fn Screen.editing_keys(edit self) {
   }
 
   if ui.is_pressed(:char('d')) or ui.is_pressed(:delete) { @app.remove_selected() }
-  if ui.is_pressed(:char('z'), help: "undo") { @app.undo() }
+  if ui.is_pressed(:char('z')) { @app.undo() }
   if ui.is_pressed(:char('y')) { @app.redo() }
 }
 

@@ -1,6 +1,7 @@
 // A Session runs the view with no terminal.
 import extra/tui { Frame }
 import ./cartridge { Cartridge, Lane, Rate, Use }
+import ./file_format
 import ./helpers { block, cartridge_with, example, names_in, routine }
 import ./piece { Name }
 
@@ -79,6 +80,7 @@ test "a wide screen has room for addresses" {
 test "a screen of any size can be drawn" (columns: u8, rows: u8, steps: u8) {
   var player = Player.new(example(), (Int(columns), Int(rows)))
   _ = player.press("lj".repeat(Int(steps) % 6))
+  for dialog in ["a", "s", "?", "fu"] { _ = player.press(dialog) + player.press(escape) }
 }
 
 test "f goes round the flagged pieces, and the panel says what each can't see" {
@@ -260,4 +262,56 @@ test "a pinned piece isn't suggested, even after it's renamed" {
   screen = player.press("s")
   expect screen.contains("To Fixed: draw") and not screen.contains("To Bank 1")
   expect player.press("{escape}p").contains("Unpinned main2.")
+}
+
+test "the help fits on the screen, as does the line of common keys" {
+  var player = Player.new(example())
+  expect player.press("").contains("q quit")
+  screen = player.press("?")
+  expect screen.contains("write the address map") and screen.contains("⚑ pinned")
+  expect not player.press("q").contains("Keys and signs") and not player.session.has_quit()
+}
+
+// Single keys, and runs of them that get through a form.
+table Keys      | typed: Str {
+  next_lane     | "l"
+  previous_lane | "h"
+  next_piece    | "j"
+  next_flag     | "f"
+  mark          | " "
+  move          | "m"
+  to_fixed      | "0"
+  to_bank_2     | "2"
+  to_bank_4     | "4"
+  shelve        | "x"
+  pin           | "p"
+  add_bank      | "+"
+  remove_bank   | "-"
+  add           | "anew\t900\t512\r\x1b"
+  rename        | "e_\r\x1b"
+  grow          | "e\t0\r\x1b"
+  change_kind   | "e\t\t\t\x1b[C\r\x1b"
+  add_use       | "uart\r3\r\x1b"
+  delete        | "d"
+  suggest       | "s"
+  enter         | "\r"
+  escape        | "\x1b"
+  undo          | "z"
+  redo          | "y"
+}
+
+test "whatever is typed, the cursor is on a piece, and the work can be saved and undone" (
+  steps: List<Keys>,
+) {
+  var player = Player.new(example())
+  for step in steps.first_items(60) {
+    _ = player.press(step.typed)
+    state = player.screen.app
+    expect state.selected() is not none or state.version.pieces_in(state.lane).is_empty()
+    expect state.marked.all(name => state.version.cart.entries.has(name))
+  }
+
+  expect file_format.decode(file_format.encode(player.cart())) == player.cart()
+  for _ in 0..200 { player.screen.app.undo() }
+  expect player.cart() == example()
 }
