@@ -1,0 +1,112 @@
+#!/usr/bin/env python3
+"""Runs the built program, $PROGRAM, on the largest cartridges, and checks the maps that it writes."""
+import fcntl
+import json
+import os
+import pty
+import random
+import select
+import struct
+import subprocess
+import termios
+import time
+
+BANK_SIZE = 16384
+
+
+def piece(name, kind, size, alignment=1):
+    return {"name": name, "kind": kind, "size": size, "alignment": alignment}
+
+
+def every_bank():
+    """All 256 banks, nearly full, with 16,384 pieces and about 50,000 uses."""
+    rng = random.Random(1)
+    banks = [
+        [
+            piece(f"p{bank}_{at}", ["routine", "data"][at % 2], rng.randint(150, 240), 1 << at % 5)
+            for at in range(64)
+        ]
+        for bank in range(256)
+    ]
+    uses = {}
+    for bank, pieces in enumerate(banks):
+        for routine in pieces[::2]:
+            for _ in range(6):
+                target = rng.choice(banks[bank if rng.random() < 0.8 else rng.randrange(256)])
+                uses[routine["name"], target["name"]] = rng.randrange(100)
+    return banks, uses
+
+
+def one_byte_pieces():
+    """A bank of 16,384 one-byte pieces in one chain of calls, of which half are aligned."""
+    chain = [piece(f"p{at}", "routine", 1, 1 + at % 2) for at in range(BANK_SIZE)]
+    uses = {(f"p{at}", f"p{at + 1}"): 1 for at in range(BANK_SIZE - 1)}
+    uses["main", "p0"] = 5  # So moving the start of the chain to the fixed bank helps.
+    return [[piece("main", "routine", 1)], chain, []], uses
+
+
+def play(steps):
+    """Types each step's keys, and waits for its text to be drawn."""
+    keyboard, terminal = pty.openpty()
+    fcntl.ioctl(terminal, termios.TIOCSWINSZ, struct.pack("4H", 40, 160, 0, 0))
+    command = [os.environ["PROGRAM"], "game.json", "--map", "game.map"]
+    program = subprocess.Popen(command, stdin=terminal, stdout=terminal)
+    os.close(terminal)
+    try:
+        for keys, expected in steps:
+            start, drawn = time.monotonic(), b""
+            os.write(keyboard, keys.encode())
+            while expected.encode() not in drawn:
+                assert select.select([keyboard], [], [], 60)[0], f"{keys!r} didn't show {expected}"
+                drawn += os.read(keyboard, 65536)
+            print(f"{keys!r}: {time.monotonic() - start:.2f} s")
+        assert program.wait(60) == 0
+    finally:
+        program.kill()
+
+
+def check_map(pieces, uses):
+    """Works out from the map's addresses what its other lines should say."""
+    with open("game.map") as file:
+        lines = file.read().splitlines()
+
+    bank_of, reached = {}, 0
+    for line in lines:
+        if line and not line.startswith(";"):
+            place, _, image, _, _, _, name = line.split()
+            bank, start, size = int(place[:2], 16), int(image, 16), pieces[name]["size"]
+            assert name not in bank_of and start % pieces[name]["alignment"] == 0, line
+            assert max(reached, bank * BANK_SIZE) <= start <= (bank + 1) * BANK_SIZE - size, line
+            bank_of[name], reached = bank, start + size
+    assert bank_of.keys() == pieces.keys()
+
+    far = [(user, target) for user, target in uses if bank_of[target] not in (0, bank_of[user])]
+    assert lines[1] == f"; {2 * sum(uses[use] for use in far)} bank switches a frame", lines[1]
+    flagged = {(line.split()[4], line.split()[8]) for line in lines if "OUT OF SIGHT" in line}
+    assert flagged == {
+        (user, target) for user, target in far if bank_of[user] and pieces[target]["kind"] == "data"
+    }
+
+    with open("game.json") as file:
+        saved = json.load(file)["banks"]
+    assert bank_of == {each["name"]: bank for bank, held in enumerate(saved) for each in held}
+
+
+for banks, uses in [every_bank(), one_byte_pieces()]:
+    listed = [{"user": u, "target": t, "per_frame": rate} for (u, t), rate in uses.items()]
+    with open("game.json", "w") as file:
+        json.dump({"banks": banks, "uses": listed}, file)
+
+    play([
+        ("", "a frame"),
+        ("l", "in bank 1"),
+        ("e_\r", "Edited"),
+        ("z", "Undone"),
+        ("x", "Moved"),
+        ("z", "Undone"),
+        ("s", "Suggested moves"),
+        ("\r", "Moved"),
+        ("w", "Wrote the address map"),
+        ("q", "\x1b[?1049l"),  # It leaves the full screen.
+    ])
+    check_map({each["name"]: each for held in banks for each in held}, uses)
