@@ -4,8 +4,10 @@ import ./piece { Name, Piece }
 import ./sight { Report }
 import ./version { Version }
 
-// Each step holds a whole cartridge, so there have to be only so many.
+// Each step holds a whole cartridge, so a very large one gets fewer. This many pieces and uses take
+// about 300 MB.
 const max_undo_steps = 200
+const max_undo_items = 2_000_000
 
 // `version` is the other side of a change: what came before it in `past`, or after it in `future`.
 type Step { version: Frozen<Version>, summary: Text }
@@ -164,10 +166,19 @@ fn App.change<E>(edit self, summary: Str, apply: fn(edit Cartridge) fails E) {
 
   var cart = copy @version.cart
   apply(edit cart)
-  if @past.size == max_undo_steps { @past.remove_range(0, 1) }
   @past.push(Step { version: @version, summary })
+  @past.remove_range(0, max(@past.size - undo_steps(cart.entries.size + cart.uses.size), 0))
   @future.clear()
   @show(Frozen.of(Version.new(cart)), summary)
+}
+
+fn undo_steps(items: Int) -> Int { (max_undo_items / max(items, 1)).clamp(1, max_undo_steps) }
+
+test undo_steps {
+  0         => 200
+  10_000    => 200
+  65_000    => 30
+  3_000_000 => 1
 }
 
 pub fn App.undo(edit self) {
