@@ -50,31 +50,40 @@ fn write_map(map_path: Path, edit state: App) {
   state.report_map_written(map_path.display())
 }
 
+// Takes over the terminal, runs the view until it ends, and then puts the terminal back.
+fn run_on_screen(path: Path, map_path: Path, edit state: State) -> ui.Ending {
+  (ending, received) = terminal.full_screen(time_to_stop, display => with ScreenIo = display.io() {
+    ui.run(edit state, screen_options, (edit draft, edit provider) => with ui.View = edit provider {
+      if draft.screen.show() is some(:write_map) { write_map(map_path, edit draft.screen.app) }
+      autosave(path, edit draft)
+    })
+  })
+
+  // If a signal stopped the program, it exits by that signal once main has returned.
+  if received is some(signal) { Signals.exit_with_signal(signal) }
+  ending
+}
+
+fn save_or_print(path: Path, edit state: State) {
+  if not state.screen.app.has_unsaved_changes { return }
+  save(path, edit state) catch e {
+    Console.print(file_format.encode(state.screen.app.version.cart))
+    fail Failure { message: "can't save the cartridge, so it's printed above: {e.message}" }
+  }
+}
+
 fn run(path: Path, map_path: Path) -> ui.Ending {
   (cart, file) = storage.open(path) catch e {
     fail Failure { message: "can't open the file: {e.message}" }
   }
 
   var state = State { screen: Screen.new(App.new(cart)), file }
-  (ending, received) = terminal.full_screen(time_to_stop, display => with ScreenIo = display.io() {
-    ui.run(edit state, screen_options, (edit draft, edit provider) => with ui.View = edit provider {
-      if draft.screen.show() is some(:write_map) { write_map(map_path, edit draft.screen.app) }
-      autosave(path, edit draft)
-    })
-  }) catch e {
+  ending = run_on_screen(path, map_path, edit state) catch e {
+    save_or_print(path, edit state)
     fail Failure { message: "can't use the terminal: {e}" }
   }
 
-  // If a signal stopped the program, it exits by that signal once main has returned.
-  if received is some(signal) { Signals.exit_with_signal(signal) }
-
-  if state.screen.app.has_unsaved_changes {
-    save(path, edit state) catch e {
-      Console.print(file_format.encode(state.screen.app.version.cart))
-      fail Failure { message: "can't save the cartridge, so it's printed above: {e.message}" }
-    }
-  }
-
+  save_or_print(path, edit state)
   ending
 }
 
