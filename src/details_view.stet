@@ -59,7 +59,11 @@ fn link_row(piece: Piece, link: Link) {
       style: look.reach_style(link.reach),
       width: :fixed(11),
     )
-    ui.label(link.other.piece.name, style: look.kind_style(link.other.piece.kind), width: :fill)
+    ui.label(
+      link.other.piece.name,
+      style: look.kind_style(link.other.piece.kind),
+      width: :percent(24),
+    )
     ui.label(link.other.lane.title(), width: :fixed(8))
     ui.label(look.rate_text(link.rate), align: :right, width: :fixed(16))
     ui.label(" {verdict(link)}", style: look.reach_style(link.reach), width: :fill)
