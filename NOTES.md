@@ -10,6 +10,8 @@ The spec leaves these open. Each says what the program does today.
   there and one back. A game that leaves a bank switched in between uses will need fewer.
 - **Does a read that's out of sight cost switches?** Yes, so that breaking a layout can't make it
   look faster.
+- **Who chooses addresses?** The program does, and the user only chooses banks. There's no way to
+  tie a piece to an address, such as a reset vector.
 
 ## Rules that must always hold
 1. My pieces never overlap, break their alignment or run past a bank's end.
@@ -20,3 +22,27 @@ The spec leaves these open. Each says what the program does today.
 5. The switches that I'm shown are those of the layout that I'm looking at.
 6. A suggestion fits, does what it promises, and never puts data out of a routine's sight.
 7. My work is never silently lost, and it has the same addresses when I open it again.
+
+## Other rules
+- A routine in the fixed bank may read any bank, at the cost of switches. Calls are never flagged.
+- Only routines use other pieces, so a routine that has uses can't be changed to data.
+- A name is made of ASCII letters, digits, `_` and `.`, and no two pieces have the same one.
+- A size is from 1 to 16,384 bytes, and an alignment is a power of two up to that.
+- A rate is a whole number up to 4,294,967,295. A rate of 0 means less than once a frame.
+- Numbers can be typed in hex, after `$` or `0x`.
+- Padding is the gaps between pieces, and free bytes are those after the last one.
+- A bank's pieces change order only if that ends the bank sooner. The packer is a heuristic, so it
+  may refuse a move that some other order would fit.
+- The shelf holds pieces that have no bank. Their uses aren't counted or flagged until they get one.
+- A new piece that doesn't fit in the cursor's bank goes on the shelf. An edit that doesn't fit is
+  refused.
+- Only the last bank can be removed, and only if it's empty. There are always at least two.
+- Suggestions put mended reads first, then pieces taken off the shelf, then switches saved. They look
+  one move ahead, so they can miss a better layout that needs room to be made first.
+- Undo goes back 200 changes in one run, or fewer if there are over 10,000 pieces and uses.
+- A change is saved within a quarter of a second, and at the end of the run.
+- A file that isn't a valid cartridge, or that has an overfull bank, isn't opened or changed.
+- A file that something else has changed since it was read isn't overwritten. While a save fails,
+  the screen says so. If it still fails at the end, the cartridge is printed and the exit code is 1.
+- The map is written even if reads are flagged or pieces are on the shelf, and lists those at its
+  top. It replaces only an earlier map or an empty file.
