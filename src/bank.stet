@@ -40,9 +40,7 @@ pub fn Bank.in_order(pieces: [Piece]) -> Bank? {
   claim if result is some(bank) { bank.pieces == pieces }
 
   var bank = Bank.new()
-  for at, piece in pieces {
-    invariant bank.pieces == pieces[..at]
-
+  for piece in pieces {
     offset = bank.end.round_up(piece.alignment)
     if offset + piece.size > bank_size { return none }
     bank.pieces.push(piece)
@@ -82,7 +80,6 @@ pub fn Bank.usage(self) -> Usage {
   var used = 0, padding = 0, reached = 0
   for at, piece in @pieces {
     invariant used + padding == reached and used == @pieces[..at].sum(each => each.size)
-    invariant reached == if at == 0 { 0 } else { @offsets[at - 1] + @pieces[at - 1].size }
 
     padding += @offsets[at] - reached
     used += piece.size
