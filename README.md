@@ -54,11 +54,11 @@ The file is JSON, like the example, so a build script can write it.
 ## What's proved
 - In every bank's layout, no two pieces overlap, each is aligned, and none runs past the end.
 - Used bytes, padding and free bytes add up to 16,384, and the used bytes are the pieces' sizes.
-- A read is flagged exactly when a switchable routine makes it from another switchable bank.
+- A switchable routine that reads data in another switchable bank is flagged, and no other use is.
 - The switch count is two for each use of a piece in a switchable bank from outside that bank.
   The count and the flags that are kept for the screen are those of the cartridge kept with them.
-- Each piece is laid out once, in its own bank. A move loses no piece, changes nothing but the lanes
-  of the pieces that were asked for, and changes nothing at all if it's refused.
+- Each piece is laid out once, in its own bank. A move loses or alters no piece and no use, and
+  only the pieces that were asked for change banks. A move that's refused changes nothing.
 
 These don't rule out a panic. If a key caused one, the screen would say so and take that key back.
 

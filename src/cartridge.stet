@@ -161,6 +161,8 @@ pub fn Cartridge.move(edit self, names: Set<Name>, to: Lane) {
   require names.all(name => @entries.has(name))
   claim if fails { identical(self, old self) }
 
+  claim identical(@uses, old @uses)
+
   // No piece is lost, added or changed, and only these pieces change lanes.
   claim every name: Name { @entries.has(name) == (old @entries).has(name) }
   claim every name, was in old @entries {
