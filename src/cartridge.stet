@@ -91,6 +91,11 @@ pub fn Cartridge.new() -> Cartridge {
 
 // Lists a bank's pieces by address, and the shelf's by name.
 pub fn Cartridge.pieces_in(self, lane: Lane) -> List<Piece> {
+  claim every piece: Piece {
+    result.has(piece)
+      == (@entries.get(piece.name) is some(entry) and entry.piece == piece and entry.lane == lane)
+  }
+
   match lane {
     :bank(number) => @banks[number].pieces
     :shelf => @entries

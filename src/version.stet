@@ -13,9 +13,16 @@ pub type Version {
 }
   // The switches and flags that are shown are never those of an earlier layout.
   claim @report == sight.report(@cart)
+  // Both ends of a read that's out of sight are flagged, and no other piece is.
   claim every use in @report.out_of_sight { @flagged.has(use.user) and @flagged.has(use.target) }
+  claim every name in @flagged {
+    any use in @report.out_of_sight { name == use.user or name == use.target }
+  }
+  claim @shelf == @cart.pieces_in(:shelf)
 
 pub fn Version.new(take cart: Cartridge) -> Version {
+  claim identical(result.cart, old cart)
+
   report = sight.report(cart)
   var flagged = Set<Name>()
   for use in report.out_of_sight {
