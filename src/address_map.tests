@@ -1,3 +1,4 @@
+import ./drawn
 import ./helpers { Sketch, block, cartridge_with, routine }
 import ./piece { Name }
 
@@ -37,8 +38,11 @@ test "the map has every address, and warns of what's still wrong" {
 
 fn from_hex(digits: Str) -> Int { digits.parse_digits(16) else panic("{digits} isn't hex") }
 
-test "a linker that follows the map places each piece once, on bytes of its own" (sketch: Sketch) {
-  cart = sketch.build()
+test "a linker that follows the map places each piece once, on bytes of its own" (
+  sketch: Sketch,
+  seed: u64,
+) {
+  cart = each(sketch.build(), drawn.from_seed(seed))
   var placed = Set<Text>(), reached = 0
   for line in render(cart).lines() {
     if line.is_empty() or line.starts_with(";") { continue }

@@ -1,3 +1,5 @@
+import ./address_map
+import ./drawn
 import ./helpers { Pick, Sketch, names_in }
 
 fn why_invalid(contents: Str) -> Text {
@@ -15,6 +17,13 @@ test "a cartridge reads back with the same addresses" (sketch: Sketch, removed: 
   var cart = sketch.build()
   cart.remove("p{removed}")
   expect decode(encode(cart)) == cart
+}
+
+test "a cartridge of any shape reads back with the same addresses and the same map" (seed: u64) {
+  cart = drawn.from_seed(seed)
+  reopened = decode(encode(cart))
+  expect reopened == cart
+  expect address_map.render(reopened) == address_map.render(cart)
 }
 
 test "a short file written by hand is laid out" {

@@ -1,3 +1,4 @@
+import ./drawn
 import ./helpers { Sketch, block, cartridge_with, example, routine }
 
 fn summary(suggestion: Suggestion) -> Text {
@@ -67,8 +68,11 @@ test "following the suggestions mends the example" {
   expect sight.report(example()).switches == 82 and report.switches == 42
 }
 
-test "each suggestion fits, does what it says, and puts no read out of sight" (sketch: Sketch) {
-  cart = sketch.build()
+test "each suggestion fits, does what it says, and puts no read out of sight" (
+  sketch: Sketch,
+  seed: u64,
+) {
+  cart = each(sketch.build(), drawn.from_seed(seed))
   before = sight.report(cart)
   shelved = cart.pieces_in(:shelf).size
   for suggestion in suggestions(cart, 100) {
