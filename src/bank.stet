@@ -2,7 +2,7 @@
 // for every layout that the program shows or saves.
 import ./console { BankNumber, Offset, address, bank_size, image_offset }
 import ./packing
-import ./piece { Name, Piece }
+import ./piece { Alignment, Name, Piece }
 
 // `end` is just past the last piece.
 pub type Bank {
@@ -24,6 +24,23 @@ pub type Bank {
     } else {
       @offsets[@pieces.size - 1] + @pieces[@pieces.size - 1].size
     }
+  // The order alone decides the offsets, so a file needn't hold them.
+  claim every at, piece in @pieces { @offsets[at] + piece.size == end_in_order(@pieces[..at + 1]) }
+  claim @end == end_in_order(@pieces)
+
+// Where these pieces end, if each starts at the first aligned offset after the one before it.
+pub spec fn end_in_order(pieces: [Piece]) -> Int {
+  claim result >= 0
+
+  last = pieces.last() else return 0
+  next_aligned(end_in_order(pieces[..pieces.size - 1]), last.alignment) + last.size
+}
+
+pub spec fn next_aligned(offset: Int, alignment: Alignment) -> Int {
+  claim offset <= result < offset + alignment and result % alignment == 0
+
+  offset.ceil_div(alignment) * alignment
+}
 
 // Padding is the gaps between pieces, and the free bytes are those after the last one.
 pub data Usage { used: Size, padding: Size, free: Size }
@@ -38,10 +55,16 @@ pub fn Bank.new() -> Bank {
 // fit that way.
 pub fn Bank.in_order(pieces: [Piece]) -> Bank? {
   claim if result is some(bank) { bank.pieces == pieces }
+  claim (result is not none) == (end_in_order(pieces) <= bank_size)
 
   var bank = Bank.new()
-  for piece in pieces {
+  for at, piece in pieces {
+    invariant bank.pieces == pieces[..at] and bank.end == end_in_order(pieces[..at])
+
     offset = bank.end.round_up(piece.alignment)
+    prove offset == next_aligned(bank.end, piece.alignment)
+    prove offset + piece.size == end_in_order(pieces[..at + 1])
+    proof first_pieces_end_sooner(pieces, at + 1)
     if offset + piece.size > bank_size { return none }
     bank.pieces.push(piece)
     bank.offsets.push(offset)
@@ -55,6 +78,9 @@ pub fn Bank.in_order(pieces: [Piece]) -> Bank? {
 // addresses don't change for nothing. Returns none if neither fits.
 pub fn Bank.packed(pieces: [Piece]) -> Bank? {
   claim if result is some(bank) { is_permutation(bank.pieces, pieces) }
+  claim if end_in_order(pieces) <= bank_size {
+    result is some(bank) and bank.end <= end_in_order(pieces)
+  }
 
   given = Bank.in_order(pieces)
   tight = Bank.in_order(packing.tight_order(pieces)) else return given
@@ -67,12 +93,18 @@ pub fn Bank.without(self, names: Set<Name>) -> Bank {
     result.pieces.count_of(piece) == if names.has(piece.name) { 0 } else { @pieces.count_of(piece) }
   }
 
+  claim if @pieces.all(piece => not names.has(piece.name)) { result == self }
+
   staying = @pieces.filter(piece => not names.has(piece.name))
   if staying.size == @pieces.size { return self }
+
+  // So the panic can't happen.
+  prove end_in_order(staying) <= bank_size by { fewer_pieces_end_sooner(@pieces, names) }
   Bank.packed(staying) else panic("pieces that fitted still fit in that order when others leave")
 }
 
 pub fn Bank.usage(self) -> Usage {
+  claim never panics
   claim result.used + result.padding + result.free == bank_size
   claim result.used == @pieces.sum(piece => piece.size)
   claim result.free == bank_size - @end
@@ -80,6 +112,8 @@ pub fn Bank.usage(self) -> Usage {
   var used = 0, padding = 0, reached = 0
   for at, piece in @pieces {
     invariant used + padding == reached and used == @pieces[..at].sum(each => each.size)
+    invariant used >= 0 and padding >= 0
+    invariant reached == if at == 0 { 0 } else { @offsets[at - 1] + @pieces[at - 1].size }
 
     padding += @offsets[at] - reached
     used += piece.size
@@ -95,4 +129,46 @@ pub proof fn addresses_are_aligned(bank: Bank, number: BankNumber, at: Size) {
   require at < bank.pieces.size
   claim address(number, bank.offsets[at]) % bank.pieces[at].alignment == 0
   claim image_offset(number, bank.offsets[at]) % bank.pieces[at].alignment == 0
+}
+
+// Pieces fit after a bank's own if its free bytes would hold them with the most padding that each
+// could need. So `end_in_order` can't be wrong in a way that refuses everything.
+pub proof fn free_bytes_are_enough(bank: Bank, added: [Piece]) {
+  claim if added.sum(piece => piece.size + piece.alignment - 1) <= bank.usage().free {
+    end_in_order(bank.pieces + added) <= bank_size
+  }
+
+  padding_is_less_than_alignment(bank.pieces, added)
+}
+
+proof fn first_pieces_end_sooner(pieces: [Piece], count: Int) {
+  require 0 <= count <= pieces.size
+  claim end_in_order(pieces[..count]) <= end_in_order(pieces)
+
+  if count < pieces.size { first_pieces_end_sooner(pieces[..pieces.size - 1], count) }
+}
+
+proof fn aligning_keeps_order(low: Int, high: Int, alignment: Alignment) {
+  require low <= high
+  claim next_aligned(low, alignment) <= next_aligned(high, alignment)
+}
+
+proof fn fewer_pieces_end_sooner(pieces: [Piece], leaving: Set<Name>) {
+  claim end_in_order(pieces.filter(piece => not leaving.has(piece.name))) <= end_in_order(pieces)
+
+  if pieces.last() is some(last) {
+    earlier = pieces[..pieces.size - 1]
+    staying = earlier.filter(piece => not leaving.has(piece.name))
+    fewer_pieces_end_sooner(earlier, leaving)
+    aligning_keeps_order(end_in_order(staying), end_in_order(earlier), last.alignment)
+  }
+}
+
+proof fn padding_is_less_than_alignment(first: [Piece], added: [Piece]) {
+  claim end_in_order(first + added)
+    <= end_in_order(first) + added.sum(piece => piece.size + piece.alignment - 1)
+
+  if added.size > 0 {
+    padding_is_less_than_alignment(first, added[..added.size - 1])
+  }
 }

@@ -1,7 +1,7 @@
 // The hobbyist's pieces, which bank each is in, and how they use each other. This module knows
 // nothing about the screen or files.
-import ./bank { Bank }
-import ./console { BankNumber, fixed_bank, max_banks }
+import ./bank { Bank, end_in_order }
+import ./console { BankNumber, bank_size, fixed_bank, max_banks }
 import ./piece { Name, Piece }
 
 // The fixed bank and one switchable bank.
@@ -166,7 +166,7 @@ pub fn Cartridge.move(edit self, names: Set<Name>, to: Lane) {
   require names.all(name => @entries.has(name))
   claim if fails { identical(self, old self) }
 
-  claim identical(@uses, old @uses)
+  claim identical(@uses, old @uses) and @banks.size == (old @banks).size
 
   // No piece is lost, added or changed, and only these pieces change lanes.
   claim every name: Name { @entries.has(name) == (old @entries).has(name) }
@@ -174,9 +174,21 @@ pub fn Cartridge.move(edit self, names: Set<Name>, to: Lane) {
     @entries[name] == if succeeds and names.has(name) { Entry { ..was, lane: to } } else { was }
   }
 
+  // The shelf takes anything, and a bank takes new pieces that fit after its own.
+  claim if to is :shelf { succeeds }
+  claim if to is :bank(number) and (old self).has_room_after(number, names) { succeeds }
+
+  // No address changes in a bank that the move has nothing to do with.
+  claim every number, was in old @banks {
+    if to != :bank(number) and was.pieces.all(piece => not names.has(piece.name)) {
+      @banks[number] == was
+    }
+  }
+
   var banks = @banks_without(names)
   if to is :bank(number) {
     if number >= banks.size { fail Refusal.no_such_bank(number) }
+    prove if @has_room_after(number, names) { banks[number] == @banks[number] }
     pieces = banks[number].pieces + @pieces_named(names)
     banks[number] = Bank.packed(pieces) else fail Refusal.no_room(number)
   }
@@ -192,8 +204,16 @@ pub fn Cartridge.move(edit self, names: Set<Name>, to: Lane) {
   }
 }
 
+spec fn Cartridge.has_room_after(self, number: BankNumber, names: Set<Name>) -> Bool {
+  number < @banks.size
+    and names.all(name => @entries.has(name) and @entries[name].lane != :bank(number))
+    and end_in_order(@banks[number].pieces + names.keys().map(name => @entries[name].piece))
+      <= bank_size
+}
+
 fn Cartridge.pieces_named(self, names: Set<Name>) -> List<Piece> {
   require names.all(name => @entries.has(name))
+  claim result == names.keys().map(name => @entries[name].piece)
   claim every piece: Piece {
     result.count_of(piece)
       == if names.has(piece.name) and @entries[piece.name].piece == piece { 1 } else { 0 }
@@ -225,6 +245,10 @@ fn Cartridge.banks_without(self, names: Set<Name>) -> List<Bank> {
       layout.pieces.count_of(piece)
         == if names.has(piece.name) { 0 } else { @banks[number].pieces.count_of(piece) }
     }
+  }
+
+  claim every number, was in @banks {
+    if was.pieces.all(piece => not names.has(piece.name)) { result[number] == was }
   }
 
   @banks.map(layout => layout.without(names))
