@@ -106,12 +106,39 @@ pub fn Cartridge.pieces_in(self, lane: Lane) -> List<Piece> {
 
 // A new piece starts on the shelf.
 pub fn Cartridge.add(edit self, piece: Piece) {
+  claim fails == (old @entries).has(piece.name)
+  claim if fails { identical(self, old self) }
+  claim if succeeds { @entries.get(piece.name) == Entry { piece, lane: :shelf } }
+  claim every other: Name {
+    other == piece.name or @entries.get(other) == (old @entries).get(other)
+  }
+
+  claim @banks == old @banks and identical(@uses, old @uses)
+
   if @entries.has(piece.name) { fail Refusal.name_taken(piece.name) }
   @entries[piece.name] = Entry { piece, lane: :shelf }
 }
 
 // Removes the piece's uses too, and others' uses of it.
 pub fn Cartridge.remove(edit self, name: Name) {
+  claim not @entries.has(name)
+  claim every other: Name {
+    other == name or @entries.get(other) == (old @entries).get(other)
+  }
+
+  claim every use: Use {
+    if use.user == name or use.target == name {
+      not @uses.has(use)
+    } else {
+      @uses.get(use) == (old @uses).get(use)
+    }
+  }
+
+  claim @banks.size == (old @banks).size
+  claim every number, was in old @banks {
+    if was.pieces.all(piece => piece.name != name) { @banks[number] == was }
+  }
+
   @banks = @banks_without(Set.of([name]))
   @entries.retain((other, _) => other != name)
   @uses.retain((use, _) => use.user != name and use.target != name)
@@ -123,6 +150,30 @@ pub fn Cartridge.revise(edit self, name: Name, piece: Piece) {
   require @entries.has(name)
   claim if fails { identical(self, old self) }
 
+  // Only this piece changes, and it never takes another's place.
+  claim if succeeds {
+    @entries.get(piece.name) == Entry { ..(old @entries)[name], piece }
+  }
+
+  claim if succeeds and piece.name != name {
+    not @entries.has(name) and not (old @entries).has(piece.name)
+  }
+
+  claim every other: Name {
+    other == name or other == piece.name or @entries.get(other) == (old @entries).get(other)
+  }
+
+  claim @banks.size == (old @banks).size
+
+  // Every use is kept at its rate, under the new name, and none is added.
+  claim if succeeds {
+    every use, rate in old @uses { @uses.get(use.renamed(name, piece.name)) == rate }
+  }
+
+  claim if succeeds {
+    every use, _ in @uses { (old @uses).has(use.renamed(piece.name, name)) }
+  }
+
   lane = @entries[name].lane
   var revised = copy self
   revised.remove(name)
@@ -130,12 +181,29 @@ pub fn Cartridge.revise(edit self, name: Name, piece: Piece) {
   revised.set_pinned(piece.name, @entries[name].is_pinned)
   if lane is :bank(number) {
     order = @banks[number].pieces.map(each => renamed(each.name, name, piece.name))
+    prove @banks[number].pieces.has(@entries[name].piece)
+    prove order.has(piece.name)
+    prove every each in @banks[number].pieces { belongs(@entries, each, number) }
+    prove every other in order {
+      other == piece.name or revised.entries.get(other)?.lane == lane
+    }
+
     revised.move(Set.of(order), lane)
   }
 
+  prove revised.entries.get(piece.name) == Entry { ..@entries[name], piece }
+  prove every other: Name {
+    other == name or other == piece.name or revised.entries.get(other) == @entries.get(other)
+  }
+
   for use, rate in @uses {
-    user = renamed(use.user, name, piece.name)
-    revised.set_use(Use { user, target: renamed(use.target, name, piece.name) }, rate)
+    invariant every done, kept in @uses {
+      _rest.has(done) or revised.uses.get(done.renamed(name, piece.name)) == kept
+    }
+
+    invariant every added, _ in revised.uses { @uses.has(added.renamed(piece.name, name)) }
+
+    revised.set_use(use.renamed(name, piece.name), rate)
   }
 
   self = revised
@@ -145,20 +213,45 @@ fn renamed(name: Name, from: Name, to: Name) -> Name {
   if name == from { to } else { name }
 }
 
+fn Use.renamed(self, from: Name, to: Name) -> Use {
+  // The claims on `revise` call this too, so they would share a slip in it.
+  claim result.user == if @user == from { to } else { @user }
+  claim result.target == if @target == from { to } else { @target }
+
+  Use { user: renamed(@user, from, to), target: renamed(@target, from, to) }
+}
+
 pub fn Cartridge.set_pinned(edit self, name: Name, is_pinned: Bool) {
   require @entries.has(name)
+  claim @entries.get(name) == Entry { ..(old @entries)[name], is_pinned }
+  claim every other: Name {
+    other == name or @entries.get(other) == (old @entries).get(other)
+  }
+
+  claim @banks == old @banks and identical(@uses, old @uses)
 
   @entries[name].is_pinned = is_pinned
 }
 
 pub fn Cartridge.set_use(edit self, use: Use, rate: Rate) {
+  claim succeeds == (@entries.get(use.user)?.piece.kind == :routine and @entries.has(use.target))
+  claim if fails { identical(self, old self) } else { @uses.get(use) == rate }
+  claim every other: Use { other == use or @uses.get(other) == (old @uses).get(other) }
+  claim @banks == old @banks and identical(@entries, old @entries)
+
   user = @entries.get(use.user) else fail Refusal.no_such_piece(use.user)
   if user.piece.kind is :data { fail Refusal.data_cant_use(use.user) }
   if not @entries.has(use.target) { fail Refusal.no_such_piece(use.target) }
   @uses[use] = rate
 }
 
-pub fn Cartridge.remove_use(edit self, use: Use) { @uses.retain((other, _) => other != use) }
+pub fn Cartridge.remove_use(edit self, use: Use) {
+  claim not @uses.has(use)
+  claim every other: Use { other == use or @uses.get(other) == (old @uses).get(other) }
+  claim @banks == old @banks and identical(@entries, old @entries)
+
+  @uses.retain((other, _) => other != use)
+}
 
 // Moves all of these pieces, or none of them. They go after the bank's other pieces, in the set's
 // order, unless another order is tighter.
@@ -255,12 +348,19 @@ fn Cartridge.banks_without(self, names: Set<Name>) -> List<Bank> {
 }
 
 pub fn Cartridge.add_bank(edit self) {
+  claim fails == ((old @banks).size == max_banks)
+  claim @banks == if succeeds { old @banks + [Bank.new()] } else { old @banks }
+  claim identical(@entries, old @entries) and identical(@uses, old @uses)
+
   if @banks.size == max_banks { fail Refusal.too_many_banks }
   @banks.push(Bank.new())
 }
 
 // Only the last bank can go, so that no other bank's number changes.
 pub fn Cartridge.remove_last_bank(edit self) {
+  claim @banks == (old @banks)[..(old @banks).size - if succeeds { 1 } else { 0 }]
+  claim identical(@entries, old @entries) and identical(@uses, old @uses)
+
   if @banks.size == min_banks { fail Refusal.too_few_banks }
   if not @banks[@banks.size - 1].pieces.is_empty() { fail Refusal.last_bank_in_use }
   @banks.truncate(@banks.size - 1)

@@ -1,3 +1,5 @@
+import random
+import ./drawn
 import ./helpers { block, cartridge_with, names_in, routine }
 
 test "a new piece waits on the shelf, and its name has to be free" {
@@ -98,4 +100,36 @@ test "a revision that's refused changes nothing" {
   expect cart.revise("draw", routine("main")) fails :name_taken("main")
   expect cart.revise("draw", block("draw")) fails :data_cant_use("draw")
   expect cart == small_game()
+}
+
+// The claims on `revise` say what an edit keeps, but would let it refuse them all.
+test "any piece can be renamed, and nothing moves" (seed: u64) {
+  was = drawn.from_seed(seed)
+  for entry in was.entries.values().first_items(8) {
+    var cart = copy was
+    cart.revise(entry.piece.name, Piece { ..entry.piece, name: "renamed" })
+    expect cart.banks.map(each => each.offsets) == was.banks.map(each => each.offsets)
+
+    cart.revise("renamed", entry.piece)
+    expect cart == was
+  }
+}
+
+test "an edit is refused only for want of room, or to keep a routine's uses" (seed: u64) {
+  was = drawn.from_seed(seed)
+  var rng = random.new(~seed)
+  for entry in was.entries.values().first_items(8) {
+    before = entry.piece
+    after = drawn.any_piece(edit rng, before.name)
+    var cart = copy was
+    cart.revise(before.name, after) catch refusal {
+      if refusal is :no_room(number) {
+        in_turn = was.banks[number].pieces.map(each => if each == before { after } else { each })
+        expect entry.lane == :bank(number) and Bank.in_order(in_turn) is none
+      } else {
+        expect refusal == :data_cant_use(before.name)
+        expect after.kind is :data and was.uses.any((use, _) => use.user == before.name)
+      }
+    }
+  }
 }
