@@ -30,7 +30,7 @@ pub type Bank {
 
 // Where these pieces end, if each starts at the first aligned offset after the one before it.
 pub spec fn end_in_order(pieces: [Piece]) -> Int {
-  claim result >= 0
+  claim result >= pieces.size
 
   last = pieces.last() else return 0
   next_aligned(end_in_order(pieces[..pieces.size - 1]), last.alignment) + last.size
@@ -42,11 +42,23 @@ pub spec fn next_aligned(offset: Int, alignment: Alignment) -> Int {
   offset.ceil_div(alignment) * alignment
 }
 
+// The pieces fit in this order, and the packer has no better one, so packing leaves them as they
+// are.
+pub spec fn is_settled(pieces: [Piece]) -> Bool {
+  opaque
+
+  claim if result { end_in_order(pieces) <= bank_size }
+
+  pieces.size <= bank_size
+    and end_in_order(pieces) <= bank_size
+    and if packing.tight_order(pieces) returns tight { end_in_order(pieces) <= end_in_order(tight) }
+}
+
 // Padding is the gaps between pieces, and the free bytes are those after the last one.
 pub data Usage { used: Size, padding: Size, free: Size }
 
 pub fn Bank.new() -> Bank {
-  claim result.pieces.is_empty()
+  claim result.pieces.is_empty() and is_settled(result.pieces)
 
   Bank {}
 }
@@ -82,8 +94,13 @@ pub fn Bank.packed(pieces: [Piece]) -> Bank? {
     result is some(bank) and bank.end <= end_in_order(pieces)
   }
 
+  claim if result is some(bank) { is_settled(bank.pieces) }
+  claim if is_settled(pieces) { result is some(bank) and bank.pieces == pieces }
+
   given = Bank.in_order(pieces)
-  tight = Bank.in_order(packing.tight_order(pieces)) else return given
+  order = packing.tight_order(pieces)
+  proof packing.given_order_is_ignored(pieces, order)
+  tight = Bank.in_order(order) else return given
   if given is some(bank) and bank.end <= tight.end { bank } else { tight }
 }
 
@@ -94,6 +111,7 @@ pub fn Bank.without(self, names: Set<Name>) -> Bank {
   }
 
   claim if @pieces.all(piece => not names.has(piece.name)) { result == self }
+  claim if is_settled(@pieces) { is_settled(result.pieces) }
 
   staying = @pieces.filter(piece => not names.has(piece.name))
   if staying.size == @pieces.size { return self }
@@ -129,6 +147,10 @@ pub proof fn addresses_are_aligned(bank: Bank, number: BankNumber, at: Size) {
   require at < bank.pieces.size
   claim address(number, bank.offsets[at]) % bank.pieces[at].alignment == 0
   claim image_offset(number, bank.offsets[at]) % bank.pieces[at].alignment == 0
+}
+
+pub proof fn order_decides_layout(first: Bank, second: Bank) {
+  claim if first.pieces == second.pieces { first == second }
 }
 
 // Pieces fit after a bank's own if its free bytes would hold them with the most padding that each

@@ -1,6 +1,6 @@
 // The hobbyist's pieces, which bank each is in, and how they use each other. This module knows
 // nothing about the screen or files.
-import ./bank { Bank, end_in_order }
+import ./bank { Bank, end_in_order, is_settled }
 import ./console { BankNumber, bank_size, fixed_bank, max_banks }
 import ./piece { Name, Piece }
 
@@ -49,6 +49,8 @@ pub type Cartridge {
       layout.pieces.count_of(piece) == if belongs(@entries, piece, number) { 1 } else { 0 }
     }
   }
+  // Packing a bank again, as opening a file does, would move nothing.
+  claim every layout in @banks { is_settled(layout.pieces) }
   // Every use is by a routine, of a piece that exists.
   claim every use, _ in @uses {
     @entries.has(use.target)
@@ -271,6 +273,12 @@ pub fn Cartridge.move(edit self, names: Set<Name>, to: Lane) {
   claim if to is :shelf { succeeds }
   claim if to is :bank(number) and (old self).has_room_after(number, names) { succeeds }
 
+  // An empty bank keeps the order that's given, if packing can't better it.
+  claim if to is :bank(number) and succeeds and (old @banks)[number].pieces.is_empty() {
+    arriving = names.keys().map(name => (old @entries)[name].piece)
+    if is_settled(arriving) { @banks[number].pieces == arriving }
+  }
+
   // No address changes in a bank that the move has nothing to do with.
   claim every number, was in old @banks {
     if to != :bank(number) and was.pieces.all(piece => not names.has(piece.name)) {
@@ -283,6 +291,10 @@ pub fn Cartridge.move(edit self, names: Set<Name>, to: Lane) {
     if number >= banks.size { fail Refusal.no_such_bank(number) }
     prove if @has_room_after(number, names) { banks[number] == @banks[number] }
     pieces = banks[number].pieces + @pieces_named(names)
+    prove if @banks[number].pieces.is_empty() {
+      pieces == names.keys().map(name => @entries[name].piece)
+    }
+
     banks[number] = Bank.packed(pieces) else fail Refusal.no_room(number)
   }
 
@@ -333,6 +345,7 @@ fn Cartridge.pieces_named(self, names: Set<Name>) -> List<Piece> {
 
 fn Cartridge.banks_without(self, names: Set<Name>) -> List<Bank> {
   claim result.size == @banks.size
+  claim every layout in result { is_settled(layout.pieces) }
   claim every number, layout in result {
     every piece: Piece {
       layout.pieces.count_of(piece)

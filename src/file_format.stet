@@ -1,6 +1,7 @@
 // A cartridge as JSON, which a person or a build script may also write. It has no addresses, since
 // those follow from the order of each bank's pieces.
 import json { Json }
+import ./bank { is_settled, order_decides_layout }
 import ./cartridge { Cartridge, Lane, Rate, Use }
 import ./console { BankNumber }
 import ./piece { Alignment, Kind, Name, Piece, PieceSize }
@@ -25,8 +26,13 @@ SavedCartridge is Json { is_saved = true }
 
 pub data Invalid { reason: Text }
 
-pub fn encode(cart: Cartridge) -> Text {
-  saved = SavedCartridge {
+pub fn encode(cart: Cartridge) -> Text { "{json.pretty(json.encode(saved_form(cart)))}\n" }
+
+fn saved_form(cart: Cartridge) -> SavedCartridge {
+  claim result.banks.size == cart.banks.size
+  claim every number, listed in result.banks { pieces_of(listed) == cart.banks[number].pieces }
+
+  SavedCartridge {
     banks: cart.banks.map(bank => bank.pieces.map(piece => saved_piece(cart, piece))),
     shelf: cart.pieces_in(:shelf).map(piece => saved_piece(cart, piece)),
     uses: cart.uses.map((use, per_frame) => SavedUse {
@@ -35,8 +41,6 @@ pub fn encode(cart: Cartridge) -> Text {
       per_frame,
     }),
   }
-
-  "{json.pretty(json.encode(saved))}\n"
 }
 
 fn saved_piece(cart: Cartridge, piece: Piece) -> SavedPiece {
@@ -49,6 +53,12 @@ fn saved_piece(cart: Cartridge, piece: Piece) -> SavedPiece {
   }
 }
 
+fn SavedPiece.piece(self) -> Piece {
+  Piece { name: @name, kind: @kind, size: @size, alignment: @alignment }
+}
+
+spec fn pieces_of(listed: [SavedPiece]) -> [Piece] { listed.map(each => each.piece()) }
+
 pub fn decode(contents: [u8]) -> Cartridge {
   saved = json.decode_saved<SavedCartridge>(contents) catch e { fail Invalid { reason: "{e}" } }
   rebuild(saved) catch cartridge.Refusal(refusal) { fail Invalid { reason: "{refusal}" } }
@@ -56,9 +66,33 @@ pub fn decode(contents: [u8]) -> Cartridge {
 
 // A file goes through the same steps as a person's edits, so it's held to the same rules.
 fn rebuild(saved: SavedCartridge) -> Cartridge {
+  claim if succeeds { result.banks.size == max(saved.banks.size, 2) }
+  claim if succeeds {
+    every number, listed in saved.banks {
+      if is_settled(pieces_of(listed)) { result.banks[number].pieces == pieces_of(listed) }
+    }
+  }
+
   var cart = Cartridge.new()
-  while cart.banks.size < saved.banks.size { cart.add_bank() }
-  for number, pieces in saved.banks { add_all(edit cart, pieces, :bank(BankNumber(number))) }
+  while cart.banks.size < saved.banks.size {
+    invariant cart.banks.size <= max(saved.banks.size, 2)
+    invariant every layout in cart.banks { layout.pieces.is_empty() }
+
+    cart.add_bank()
+  }
+
+  for number, pieces in saved.banks {
+    invariant cart.banks.size == max(saved.banks.size, 2)
+    invariant every later in number..cart.banks.size { cart.banks[later].pieces.is_empty() }
+    invariant every done in 0..number {
+      if is_settled(pieces_of(saved.banks[done])) {
+        cart.banks[done].pieces == pieces_of(saved.banks[done])
+      }
+    }
+
+    add_all(edit cart, pieces, :bank(BankNumber(number)))
+  }
+
   add_all(edit cart, saved.shelf, :shelf)
 
   for each in saved.uses {
@@ -74,10 +108,42 @@ fn rebuild(saved: SavedCartridge) -> Cartridge {
 }
 
 fn add_all(edit cart: Cartridge, pieces: [SavedPiece], lane: Lane) {
-  for each in pieces {
-    cart.add(Piece { name: each.name, kind: each.kind, size: each.size, alignment: each.alignment })
+  claim cart.banks.size == (old cart.banks).size
+  claim every number, was in old cart.banks { lane == :bank(number) or cart.banks[number] == was }
+  claim if succeeds and lane is :bank(number) and (old cart.banks)[number].pieces.is_empty() {
+    if is_settled(pieces_of(pieces)) { cart.banks[number].pieces == pieces_of(pieces) }
+  }
+
+  for at, each in pieces {
+    invariant cart.banks == old cart.banks
+    invariant every name, _ in old cart.entries { cart.entries.has(name) }
+    invariant every done in 0..at {
+      cart.entries.get(pieces[done].name)?.piece == pieces[done].piece()
+        and not (old cart.entries).has(pieces[done].name)
+    }
+
+    invariant pieces[..at].all_distinct(done => done.name)
+
+    cart.add(each.piece())
     cart.set_pinned(each.name, each.pinned)
   }
 
-  cart.move(Set.of(pieces.map(each => each.name)), lane)
+  names = Set.of(pieces.map(each => each.name))
+  prove names.keys() == pieces.map(each => each.name)
+  prove names.keys().map(name => cart.entries[name].piece) == pieces_of(pieces)
+  prove every was in old cart.banks { was.pieces.all(piece => (old cart.entries).has(piece.name)) }
+  prove every was in cart.banks { was.pieces.all(piece => not names.has(piece.name)) }
+  cart.move(names, lane)
+}
+
+// Every piece has the same address when its file is opened again. This leaves out the JSON text.
+pub fn reopens_at_same_addresses(cart: Cartridge) -> Bool {
+  claim if succeeds { result }
+
+  reopened = rebuild(saved_form(cart))
+  prove every number, layout in cart.banks { reopened.banks[number] == layout } by {
+    order_decides_layout(reopened.banks[number], layout)
+  }
+
+  reopened.banks == cart.banks
 }

@@ -8,26 +8,46 @@ type Gap { start: Int, end: Int }
 // A bank that's being filled, and has no upper end.
 type Space { gaps: List<Gap> = [], end: Int = 0 }
 
-// The result doesn't depend on the order that the pieces come in, so packing a bank again, as
-// opening a file does, can't move anything.
 pub fn tight_order(pieces: [Piece]) -> List<Piece> {
   claim is_permutation(result, pieces)
 
-  offsets = first_fit_offsets(pieces)
-  pieces.sorted_by(piece => offsets[piece.name])
+  first_fit_order(hardest_first(pieces))
 }
+
+// So packing a bank again, as opening a file does, finds no order that it hasn't already tried.
+pub proof fn given_order_is_ignored(pieces: [Piece], shuffled: [Piece]) {
+  require is_permutation(shuffled, pieces)
+  claim if tight_order(pieces) returns first {
+    if tight_order(shuffled) returns second { first == second }
+  }
+
+  sorting_ignores_order(pieces, shuffled)
+}
+
+proof fn sorting_ignores_order(pieces: [Piece], shuffled: [Piece]) {
+  require is_permutation(shuffled, pieces), pieces.size <= 1 << 48
+  claim hardest_first(pieces) == hardest_first(shuffled)
+
+  permutation_sorted(
+    hardest_first(pieces),
+    hardest_first(shuffled),
+    (a, b) => hardness(a) < hardness(b),
+  )
+}
+
+fn hardest_first(pieces: [Piece]) -> List<Piece> { pieces.sorted_by(piece => hardness(piece)) }
 
 // The strictest alignments go first, and the other pieces fill the gaps that those leave. Among
 // equals, the piece that would leave the largest gap goes last, where nothing may have to follow
-// it.
-fn first_fit_offsets(pieces: [Piece]) -> Map<Name, Int> {
-  var offsets = Map<Name, Int>(), space = Space {}
-  hardest_first = pieces.sorted_by(piece => {
-    (-piece.alignment, gap_after(piece), -piece.size, piece.name[..])
-  })
+// it. Every field is in the key, so that two different pieces never tie.
+fn hardness(piece: Piece) -> (Int, Int, Int, Str, Bool) {
+  (-piece.alignment, gap_after(piece), -piece.size, piece.name[..], piece.kind is :data)
+}
 
-  for piece in hardest_first { offsets[piece.name] = space.allocate(piece) }
-  offsets
+fn first_fit_order(pieces: [Piece]) -> List<Piece> {
+  var offsets = Map<Name, Int>(), space = Space {}
+  for piece in pieces { offsets[piece.name] = space.allocate(piece) }
+  pieces.sorted_by(piece => offsets[piece.name])
 }
 
 fn gap_after(piece: Piece) -> Int { piece.size.round_up(piece.alignment) - piece.size }
