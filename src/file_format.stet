@@ -2,7 +2,7 @@
 // those follow from the order of each bank's pieces.
 import json { Json }
 import ./bank { is_settled, order_decides_layout }
-import ./cartridge { Cartridge, Lane, Rate, Use }
+import ./cartridge { Cartridge, Entry, Lane, Rate, Use }
 import ./console { BankNumber }
 import ./piece { Alignment, Kind, Name, Piece, PieceSize }
 
@@ -26,13 +26,27 @@ SavedCartridge is Json { is_saved = true }
 
 pub data Invalid { reason: Text }
 
-pub fn encode(cart: Cartridge) -> Text { "{json.pretty(json.encode(saved_form(cart)))}\n" }
+pub fn encode(cart: Cartridge) -> Text {
+  claim json.means_as_saved(json.unmarked(result), saved_form(cart))
+
+  "{json.pretty(json.encode(saved_form(cart)))}\n"
+}
 
 fn saved_form(cart: Cartridge) -> SavedCartridge {
   claim result.banks.size == cart.banks.size
   claim every number, listed in result.banks { pieces_of(listed) == cart.banks[number].pieces }
+  claim every name, entry in cart.entries {
+    any each in result.listed_in(entry.lane) {
+      each.name == name and each.entry(entry.lane) == entry
+    }
+  }
 
-  SavedCartridge {
+  claim every each in result.uses { cart.uses.get(each.use()) == each.per_frame }
+  claim every use, _ in cart.uses {
+    any each in result.uses { each.use() == use }
+  }
+
+  saved = SavedCartridge {
     banks: cart.banks.map(bank => bank.pieces.map(piece => saved_piece(cart, piece))),
     shelf: cart.pieces_in(:shelf).map(piece => saved_piece(cart, piece)),
     uses: cart.uses.map((use, per_frame) => SavedUse {
@@ -41,6 +55,23 @@ fn saved_form(cart: Cartridge) -> SavedCartridge {
       per_frame,
     }),
   }
+
+  prove every name, entry in cart.entries {
+    any each in saved.listed_in(entry.lane) {
+      each.name == name and each.entry(entry.lane) == entry
+    }
+  } by {
+    held = cart.pieces_in(:shelf)
+    if entry.lane is :bank(number) {
+      prove cart.banks[number].pieces.count_of(entry.piece) == 1
+      prove saved.banks[number].has(saved_piece(cart, entry.piece))
+    } else {
+      prove held.has(entry.piece)
+      prove saved.shelf.has(saved_piece(cart, entry.piece))
+    }
+  }
+
+  saved
 }
 
 fn saved_piece(cart: Cartridge, piece: Piece) -> SavedPiece {
@@ -57,6 +88,19 @@ fn SavedPiece.piece(self) -> Piece {
   Piece { name: @name, kind: @kind, size: @size, alignment: @alignment }
 }
 
+fn SavedUse.use(self) -> Use { Use { user: @user, target: @target } }
+
+spec fn SavedPiece.entry(self, lane: Lane) -> Entry {
+  Entry { piece: @piece(), lane, is_pinned: @pinned }
+}
+
+spec fn SavedCartridge.listed_in(self, lane: Lane) -> [SavedPiece] {
+  match lane {
+    :bank(number) => if number < @banks.size { @banks[number] } else { [] }
+    :shelf => @shelf
+  }
+}
+
 spec fn pieces_of(listed: [SavedPiece]) -> [Piece] { listed.map(each => each.piece()) }
 
 pub fn decode(contents: [u8]) -> Cartridge {
@@ -70,6 +114,22 @@ fn rebuild(saved: SavedCartridge) -> Cartridge {
   claim if succeeds {
     every number, listed in saved.banks {
       if is_settled(pieces_of(listed)) { result.banks[number].pieces == pieces_of(listed) }
+    }
+  }
+
+  claim if succeeds {
+    every lane: Lane {
+      every each in saved.listed_in(lane) { result.entries.get(each.name) == each.entry(lane) }
+    }
+  }
+
+  claim if succeeds {
+    every each in saved.uses { result.uses.get(each.use()) == each.per_frame }
+  }
+
+  claim if succeeds {
+    every use, _ in result.uses {
+      any each in saved.uses { each.use() == use }
     }
   }
 
@@ -90,13 +150,23 @@ fn rebuild(saved: SavedCartridge) -> Cartridge {
       }
     }
 
+    invariant cart.uses.is_empty()
+    invariant every done in 0..number {
+      every each in saved.banks[done] { cart.entries.get(each.name) == each.entry(:bank(done)) }
+    }
+
     add_all(edit cart, pieces, :bank(BankNumber(number)))
   }
 
   add_all(edit cart, saved.shelf, :shelf)
 
-  for each in saved.uses {
-    use = Use { user: each.user, target: each.target }
+  for at, each in saved.uses {
+    invariant every done in saved.uses[..at] { cart.uses.get(done.use()) == done.per_frame }
+    invariant every added, _ in cart.uses {
+      any done in saved.uses { done.use() == added }
+    }
+
+    use = each.use()
     if cart.uses.has(use) {
       fail Invalid { reason: "The use of {use.target} by {use.user} is listed twice." }
     }
@@ -114,11 +184,17 @@ fn add_all(edit cart: Cartridge, pieces: [SavedPiece], lane: Lane) {
     if is_settled(pieces_of(pieces)) { cart.banks[number].pieces == pieces_of(pieces) }
   }
 
+  claim identical(cart.uses, old cart.uses)
+  claim every name, was in old cart.entries { cart.entries.get(name) == was }
+  claim if succeeds {
+    every each in pieces { cart.entries.get(each.name) == each.entry(lane) }
+  }
+
   for at, each in pieces {
     invariant cart.banks == old cart.banks
-    invariant every name, _ in old cart.entries { cart.entries.has(name) }
+    invariant every name, was in old cart.entries { cart.entries.get(name) == was }
     invariant every done in 0..at {
-      cart.entries.get(pieces[done].name)?.piece == pieces[done].piece()
+      cart.entries.get(pieces[done].name) == pieces[done].entry(:shelf)
         and not (old cart.entries).has(pieces[done].name)
     }
 
@@ -136,14 +212,19 @@ fn add_all(edit cart: Cartridge, pieces: [SavedPiece], lane: Lane) {
   cart.move(names, lane)
 }
 
-// Every piece has the same address when its file is opened again. This leaves out the JSON text.
-pub fn reopens_at_same_addresses(cart: Cartridge) -> Bool {
+// Every piece, address, pin and use is the same when a saved file is opened again. Nothing calls
+// this, which is here to be proved.
+pub fn reopens_unchanged(cart: Cartridge) -> Bool {
   claim if succeeds { result }
 
-  reopened = rebuild(saved_form(cart))
+  reopened = decode(encode(cart))
   prove every number, layout in cart.banks { reopened.banks[number] == layout } by {
     order_decides_layout(reopened.banks[number], layout)
   }
 
+  prove reopened.uses == cart.uses
+  prove every name, entry in cart.entries { reopened.entries.get(name) == entry }
   reopened.banks == cart.banks
+    and reopened.uses == cart.uses
+    and cart.entries.all((name, entry) => reopened.entries.get(name) == entry)
 }
