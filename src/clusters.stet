@@ -1,6 +1,6 @@
 // Finds groups of pieces that belong together, because they use each other.
 import graph { UnionFind }
-import ./cartridge { Cartridge, Entry, Rate }
+import ./cartridge { Cartridge, Entry, Rate, Use }
 import ./console { bank_size, fixed_bank }
 
 // A use, between two positions in `Network.entries`.
@@ -17,11 +17,44 @@ pub type Network {
 // Positions in `Network.entries`.
 pub data Cluster { members: List<Size>, bytes: Int }
 
+pub spec fn has_edge(edges: [Edge], user: Int, target: Int) -> Bool {
+  any edge in edges { edge.user == user and edge.target == target }
+}
+
+// The network has this cartridge's pieces, and has each use at both of its ends.
+pub spec fn Network.describes(self, cart: Cartridge) -> Bool {
+  @entries == cart.entries.values()
+    and @edges_at.size == @entries.size
+    and every from, user in @entries {
+      every to, target in @entries {
+        if from != to and cart.uses.has(Use { user: user.piece.name, target: target.piece.name }) {
+          has_edge(@edges_at[from], from, to) and has_edge(@edges_at[to], from, to)
+        }
+      }
+    }
+}
+
 pub fn Network.of(cart: Cartridge) -> Network {
+  claim result.describes(cart)
+
   entries = cart.entries.values()
   positions = Map.of_pairs(List.filled_by(entries.size, at => (entries[at].piece.name, Size(at))))
   var edges = List<Edge>(), edges_at = List.filled(entries.size, List<Edge>())
+  prove entries.all_distinct(entry => entry.piece.name)
+  prove every at, entry in entries { positions.get(entry.piece.name) == at }
   for use, rate in cart.uses {
+    invariant edges_at.size == entries.size
+    invariant every done, _ in cart.uses {
+      if not _rest.has(done) and done.user != done.target {
+        positions.get(done.user) is some(from)
+          and positions.get(done.target) is some(to)
+          and from < edges_at.size
+          and to < edges_at.size
+          and has_edge(edges_at[from], from, to)
+          and has_edge(edges_at[to], from, to)
+      }
+    }
+
     // A routine is always in its own sight.
     if use.user == use.target { continue }
     edge = Edge { user: positions[use.user], target: positions[use.target], rate }

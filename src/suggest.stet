@@ -1,10 +1,12 @@
 // Suggests clusters to move together. It looks one move ahead, so it can miss a better layout that
 // needs room to be made first.
+part proofs/suggest
+
 import ./bank { Bank }
-import ./cartridge { Cartridge, Lane }
-import ./clusters { Cluster, Edge, Network }
+import ./cartridge { Cartridge, Entry, Lane }
+import ./clusters { Cluster, Edge, Network, has_edge }
 import ./console { BankNumber, bank_size, fixed_bank }
-import ./piece { Name }
+import ./piece { Name, Piece }
 import ./sight
 
 // What a move would achieve. One that mends a read or places a piece may cost switches.
@@ -19,39 +21,98 @@ type Candidate { cluster: Size, bank: BankNumber, bytes: Int, gain: Gain }
 // An edge with at least one end in a cluster.
 type Tie { edge: Edge, user_moves: Bool, target_moves: Bool }
 
+// Sending these pieces to `to` would put out of sight a read that isn't so now.
+spec fn would_hide(
+  user: Entry,
+  user_moves: Bool,
+  target: Entry,
+  target_moves: Bool,
+  to: Lane,
+) -> Bool {
+  user_lane = if user_moves { to } else { user.lane }
+  target_lane = if target_moves { to } else { target.lane }
+  sight.reach(user_lane, target_lane, target.piece.kind) is :out_of_sight
+    and sight.reach(user.lane, target.lane, target.piece.kind) is not :out_of_sight
+}
+
+spec fn Suggestion.hides_nothing(self, cart: Cartridge) -> Bool {
+  every use, _ in cart.uses {
+    not would_hide(
+      cart.entries[use.user],
+      @names.has(use.user),
+      cart.entries[use.target],
+      @names.has(use.target),
+      :bank(@bank),
+    )
+  }
+}
+
 // Returns up to `count` moves that fit and help, with the best first. Each is for the cartridge as
 // it is now, and none puts a read out of sight.
 pub fn suggestions(cart: Cartridge, count: Size) -> List<Suggestion> {
+  claim every suggestion in result { suggestion.hides_nothing(cart) }
+
   network = Network.of(cart)
   groups = network.clusters()
   var chosen = List<Suggestion>()
   for candidate in ranked_candidates(cart, network, groups) {
+    invariant every suggestion in chosen { suggestion.hides_nothing(cart) }
+
     if chosen.size == count { break }
     bank = candidate.bank
-    arriving = groups[candidate.cluster].members
-      .filter(at => network.entries[at].lane != :bank(bank))
-      .map(at => network.entries[at].piece)
+    arriving = pieces_arriving(network, groups[candidate.cluster], bank)
     names = Set.of(arriving.map(piece => piece.name))
+    prove every entry in network.entries {
+      names.has(entry.piece.name) == arriving.any(piece => piece.name == entry.piece.name)
+    }
 
     is_repeat = chosen.any(earlier => earlier.bank == bank and earlier.names.has_any(names))
     if not is_repeat and Bank.packed(cart.banks[bank].pieces + arriving) is not none {
-      chosen.push(Suggestion { names, bank, bytes: candidate.bytes, gain: candidate.gain })
+      suggestion = Suggestion { names, bank, bytes: candidate.bytes, gain: candidate.gain }
+      proof positions_stand_for_names(cart, network, groups[candidate.cluster].members, suggestion)
+      chosen.push(suggestion)
     }
   }
 
   chosen
 }
 
+fn pieces_arriving(network: Network, cluster: Cluster, bank: BankNumber) -> List<Piece> {
+  proved require network.entries.all_distinct(entry => entry.piece.name)
+  claim every at, entry in network.entries {
+    result.any(piece => piece.name == entry.piece.name)
+      == (cluster.members.has(at) and entry.lane != :bank(bank))
+  }
+
+  var pieces = List<Piece>()
+  for done, member in cluster.members {
+    invariant every at, entry in network.entries {
+      pieces.any(piece => piece.name == entry.piece.name)
+        == (cluster.members[..done].has(at) and entry.lane != :bank(bank))
+    }
+
+    if network.entries[member].lane != :bank(bank) { pieces.push(network.entries[member].piece) }
+  }
+
+  pieces
+}
+
 // These have room by their sizes alone, but padding may still rule one out.
 fn ranked_candidates(cart: Cartridge, network: Network, groups: [Cluster]) -> List<Candidate> {
+  claim every each in result { each.is_safe(network, groups) }
+
   room = cart.banks.map(bank => bank_size - bank.usage().used)
   roomiest = 1 + (room[1..].find_max_by(bytes => bytes) else panic("there's a switchable bank"))
   var candidates = List<Candidate>()
   for at, cluster in groups {
+    invariant every each in candidates { each.is_safe(network, groups) }
+
     ties = ties_of(network, cluster)
     var banks = banks_at_ends(network, ties)
     banks.extend([BankNumber(roomiest), fixed_bank])
     for bank in banks {
+      invariant every each in candidates { each.is_safe(network, groups) }
+
       bytes = cluster.members.sum(member => {
         entry = network.entries[member]
         if entry.lane == :bank(bank) { 0 } else { entry.piece.size }
@@ -81,10 +142,23 @@ fn Gain.is_worth_having(self) -> Bool {
 }
 
 fn ties_of(network: Network, cluster: Cluster) -> List<Tie> {
+  claim has_every_tie(network, cluster.members, result)
+
   members = Set.of(cluster.members)
   var ties = List<Tie>()
-  for member in cluster.members {
-    for edge in network.edges_at[member] {
+  for at, member in cluster.members {
+    invariant every done in cluster.members[..at] {
+      done < network.edges_at.size
+        and has_ties_for(ties, cluster.members, done, network.edges_at[done])
+    }
+
+    for seen, edge in network.edges_at[member] {
+      invariant every done in cluster.members[..at] {
+        has_ties_for(ties, cluster.members, done, network.edges_at[done])
+      }
+
+      invariant has_ties_for(ties, cluster.members, member, network.edges_at[member][..seen])
+
       // An edge inside the cluster is met at both ends, and is taken at its user's.
       user_moves = members.has(edge.user)
       if member == edge.user or not user_moves {
@@ -109,6 +183,9 @@ fn banks_at_ends(network: Network, ties: [Tie]) -> Set<BankNumber> {
 
 // Returns none if the move would put any read out of sight, however many others it mends.
 fn gain_from(network: Network, cluster: Cluster, ties: [Tie], to: Lane) -> Gain? {
+  proved require has_every_tie(network, cluster.members, ties)
+  claim if result is not none { hides_no_edge(network, cluster.members, to) }
+
   var gain = Gain { pieces_placed: cluster.members.count(at => network.entries[at].lane is :shelf) }
   for tie in ties {
     user = network.entries[tie.edge.user]
