@@ -85,8 +85,9 @@ fn totals_line(state: App) {
       ui.label("{look.flag} {reads} out of sight", style: look.wrong)
     }
 
+    // This takes the room that's left, so that a long line is cut here and not in each total.
     if shelved > 0 {
-      ui.label("{shelved} on the shelf, not counted", style: look.costly)
+      ui.label("{shelved} on the shelf, not counted", style: look.costly, width: :fill)
     }
   })
 

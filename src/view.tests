@@ -1,9 +1,11 @@
 // A Session runs the view with no terminal.
 import extra/tui { Frame }
 import ./cartridge { Cartridge, Lane, Rate, Use }
+import ./drawn
 import ./file_format
 import ./helpers { block, cartridge_with, example, names_in, routine }
 import ./piece { Name }
+import ./screen_check
 
 const up = "\x1b[A"
 const down = "\x1b[B"
@@ -48,6 +50,17 @@ test "the screen shows the totals, and each bank's bytes and flags" {
   expect screen.contains("82 switches a frame   ✗ 3 reads out of sight   2 on the shelf")
   expect screen.contains(" 13356    72  2956 │ 12900     0  3484 │")
   expect screen.contains("✗ƒ drill") and screen.contains("✗▦ drill_art")
+}
+
+test "a huge switch count doesn't cut the warning short" {
+  var player = Player.new(
+    cartridge_with(
+      [(routine("draw"), :bank(1)), (block("tiles"), :bank(2)), (block("song"), :shelf)],
+      [("draw", "tiles", 4_294_967_295)],
+    )
+  )
+  expect player.press("")
+    .contains("8,589,934,590 switches a frame   ✗ 1 read out of sight   1 on the shelf")
 }
 
 test "the banks that can't be seen with the cursor's are called hidden" {
@@ -314,4 +327,34 @@ test "whatever is typed, the cursor is on a piece, and the work can be saved and
   expect file_format.decode(file_format.encode(player.cart())) == player.cart()
   for _ in 0..200 { player.screen.app.undo() }
   expect player.cart() == example()
+}
+
+fn Player.press_and_check(edit self, keys: Str) {
+  text = @press(keys)
+  if @screen.dialog is not none { return }
+  columns = @frame().columns
+  screen_check.check(text, columns, @cart(), @screen.app.selected())
+}
+
+// The wide screen has room for the addresses of up to 12 banks.
+fn drawn_player(seed: u64) -> Player {
+  cart = drawn.from_seed(seed)
+  Player.new(cart, each((80, 24), (30 * (min(cart.banks.size, 12) + 2), 48)))
+}
+
+test "every lane on the screen agrees with the cartridge" (seed: u64) {
+  var player = drawn_player(seed)
+  player.press_and_check("")
+  for bank in player.cart().banks {
+    if not bank.pieces.is_empty() { player.press_and_check(end) }
+    player.screen.app.move_cursor(1, 0)
+  }
+
+  player.press_and_check(end)
+}
+
+test "whatever is typed, the screen agrees with the cartridge" (seed: u64, steps: List<Keys>) {
+  var player = drawn_player(seed)
+  for step in steps.first_items(20) { player.press_and_check(step.typed) }
+  expect file_format.decode(file_format.encode(player.cart())) == player.cart()
 }

@@ -1,0 +1,131 @@
+// Sets a screen's text against its cartridge. What should be there is worked out from the banks'
+// layouts and the uses alone, and shares no code with the report, the flags or the views.
+import extra/tui
+import ./cartridge { Cartridge, Use }
+import ./piece { Name, Piece }
+
+type Place { piece: Piece, bank: Int, address: Int }
+type Facts { places: Map<Name, Place>, shelf: List<Piece>, unseen: List<Use>, switches: Int }
+
+fn Facts.of(cart: Cartridge) -> Facts {
+  var places = Map<Name, Place>(), unseen = List<Use>(), switches = 0
+  for bank, layout in cart.banks {
+    window = if bank == 0 { 0 } else { 0x4000 }
+    for at, piece in layout.pieces {
+      places[piece.name] = Place { piece, bank, address: window + layout.offsets[at] }
+    }
+  }
+
+  for use, rate in cart.uses {
+    user = places.get(use.user) else continue
+    target = places.get(use.target) else continue
+    if target.bank == 0 or target.bank == user.bank { continue }
+    switches += 2 * rate
+    if user.bank != 0 and target.piece.kind is :data { unseen.push(use) }
+  }
+
+  shelved = cart.entries.keys().filter(name => not places.has(name)).sorted()
+  Facts { shelf: shelved.map(name => cart.entries[name].piece), places, unseen, switches }
+}
+
+fn Facts.is_flagged(self, piece: Piece) -> Bool {
+  @unseen.any(use => use.user == piece.name or use.target == piece.name)
+}
+
+fn squeezed(text: Str) -> Text { text.words().list().join(" ") }
+fn hex(address: Int) -> Text { address.hex(4).upper_ascii() }
+
+// No dialog may be open, and the screen has to be 80 by 24 or more.
+pub fn check(screen: Str, columns: Size, cart: Cartridge, selected: Piece?) {
+  facts = Facts.of(cart)
+  lines = screen.lines()
+  check_totals(lines[0], columns, facts)
+
+  panel = lines.find_where(line => line.starts_with("╭")) else panic("there's a panel")
+  rows = lines[2..panel].map(line => cells(line))
+  expect rows[0].size >= min(cart.banks.size + 1, 4)
+  for column in 0..rows[0].size { check_lane(rows.map(row => row[column]), cart, facts) }
+  if selected is some(piece) { check_panel(lines[panel], lines[panel + 1], piece, facts) }
+}
+
+fn cells(line: Str) -> List<Text> {
+  ruled = line.replace("◂", "│").replace("▸", "│")
+  ruled.trim_end().trim_suffix("│").split_text("│").map(cell => "{cell}")
+}
+
+fn check_totals(line: Str, columns: Size, facts: Facts) {
+  reads = if facts.unseen.is_empty() {
+    "✓ nothing"
+  } else {
+    "✗ {facts.unseen.size.with_noun("read", "reads")}"
+  }
+
+  var expected = "{facts.switches.with_commas()} switches a frame   {reads} out of sight"
+  if not facts.shelf.is_empty() {
+    expected.add("   {facts.shelf.size} on the shelf, not counted")
+  }
+
+  expect line.trim() == tui.truncate(expected, columns - 2)
+}
+
+fn check_lane(rows: [Text], cart: Cartridge, facts: Facts) {
+  bank: Int? = match rows[0].words().list() {
+    ["Fixed", ..] => 0
+    ["Bank", number, ..] => number.to_int() else panic("{number} isn't a bank")
+    ["Shelf", ..] => none
+    else => panic("{rows[0]} isn't a title")
+  }
+
+  pieces = if bank is some(number) { cart.banks[number].pieces } else { facts.shelf }
+  expect rows[0].contains("✗") == pieces.any(piece => facts.is_flagged(piece))
+
+  used = pieces.sum(piece => piece.size)
+  if bank is none {
+    expect squeezed(rows[3]) == "{used.with_commas()} bytes"
+  } else {
+    end = pieces.map(piece => facts.places[piece.name].address % 0x4000 + piece.size).max() else 0
+    expect squeezed(rows[2]) == "used pad free"
+    expect squeezed(rows[3]) == "{used} {end - used} {16_384 - end}"
+  }
+
+  // A list that doesn't fit ends by saying how many pieces are above and below.
+  var listed = rows[5..].filter(row => not row.is_blank()), above = 0, below = 0
+  if rows[rows.size - 1].words().list() is ["↑", up, "↓", down] {
+    above = up.to_int() else panic("{up} isn't a count")
+    below = down.to_int() else panic("{down} isn't a count")
+    _ = listed.pop()
+  }
+
+  expect above + listed.size + below == pieces.size
+  for at, row in listed { check_piece(row, pieces[above + at], cart, facts) }
+}
+
+fn check_piece(row: Str, piece: Piece, cart: Cartridge, facts: Facts) {
+  expect row.starts_with("✗") == facts.is_flagged(piece)
+
+  address = if row.char_count() >= 27 and facts.places.get(piece.name) is some(place) {
+    "{hex(place.address)} "
+  } else {
+    ""
+  }
+
+  pin = if cart.entries[piece.name].is_pinned { " ⚑" } else { "" }
+  expected = "{address}{piece.name}{pin} {piece.size}"
+  after_signs = squeezed(row.char_list()[2..].map(sign => "{sign}").join(""))
+  if after_signs.cut_text("…") is (start, some(size)) {
+    expect expected.starts_with(start) and size == " {piece.size}"
+  } else {
+    expect after_signs == expected
+  }
+}
+
+fn check_panel(title: Str, description: Str, piece: Piece, facts: Facts) {
+  expect title.contains(" {piece.name} ")
+  expect description.contains(
+    if facts.places.get(piece.name) is some(place) {
+      "in bank {place.bank} at ${hex(place.address)}-${hex(place.address + piece.size - 1)}"
+    } else {
+      "on the shelf"
+    }
+  )
+}
