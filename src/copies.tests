@@ -1,4 +1,5 @@
 // These tests run whole copies of the program on a simulated machine.
+import sim
 import extra/tui
 import server/scenarios { HostProcess, becomes_true, read_file, start_command }
 import ./file_format
@@ -23,6 +24,42 @@ test "a change is saved without quitting, so a kill doesn't lose it" with scenar
     expect becomes_true(1s, () => saved_banks() == 3)
     process.signal(:kill)
     expect shows(start_command("game.json", has_terminal: true), "Bank 2")
+  })
+}
+
+test "a change is saved within a quarter of a second, even while keys keep coming" with scenarios {
+  sim.set_max_delay(0ms)  // The quarter of a second doesn't count the disk's own time.
+  scenarios.run(main.main, autostart: false, () => {
+    process = start_command("game.json", has_terminal: true)
+    expect shows(process, "Fixed")
+    for (key, banks) in [("+", 3), ("+", 4), ("z", 3), ("y", 4)] {
+      process.type_text(key)
+      for _ in 0..5 {
+        scenarios.wait(52ms)
+        process.type_text("j")
+      }
+
+      expect saved_banks() == banks
+    }
+  })
+}
+
+test "the work is saved if the terminal's input or output closes" with scenarios {
+  scenarios.run(main.main, autostart: false, () => {
+    process = start_command("game.json", has_terminal: true)
+    expect shows(process, "Fixed")
+    process.type_text("+")
+    scenarios.wait(100ms)
+    expect shows(process, "Added bank 2") and saved_banks() is none
+
+    if each(true, false) {
+      process.close_input()
+    } else {
+      process.close_output()
+      process.type_text("l")
+    }
+
+    expect becomes_true(1s, () => saved_banks() == 3)
   })
 }
 

@@ -39,6 +39,33 @@ test "the terminal is put back after SIGTERM, and the work is saved" {
   expect saved().banks.size == 3
 }
 
+// In these, the run ends 100 ms after the change, which is too soon for the timer to have saved it.
+test "the work is saved after a hangup, or another signal that ends the run" {
+  run_as_written()
+  signal = each(unix.SignalKind.hup, :int, :quit)
+  Stdin.after(900ms, "+")
+  Signals.after(1s, signal)
+  expect main() == 130 and Signals.exit_signal == signal
+  expect saved().banks.size == 3
+}
+
+test "the work is saved if the terminal can no longer be read" {
+  run_as_written()
+  Stdin.read.answer_next(:ok(['+']))
+  Stdin.read.answer_next(:failed(:other))
+  expect main() == 130
+  expect saved().banks.size == 3 and Terminal.mode is :normal
+}
+
+test "the work is saved if the terminal can't be put back" {
+  run_as_written()
+  Terminal.set_input_mode.answer_next(:done(:normal))
+  Terminal.set_input_mode.answer_next(:failed(:other))
+  Stdin.after(900ms, "+")
+  Stdin.after(1s, "q")
+  expect main() == 0 and saved().banks.size == 3
+}
+
 test "it says so if there's no terminal" {
   Terminal.attached = false
   expect main() == 1 and Log.lines.any(line => line.contains("can't use the terminal"))
@@ -77,6 +104,14 @@ test "work that can't be saved is printed at the end" {
   Stdin.after(2s, "q")
   expect main() == 1
   expect Stdout.out.contains("Not saved") and Stdout.out.contains(`"banks"`)
+}
+
+test "work that can't be saved is printed after a signal too" {
+  run_as_written()
+  Fs.free_bytes = 0
+  Stdin.after(900ms, "+")
+  Signals.after(1s, :term)
+  expect main() == 1 and Signals.exit_signal == :term and Stdout.out.contains(`"banks"`)
 }
 
 test "w writes the address map of the layout that's on the screen" {
