@@ -27,6 +27,9 @@ pub type App {
   past: List<Step> = [],
   future: List<Step> = [],
 }
+  // No change to the cartridge, even by undo, can be overlooked when it's time to save.
+  claim every method { @has_unsaved_changes or identical(@version, old @version) }
+  claim every method except [mark_saved] { @has_unsaved_changes or not old @has_unsaved_changes }
 
 pub fn App.new(take cart: Cartridge) -> App { App { version: Frozen.of(Version.new(cart)) } }
 

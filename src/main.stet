@@ -30,6 +30,9 @@ const screen_options = ui.Options { uses_mouse: false }
 type Failure { message: Text }
 type State { screen: Screen, file: CartridgeFile }
 
+// Work only counts as saved once a save has succeeded.
+claim before App.mark_saved(_) inside save { CartridgeFile.save returned _ }
+
 fn save(path: Path, edit state: State) {
   state.file.save(path, state.screen.app.version.cart)
   state.screen.app.mark_saved()
@@ -65,6 +68,8 @@ fn run_on_screen(path: Path, map_path: Path, edit state: State) -> ui.Ending {
 }
 
 fn save_or_print(path: Path, edit state: State) {
+  claim if succeeds { not state.screen.app.has_unsaved_changes } else { Console.print called }
+
   if not state.screen.app.has_unsaved_changes { return }
   save(path, edit state) catch e {
     Console.print(file_format.encode(state.screen.app.version.cart))
@@ -73,6 +78,10 @@ fn save_or_print(path: Path, edit state: State) {
 }
 
 fn run(path: Path, map_path: Path) -> ui.Ending {
+  // However the screen ends, even by failing.
+  claim after run_on_screen(_, _, _) returned _ { save_or_print called }
+  claim after run_on_screen(_, _, _) failed _ { save_or_print called }
+
   (cart, file) = storage.open(path) catch e {
     fail Failure { message: "can't open the file: {e.message}" }
   }

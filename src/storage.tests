@@ -26,3 +26,23 @@ test "a save that failed can be tried again, whether or not it reached the disk"
   file.save("game.json", with_banks(6))
   expect open("game.json").0 == with_banks(6)
 }
+
+test "a power cut in a save leaves the old cartridge or the new, and keeps one that was finished" {
+  var file = open("game.json").1
+  file.save("game.json", example())
+  Disk.power_loss_after = each(0..16)
+  is_saved = {
+    file.save("game.json", with_banks(5))
+    true
+  } catch _ {
+    false
+  }
+
+  Disk.restart(each(0..4))
+  found = open("game.json").0
+  if is_saved {
+    expect found == with_banks(5)
+  } else {
+    expect [example(), with_banks(5)].has(found)
+  }
+}
