@@ -75,7 +75,6 @@ pub fn Bank.in_order(pieces: [Piece]) -> Bank? {
 
     offset = bank.end.round_up(piece.alignment)
     prove offset == next_aligned(bank.end, piece.alignment)
-    prove offset + piece.size == end_in_order(pieces[..at + 1])
     proof first_pieces_end_sooner(pieces, at + 1)
     if offset + piece.size > bank_size { return none }
     bank.pieces.push(piece)
@@ -130,7 +129,6 @@ pub fn Bank.usage(self) -> Usage {
   var used = 0, padding = 0, reached = 0
   for at, piece in @pieces {
     invariant used + padding == reached and used == @pieces[..at].sum(each => each.size)
-    invariant used >= 0 and padding >= 0
     invariant reached == if at == 0 { 0 } else { @offsets[at - 1] + @pieces[at - 1].size }
 
     padding += @offsets[at] - reached
@@ -170,19 +168,12 @@ proof fn first_pieces_end_sooner(pieces: [Piece], count: Int) {
   if count < pieces.size { first_pieces_end_sooner(pieces[..pieces.size - 1], count) }
 }
 
-proof fn aligning_keeps_order(low: Int, high: Int, alignment: Alignment) {
-  require low <= high
-  claim next_aligned(low, alignment) <= next_aligned(high, alignment)
-}
-
 proof fn fewer_pieces_end_sooner(pieces: [Piece], leaving: Set<Name>) {
   claim end_in_order(pieces.filter(piece => not leaving.has(piece.name))) <= end_in_order(pieces)
 
   if pieces.last() is some(last) {
     earlier = pieces[..pieces.size - 1]
-    staying = earlier.filter(piece => not leaving.has(piece.name))
     fewer_pieces_end_sooner(earlier, leaving)
-    aligning_keeps_order(end_in_order(staying), end_in_order(earlier), last.alignment)
   }
 }
 

@@ -325,20 +325,7 @@ fn Cartridge.pieces_named(self, names: Set<Name>) -> List<Piece> {
   }
 
   var pieces = List<Piece>()
-  for name in names {
-    invariant every piece: Piece {
-      pieces.count_of(piece)
-        == if names.has(piece.name)
-            and not _rest.has(piece.name)
-            and @entries[piece.name].piece == piece {
-              1
-            } else {
-              0
-            }
-    }
-
-    pieces.push(@entries[name].piece)
-  }
+  for name in names { pieces.push(@entries[name].piece) }
 
   pieces
 }

@@ -43,7 +43,6 @@ pub fn Network.of(cart: Cartridge) -> Network {
   prove entries.all_distinct(entry => entry.piece.name)
   prove every at, entry in entries { positions.get(entry.piece.name) == at }
   for use, rate in cart.uses {
-    invariant edges_at.size == entries.size
     invariant every done, _ in cart.uses {
       if not _rest.has(done) and done.user != done.target {
         positions.get(done.user) is some(from)

@@ -61,13 +61,9 @@ fn saved_form(cart: Cartridge) -> SavedCartridge {
       each.name == name and each.entry(entry.lane) == entry
     }
   } by {
-    held = cart.pieces_in(:shelf)
     if entry.lane is :bank(number) {
       prove cart.banks[number].pieces.count_of(entry.piece) == 1
       prove saved.banks[number].has(saved_piece(cart, entry.piece))
-    } else {
-      prove held.has(entry.piece)
-      prove saved.shelf.has(saved_piece(cart, entry.piece))
     }
   }
 
@@ -136,7 +132,6 @@ fn rebuild(saved: SavedCartridge) -> Cartridge {
   var cart = Cartridge.new()
   while cart.banks.size < saved.banks.size {
     invariant cart.banks.size <= max(saved.banks.size, 2)
-    invariant every layout in cart.banks { layout.pieces.is_empty() }
 
     cart.add_bank()
   }
@@ -150,7 +145,6 @@ fn rebuild(saved: SavedCartridge) -> Cartridge {
       }
     }
 
-    invariant cart.uses.is_empty()
     invariant every done in 0..number {
       every each in saved.banks[done] { cart.entries.get(each.name) == each.entry(:bank(done)) }
     }
@@ -218,6 +212,8 @@ pub fn reopens_unchanged(cart: Cartridge) -> Bool {
   claim if succeeds { result }
 
   reopened = decode(encode(cart))
+
+  // The file has no addresses, but each bank comes back in the same order, and that decides them.
   prove every number, layout in cart.banks { reopened.banks[number] == layout } by {
     order_decides_layout(reopened.banks[number], layout)
   }

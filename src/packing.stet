@@ -27,12 +27,6 @@ pub proof fn given_order_is_ignored(pieces: [Piece], shuffled: [Piece]) {
 proof fn sorting_ignores_order(pieces: [Piece], shuffled: [Piece]) {
   require is_permutation(shuffled, pieces), pieces.size <= 1 << 48
   claim hardest_first(pieces) == hardest_first(shuffled)
-
-  permutation_sorted(
-    hardest_first(pieces),
-    hardest_first(shuffled),
-    (a, b) => hardness(a) < hardness(b),
-  )
 }
 
 fn hardest_first(pieces: [Piece]) -> List<Piece> { pieces.sorted_by(piece => hardness(piece)) }

@@ -85,12 +85,7 @@ fn pieces_arriving(network: Network, cluster: Cluster, bank: BankNumber) -> List
   }
 
   var pieces = List<Piece>()
-  for done, member in cluster.members {
-    invariant every at, entry in network.entries {
-      pieces.any(piece => piece.name == entry.piece.name)
-        == (cluster.members[..done].has(at) and entry.lane != :bank(bank))
-    }
-
+  for member in cluster.members {
     if network.entries[member].lane != :bank(bank) { pieces.push(network.entries[member].piece) }
   }
 
@@ -111,8 +106,6 @@ fn ranked_candidates(cart: Cartridge, network: Network, groups: [Cluster]) -> Li
     var banks = banks_at_ends(network, ties)
     banks.extend([BankNumber(roomiest), fixed_bank])
     for bank in banks {
-      invariant every each in candidates { each.is_safe(network, groups) }
-
       bytes = cluster.members.sum(member => {
         entry = network.entries[member]
         if entry.lane == :bank(bank) { 0 } else { entry.piece.size }

@@ -64,23 +64,6 @@ proof fn positions_stand_for_names(
   }
 
   claim suggestion.hides_nothing(cart)
-
-  prove every use, _ in cart.uses {
-    not would_hide(
-      cart.entries[use.user],
-      suggestion.names.has(use.user),
-      cart.entries[use.target],
-      suggestion.names.has(use.target),
-      :bank(suggestion.bank),
-    )
-  } by {
-    prove network.entries.has(cart.entries[use.user])
-      and network.entries.has(cart.entries[use.target])
-    if network.entries.find(cart.entries[use.user]) is some(from)
-        and network.entries.find(cart.entries[use.target]) is some(to) {
-      prove from == to or are_joined(network, from, to)
-    }
-  }
 }
 
 // Taking a suggestion flags no read that wasn't flagged before. Nothing calls this, which is here
@@ -93,7 +76,6 @@ pub fn taking_one_flags_nothing_new(cart: Cartridge, count: Size, choice: Size) 
   moved.move(suggestion.names, :bank(suggestion.bank))
   before = sight.report(cart).out_of_sight
   after = sight.report(moved).out_of_sight
-  prove suggestion.hides_nothing(cart)
   prove every use in after { before.has(use) } by {
     prove cart.uses.has(use) and cart.entries.has(use.user) and cart.entries.has(use.target)
     prove moved.entries[use.target].piece == cart.entries[use.target].piece
