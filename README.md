@@ -56,17 +56,41 @@ The file is JSON, like the example, so a build script can write it.
 - Used bytes, padding and free bytes add up to 16,384, and the used bytes are the pieces' sizes.
 - A switchable routine that reads data in another switchable bank is flagged, and no other use is.
 - The switch count is two for each use of a piece in a switchable bank from outside that bank.
-  The count and the flags that are kept for the screen are those of the cartridge kept with them.
-- Each piece is laid out once, in its own bank. A move loses or alters no piece and no use, and
-  only the pieces that were asked for change banks. A move that's refused changes nothing.
+- The count, the flags and the shelf that are kept for the screen are those of the cartridge kept
+  with them. Both ends of a read that's out of sight are flagged, and no other piece is. Drawing
+  them is only tested.
+- Each piece is laid out once, in its own bank. A move loses or alters no piece and no use, only the
+  pieces that were asked for change banks, and no address changes in a bank that it has nothing to
+  do with. A move that's refused changes nothing.
+- A move to the shelf is never refused. Nor is a move of pieces into another bank, if they fit in
+  the order given after those that are there.
+- An edit keeps the piece's bank, its pin and every use at its rate, even with a new name. It adds
+  no use and alters no other piece, and one that's refused changes nothing. That a fair edit is
+  accepted is only tested.
+- A deletion takes away that piece and the uses to and from it, and no others. Adding a piece,
+  pinning one, setting or removing a use, and adding or removing a bank each change nothing else.
+- If the text that was saved opens, every piece has the bank, the address and the pin that it had,
+  and the uses are the same. That it does open, with nothing extra on the shelf, is only tested.
+- Taking a suggestion puts no read out of sight that wasn't so before.
+- Every change, undo and redo marks the work as unsaved, and only a save that succeeded clears that
+  mark. However the screen ends, short of a kill, unsaved work is then saved or else printed. What
+  reaches the disk is only tested.
 
 These don't rule out a panic. If a key caused one, the screen would say so and take that key back.
 
+## What's checked as it runs
+- Names, sizes, alignments and rates, as they're typed, and a whole file whenever it's opened.
+- Before each save, that nothing else has changed the file.
+
 ## What's only tested
-- That a move which fits is accepted, and how tightly a bank is packed.
-- That suggestions fit, do what they say and put no read out of sight.
-- Drawing the screen, the keys, editing and undo.
-- The text of the address map, and saving and loading, including a failing disk and two copies on
-  one file. A file is checked against the rules whenever it's opened.
+Many of these tests draw cartridges of up to 60 pieces of any size, in 2 to 256 banks.
+
+- How tightly a bank is packed, and that a move is accepted if it only fits in another order.
+- That suggestions fit, do what they say and leave pinned pieces alone.
+- The keys, the forms, undo and the screen. The totals, each bank's byte counts, the ✗ signs and the
+  addresses on it are set against the cartridge after random keys.
+- The text of the address map.
+- Saving, including after a signal, a hangup or a failure of the terminal, with a failing disk or a
+  power cut, and with two copies on one file.
 - Speed. With 256 nearly full banks, 16,384 pieces and about 50,000 uses, opening the file and
   making suggestions each take about 0.2 seconds.
