@@ -1,7 +1,7 @@
 // These tests run whole copies of the program on a simulated machine.
 import sim
 import extra/tui
-import server/scenarios { HostProcess, becomes_true, read_file, start_command }
+import server/scenarios { HostProcess, becomes_true, read_file, start_command, write_file }
 import ./file_format
 import ./main
 
@@ -13,8 +13,8 @@ fn shows(process: HostProcess, expected: Str) -> Bool {
   })
 }
 
-fn saved_banks() -> Int? {
-  read_file("game.json").map(text => file_format.decode(text).banks.size)
+fn saved_banks(name: Str = "game.json") -> Int? {
+  read_file(name).map(text => file_format.decode(text).banks.size)
 }
 
 test "a change is saved without quitting, so a kill doesn't lose it" with scenarios {
@@ -73,5 +73,20 @@ test "of two copies that change one file at once, one saves and the other says s
 
     outcome = (first.wait_for_exit(10s), second.wait_for_exit(10s), saved_banks())
     expect outcome == (0, 1, 3) or outcome == (1, 0, 4)
+  })
+}
+
+test "work is kept if a script rewrites the file, and then the terminal hangs up" with scenarios {
+  scenarios.run(main.main, autostart: false, () => {
+    process = start_command("game.json", has_terminal: true)
+    expect shows(process, "Fixed")
+    write_file("game.json", `{"banks": []}`)
+    process.type_text("+")
+    expect shows(process, "Not saved")
+    process.signal(:hup)
+    expect process.wait_for_exit(10s) is not none
+
+    expect saved_banks() == 2
+    expect saved_banks("unsaved/1.json") == 3
   })
 }
