@@ -1,7 +1,9 @@
 // These tests run whole copies of the program on a simulated machine.
 import sim
 import extra/tui
-import server/scenarios { HostProcess, becomes_true, read_file, start_command, write_file }
+import server/scenarios {
+  HostProcess, becomes_true, main_host, read_file, start_command, write_file,
+}
 import ./file_format
 import ./main
 
@@ -88,5 +90,42 @@ test "work is kept if a script rewrites the file, and then the terminal hangs up
 
     expect saved_banks() == 2
     expect saved_banks("unsaved/1.json") == 3
+  })
+}
+
+type Obstacle = rewritten | removed | no_folder
+type WayOut = quit | ctrl_c | terminated | hung_up | input_closed
+
+// Adds this many banks in a run that can't save its file.
+fn run_without_saving(obstacle: Obstacle, way_out: WayOut, added: Size) {
+  write_file("game.json", `{"banks": []}`)
+  name = if obstacle is :no_folder { "missing/game.json" } else { "game.json" }
+  process = start_command(name, has_terminal: true)
+  expect shows(process, "Fixed")
+  if obstacle is :rewritten { write_file(name, `{"banks": [[]]}`) }
+  if obstacle is :removed {
+    main_host().edit_disk(disk => _ = disk.files.swap_remove(name))
+  }
+
+  process.type_text("+".repeat(added))
+  expect shows(process, "Not saved")
+  match way_out {
+    :quit => process.type_text("q")
+    :ctrl_c => process.type_text("\x03")
+    :terminated => process.signal(:term)
+    :hung_up => process.signal(:hup)
+    :input_closed => process.close_input()
+  }
+
+  expect process.wait_for_exit(10s) is some(code) and code != 0
+}
+
+test "whatever stops a save, and however a run ends, each run's work is on the disk"
+    with scenarios {
+  (obstacle, way_out) = (each(Obstacle.all), each(WayOut.all))
+  scenarios.run(main.main, autostart: false, () => {
+    run_without_saving(obstacle, way_out, 1)
+    run_without_saving(obstacle, way_out, 2)
+    expect saved_banks("unsaved/1.json") == 3 and saved_banks("unsaved/2.json") == 4
   })
 }
