@@ -12,10 +12,9 @@ The spec leaves these open. Each says what the program does today.
   look faster.
 - **Who chooses addresses?** The program does, and the user only chooses banks. There's no way to
   tie a piece to an address, such as a reset vector.
-- **Where should work go if it can't be saved and the terminal has gone too?** It's printed, but
-  after a hangup nobody can see that, so the changes since the last save are lost. The screen will
-  have said "Not saved", unless this was the first save to fail. A rescue file would keep them, but
-  the program may only write the cartridge and the map.
+- **Where should work go if its own file can't be saved?** At the end of the run it goes in a new
+  file, such as unsaved/1.json, below the working folder. If that fails too, as on a full disk, it's
+  printed. It's then lost if the terminal has hung up, or has too little scrollback.
 
 ## Rules that must always hold
 1. My pieces never overlap, break their alignment or run past a bank's end.
@@ -47,7 +46,7 @@ The spec leaves these open. Each says what the program does today.
 - A change is saved within a quarter of a second, and at the end of the run.
 - A file that isn't a valid cartridge, or that has an overfull bank, isn't opened or changed.
 - A file that something else has changed since it was read isn't overwritten. While a save fails,
-  the screen says so. If it still fails at the end, the cartridge is printed and the exit code is 1,
-  unless a signal ended the run, in which case the program exits by that signal.
+  the screen says so. If it still fails at the end, the program says where the work went instead.
+  The exit code is then 1, unless a signal ended the run, in which case it exits by that signal.
 - The map is written even if reads are flagged or pieces are on the shelf, and lists those at its
   top. It replaces only an earlier map or an empty file.

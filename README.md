@@ -32,7 +32,8 @@ and writes an address map.
 
 Press `f` to see a flagged routine, `s` and Enter to take the best suggestion, `w` to write the map
 and `q` to quit. The file is saved after every change, and one that doesn't exist yet starts as an
-empty cartridge. Without `--map`, the map goes to addresses.map.
+empty cartridge. Without `--map`, the map goes to addresses.map. If the file can't be saved, as when
+a build script has rewritten it, your work goes in the folder unsaved when you quit.
 
 | Key | What it does |
 |-|-|
@@ -73,8 +74,8 @@ The file is JSON, like the example, so a build script can write it.
   and the uses are the same. That it does open, with nothing extra on the shelf, is only tested.
 - Taking a suggestion puts no read out of sight that wasn't so before.
 - Every change, undo and redo marks the work as unsaved, and only a save that succeeded clears that
-  mark. However the screen ends, short of a kill, unsaved work is then saved or else printed. What
-  reaches the disk is only tested.
+  mark. However the screen ends, short of a kill, unsaved work is then saved, or else put in a new
+  file, or if that fails too, printed. What reaches the disk is only tested.
 
 These don't rule out a panic. If a key caused one, the screen would say so and take that key back.
 

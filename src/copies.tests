@@ -75,6 +75,7 @@ test "of two copies that change one file at once, one saves and the other says s
 
     outcome = (first.wait_for_exit(10s), second.wait_for_exit(10s), saved_banks())
     expect outcome == (0, 1, 3) or outcome == (1, 0, 4)
+    expect saved_banks("unsaved/1.json") == if saved_banks() == 3 { 4 } else { 3 }
   })
 }
 

@@ -67,20 +67,31 @@ fn run_on_screen(path: Path, map_path: Path, edit state: State) -> ui.Ending {
   ending
 }
 
-fn save_or_print(path: Path, edit state: State) {
-  claim if succeeds { not state.screen.app.has_unsaved_changes } else { Console.print called }
+fn keep_work(path: Path, edit state: State) {
+  claim if succeeds { not state.screen.app.has_unsaved_changes }
+  claim if fails { storage.rescue returned _ or Console.print called }
+
+  // What's printed may scroll away, or go to a terminal that has hung up, so it's the last resort.
+  claim before Console.print(_) { storage.rescue failed _ }
 
   if not state.screen.app.has_unsaved_changes { return }
   save(path, edit state) catch e {
-    Console.print(file_format.encode(state.screen.app.version.cart))
-    fail Failure { message: "can't save the cartridge, so it's printed above: {e.message}" }
+    cart = state.screen.app.version.cart
+    rescued = storage.rescue(cart) catch _ {
+      Console.print(file_format.encode(cart))
+      fail Failure { message: "can't save the cartridge, so it's printed above: {e.message}" }
+    }
+
+    fail Failure {
+      message: "can't save the cartridge, so it's in {rescued.display()} instead: {e.message}",
+    }
   }
 }
 
 fn run(path: Path, map_path: Path) -> ui.Ending {
   // However the screen ends, even by failing.
-  claim after run_on_screen(_, _, _) returned _ { save_or_print called }
-  claim after run_on_screen(_, _, _) failed _ { save_or_print called }
+  claim after run_on_screen(_, _, _) returned _ { keep_work called }
+  claim after run_on_screen(_, _, _) failed _ { keep_work called }
 
   (cart, file) = storage.open(path) catch e {
     fail Failure { message: "can't open the file: {e.message}" }
@@ -88,11 +99,11 @@ fn run(path: Path, map_path: Path) -> ui.Ending {
 
   var state = State { screen: Screen.new(App.new(cart)), file }
   ending = run_on_screen(path, map_path, edit state) catch e {
-    save_or_print(path, edit state)
+    keep_work(path, edit state)
     fail Failure { message: "can't use the terminal: {e}" }
   }
 
-  save_or_print(path, edit state)
+  keep_work(path, edit state)
   ending
 }
 

@@ -97,6 +97,13 @@ test "a move is there the next time" {
   expect saved() == moved
 }
 
+test "it says where the work went, if that isn't its own file" {
+  run_as_written()
+  Env.arguments = ["missing/game.json"]
+  Stdin.after(1s, "+q")
+  expect main() == 1 and Log.lines.any(line => line.contains("it's in unsaved/1.json instead"))
+}
+
 test "work that can't be saved is printed at the end" {
   run_as_written()
   Fs.free_bytes = 0

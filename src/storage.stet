@@ -48,6 +48,24 @@ pub fn CartridgeFile.save(edit self, path: Path, cart: Cartridge) {
   @expected = Frozen.of([contents])
 }
 
+// Saves work that can't go in its own file under a new name, which it returns.
+pub fn rescue(cart: Cartridge) -> Path {
+  claim if succeeds { io.save_new returned _ }
+
+  contents = file_format.encode(cart).into_bytes()
+  io.make_folders("unsaved")
+  var number = 0
+  loop {
+    number += 1
+    path: Path = "unsaved/{number}.json"
+    io.save_new(path, contents, wait: time_to_wait) catch io.Error { reason: :exists, .. } {
+      continue
+    }
+
+    return path
+  }
+}
+
 // Replaces only an earlier map, so that a slip in the map's name can't destroy another file.
 pub fn save_map(path: Path, cart: Cartridge) {
   contents = address_map.render(cart).into_bytes()

@@ -65,7 +65,7 @@ fn overview(state: App) {
   details_view.show(state, links)
   if state.save_problem is some(problem) {
     ui.text(
-      " Not saved: {problem}. If you quit, your cartridge will be printed.",
+      " Not saved: {problem}. If you quit, your work will be put in unsaved/ or printed.",
       style: look.wrong,
     )
   }

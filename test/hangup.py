@@ -3,6 +3,7 @@
 import fcntl
 import json
 import os
+import pathlib
 import pty
 import select
 import signal
@@ -11,7 +12,7 @@ import subprocess
 import termios
 
 
-def hang_up(path, sends_signal):
+def hang_up(path, sends_signal, meanwhile=lambda: None):
     """Returns the exit code. Only a program's controlling terminal sends it SIGHUP."""
     keyboard, terminal = pty.openpty()
     fcntl.ioctl(terminal, termios.TIOCSWINSZ, struct.pack("4H", 24, 80, 0, 0))
@@ -26,6 +27,8 @@ def hang_up(path, sends_signal):
     os.close(terminal)
     try:
         for keys, expected in [(b"", b"a frame"), (b"+", b"Added")]:
+            if keys:
+                meanwhile()
             os.write(keyboard, keys)
             drawn = b""
             while expected not in drawn:
@@ -42,3 +45,9 @@ for path, sends_signal in [("signaled.json", True), ("unsignaled.json", False)]:
     assert code == -signal.SIGHUP, (path, code)
     with open(path) as file:
         assert len(json.load(file)["banks"]) == 3, path
+
+rewritten = pathlib.Path("rewritten.json")
+assert hang_up(rewritten, True, lambda: rewritten.write_text("a script's")) == -signal.SIGHUP
+assert rewritten.read_text() == "a script's"
+with open("unsaved/1.json") as file:
+    assert len(json.load(file)["banks"]) == 3
