@@ -31,6 +31,19 @@ test "a move that doesn't fit changes nothing" {
   expect cart.banks[1].usage().free == 0
 }
 
+test "a piece can go back to the bank that it has just left" {
+  var cart = cartridge_with([
+    (block("cave", 2100, 4096), :shelf),
+    (routine("scroll", 5000), :shelf),
+    (block("mine", 2100, 4096), :shelf),
+    (routine("think", 5500), :shelf),
+  ])
+  cart.move(Set.of(["cave", "scroll", "mine", "think"]), :bank(1))
+  cart.move(Set.of(["scroll"]), :shelf)
+  cart.move(Set.of(["scroll"]), :bank(1))
+  expect cart.banks[1].usage().used == 14_700
+}
+
 test "a removed piece leaves its bank" {
   var cart = cartridge_with([(block("a"), :bank(1)), (block("b"), :bank(1))])
   cart.remove("a")
