@@ -1,3 +1,4 @@
+import random { Rng }
 import ./piece { Alignment, PieceSize }
 
 fn block(size: PieceSize, alignment: Alignment = 1) -> Piece {
@@ -87,4 +88,32 @@ test "a piece can always leave a bank" (shapes: List<(SmallSize, Power)>) {
     expect rest.pieces.size == bank.pieces.size - 1 and rest.usage().free >= bank.usage().free
     check_bytes(rest)
   }
+}
+
+// Returns pieces that fit in this order, with the last one ending at the bank's last byte.
+fn full_bank(edit rng: Rng, count: Size) -> List<Piece> {
+  var pieces = List<Piece>(), end = 0
+  for at in 0..count {
+    wanted = Alignment(1 << rng.below(13))
+    alignment = if end.round_up(wanted) + count - at <= 16_384 { wanted } else { 1 }
+    start = end.round_up(alignment)
+    later = count - at - 1
+    room = 16_384 - start - later
+    size = if later == 0 { room } else { 1 + rng.below(room.ceil_div(later)) }
+    pieces.push(Piece { ..block(PieceSize(size), alignment), name: "block_{at}" })
+    end = start + size
+  }
+
+  pieces
+}
+
+test "up to 16 pieces that fit in some order are packed, whatever order they come in" (seed: u64) {
+  var rng = random.new(seed)
+  count = Size(1 + rng.below(16))
+  var pieces = full_bank(edit rng, count)
+  rng.shuffle(edit pieces)
+
+  bank = Bank.packed(pieces) else panic("they fit, but were refused")
+  check_bytes(bank)
+  expect Bank.packed(bank.pieces) == bank
 }
