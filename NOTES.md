@@ -12,6 +12,9 @@ The spec leaves these open. Each says what the program does today.
   look faster.
 - **Who chooses addresses?** The program does, and the user only chooses banks. There's no way to
   tie a piece to an address, such as a reset vector.
+- **How hard should the packer try with more than 16 pieces in a bank?** Trying every order would
+  take too long, so it tries the order given and one other. It may then say that there's no room
+  when some order would fit.
 - **Where should work go if its own file can't be saved?** At the end of the run it goes in a new
   file, such as unsaved/1.json, below the working folder. If that fails too, as on a full disk, it's
   printed. It's then lost if the terminal has hung up, or has too little scrollback.
@@ -34,8 +37,8 @@ The spec leaves these open. Each says what the program does today.
 - A rate is a whole number up to 4,294,967,295. A rate of 0 means less than once a frame.
 - Numbers can be typed in hex, after `$` or `0x`.
 - Padding is the gaps between pieces, and free bytes are those after the last one.
-- A bank's pieces change order only if that ends the bank sooner. The packer is a heuristic, so it
-  may refuse a move that some other order would fit.
+- A bank's pieces change order only if that ends the bank sooner. Up to 16 pieces are accepted in a
+  bank if any order of them fits.
 - The shelf holds pieces that have no bank. Their uses aren't counted or flagged until they get one.
 - A new piece that doesn't fit in the cursor's bank goes on the shelf. An edit that doesn't fit is
   refused.

@@ -86,7 +86,7 @@ These don't rule out a panic. If a key caused one, the screen would say so and t
 ## What's only tested
 Many of these tests draw cartridges of up to 60 pieces of any size, in 2 to 256 banks.
 
-- How tightly a bank is packed, and that a move is accepted if it only fits in another order.
+- How tightly a bank is packed, and that up to 16 pieces are accepted if any order of them fits.
 - That suggestions fit, do what they say and leave pinned pieces alone.
 - The keys, the forms, undo and the screen. The totals, each bank's byte counts, the ✗ signs and the
   addresses on it are set against the cartridge after random keys.

@@ -42,8 +42,8 @@ pub spec fn next_aligned(offset: Int, alignment: Alignment) -> Int {
   offset.ceil_div(alignment) * alignment
 }
 
-// The pieces fit in this order, and the packer has no better one, so packing leaves them as they
-// are.
+// The pieces fit in this order, and the quick packer has no better one, so packing leaves them as
+// they are.
 pub spec fn is_settled(pieces: [Piece]) -> Bool {
   opaque
 
@@ -86,7 +86,7 @@ pub fn Bank.in_order(pieces: [Piece]) -> Bank? {
 }
 
 // Lays out the pieces in a tighter order if one is found, and otherwise in the order given, so that
-// addresses don't change for nothing. Returns none if neither fits.
+// addresses don't change for nothing. Only if neither fits does it search for an order that does.
 pub fn Bank.packed(pieces: [Piece]) -> Bank? {
   claim if result is some(bank) { is_permutation(bank.pieces, pieces) }
   claim if end_in_order(pieces) <= bank_size {
@@ -99,8 +99,14 @@ pub fn Bank.packed(pieces: [Piece]) -> Bank? {
   given = Bank.in_order(pieces)
   order = packing.tight_order(pieces)
   proof packing.given_order_is_ignored(pieces, order)
-  tight = Bank.in_order(order) else return given
-  if given is some(bank) and bank.end <= tight.end { bank } else { tight }
+  if Bank.in_order(order) is some(tight) {
+    return if given is some(bank) and bank.end <= tight.end { bank } else { tight }
+  }
+
+  if given is not none { return given }
+  searched = try packing.tightest_order(pieces)
+  proof packing.given_order_is_ignored(pieces, searched)
+  Bank.in_order(searched)
 }
 
 // Returns the layout that closes up after these pieces have left.

@@ -1,6 +1,10 @@
-// Chooses an order for a bank's pieces that needs little padding. It's only a heuristic, and a bad
-// order can only waste room, since the bank works out the offsets itself.
+// Chooses an order for a bank's pieces that needs little padding. A bad order can only waste room,
+// since the bank works out the offsets itself.
+import ./console { bank_size }
 import ./piece { Name, Piece }
+
+// A search takes twice as long for each piece, and about 2 ms for this many.
+const max_searched = 16
 
 // Unused bytes between two pieces.
 type Gap { start: Int, end: Int }
@@ -8,6 +12,8 @@ type Gap { start: Int, end: Int }
 // A bank that's being filled, and has no upper end.
 type Space { gaps: List<Gap> = [], end: Int = 0 }
 
+// This is quick, but it's only a heuristic. Opening a file uses it, so a change here would move the
+// addresses in saved cartridges.
 pub fn tight_order(pieces: [Piece]) -> List<Piece> {
   claim is_permutation(result, pieces)
 
@@ -69,4 +75,43 @@ fn Space.allocate_at_end(edit self, piece: Piece) -> Int {
 
 fn Space.insert_gap(edit self, at: Size, gap: Gap) {
   if gap.start < gap.end { @gaps.insert(at, gap) }
+}
+
+// Returns an order that ends as soon as any can. It's none if there are too many pieces to search,
+// or if their sizes alone overfill a bank.
+pub fn tightest_order(pieces: [Piece]) -> List<Piece>? {
+  claim if result is some(order) { is_permutation(order, pieces) }
+
+  if pieces.size > max_searched or pieces.sum(piece => piece.size) > bank_size { return none }
+
+  ends = soonest_ends(pieces)
+  var piece_ends = Map<Name, Int>(), subset = ends.size - 1
+  while subset != 0 {
+    last = best_last(pieces, ends, subset).0
+    piece_ends[pieces[last].name] = ends[subset]
+    subset ^= 1 << last
+  }
+
+  pieces.sorted_by(piece => piece_ends[piece.name])
+}
+
+// For each subset of the pieces, returns where its best order ends. A subset is a number with a bit
+// for each piece. Ending sooner never hurts the pieces that follow, so that's all that's needed.
+fn soonest_ends(pieces: [Piece]) -> List<Int> {
+  var ends = List.filled(1 << pieces.size, 0)
+  for subset in 1..ends.size { ends[subset] = best_last(pieces, ends, subset).1 }
+  ends
+}
+
+// Returns which of a subset's pieces should go last, and where it then ends. `ends` has to cover
+// the smaller subsets.
+fn best_last(pieces: [Piece], ends: [Int], subset: Int) -> (Size, Int) {
+  var best = (Size(0), Int.max_value())
+  for at, piece in pieces {
+    if subset & (1 << at) == 0 { continue }
+    end = ends[subset ^ (1 << at)].round_up(piece.alignment) + piece.size
+    if end <= best.1 { best = (at, end) }
+  }
+
+  best
 }

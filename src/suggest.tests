@@ -65,7 +65,7 @@ test "following the suggestions mends the example" {
   cart = settled(example())
   report = sight.report(cart)
   expect report.out_of_sight.is_empty() and cart.pieces_in(:shelf).is_empty()
-  expect sight.report(example()).switches == 82 and report.switches == 42
+  expect sight.report(example()).switches == 82 and report.switches == 22
 }
 
 test "each suggestion fits, does what it says, and puts no read out of sight" (
