@@ -45,7 +45,31 @@ def one_byte_pieces():
     return [[piece("main", "routine", 1)], chain, []], uses
 
 
-def play(steps):
+def crowded(bank_count, piece_count, alignment):
+    """Banks with many bytes to spare, but no aligned place left for a piece that they call."""
+    rng = random.Random(1)
+    banks = [
+        [piece(f"p{bank}_{at}", "routine", alignment // 2, alignment) for at in range(piece_count)]
+        for bank in range(1, bank_count)
+    ]
+    for pieces in banks:
+        pieces[0]["size"] += BANK_SIZE - piece_count * alignment
+    names = [each["name"] for pieces in banks for each in pieces]
+    uses = {(user, rng.choice(names)): rng.randint(2, 99) for user in names for _ in range(3)}
+
+    # The one move that fits saves the least, so it's the last to be tried.
+    banks[0].append(piece("tick", "routine", 1))
+    uses["main", "tick"] = 1
+    return [[piece("main", "routine", BANK_SIZE - 1)]] + banks, uses
+
+
+def write_file(banks, uses):
+    listed = [{"user": u, "target": t, "per_frame": rate} for (u, t), rate in uses.items()]
+    with open("game.json", "w") as file:
+        json.dump({"banks": banks, "uses": listed}, file)
+
+
+def play(steps, seconds=60):
     """Types each step's keys, and waits for its text to be drawn."""
     keyboard, terminal = pty.openpty()
     fcntl.ioctl(terminal, termios.TIOCSWINSZ, struct.pack("4H", 40, 160, 0, 0))
@@ -57,7 +81,8 @@ def play(steps):
             start, drawn = time.monotonic(), b""
             os.write(keyboard, keys.encode())
             while expected.encode() not in drawn:
-                assert select.select([keyboard], [], [], 60)[0], f"{keys!r} didn't show {expected}"
+                is_ready = select.select([keyboard], [], [], seconds)[0]
+                assert is_ready, f"{keys!r} didn't show {expected}"
                 drawn += os.read(keyboard, 65536)
             print(f"{keys!r}: {time.monotonic() - start:.2f} s")
         assert program.wait(60) == 0
@@ -93,10 +118,7 @@ def check_map(pieces, uses):
 
 
 for banks, uses in [every_bank(), one_byte_pieces()]:
-    listed = [{"user": u, "target": t, "per_frame": rate} for (u, t), rate in uses.items()]
-    with open("game.json", "w") as file:
-        json.dump({"banks": banks, "uses": listed}, file)
-
+    write_file(banks, uses)
     play([
         ("", "a frame"),
         ("l", "in bank 1"),
@@ -110,3 +132,10 @@ for banks, uses in [every_bank(), one_byte_pieces()]:
         ("q", "\x1b[?1049l"),  # It leaves the full screen.
     ])
     check_map({each["name"]: each for held in banks for each in held}, uses)
+
+for shape in [(33, 512, 32)]:
+    write_file(*crowded(*shape))
+    play(
+        [("", "a frame"), ("s", "To Fixed: tick"), ("\r", "Moved"), ("q", "\x1b[?1049l")],
+        seconds=15,
+    )
