@@ -133,7 +133,8 @@ for banks, uses in [every_bank(), one_byte_pieces()]:
     ])
     check_map({each["name"]: each for held in banks for each in held}, uses)
 
-for shape in [(33, 512, 32)]:
+# From a few pieces in every bank, through the most that are searched, to thousands of gaps in one.
+for shape in [(256, 8, 2048), (256, 15, 1024), (256, 64, 256), (33, 512, 32), (3, 4096, 4)]:
     write_file(*crowded(*shape))
     play(
         [("", "a frame"), ("s", "To Fixed: tick"), ("\r", "Moved"), ("q", "\x1b[?1049l")],
