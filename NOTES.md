@@ -45,6 +45,8 @@ The spec leaves these open. Each says what the program does today.
 - Only the last bank can be removed, and only if it's empty. There are always at least two.
 - Suggestions put mended reads first, then pieces taken off the shelf, then switches saved. They look
   one move ahead, so they can miss a better layout that needs room to be made first.
+- If padding rules out so many moves that trying them takes about a second, the rest are suggested
+  only if they fit in a bank's free bytes.
 - Undo goes back 200 changes in one run, or fewer if there are over 10,000 pieces and uses.
 - A change is saved within a quarter of a second, and at the end of the run.
 - A file that isn't a valid cartridge, or that has an overfull bank, isn't opened or changed.

@@ -94,4 +94,5 @@ Many of these tests draw cartridges of up to 60 pieces of any size, in 2 to 256 
 - Saving, including after a signal, a hangup or a failure of the terminal, with a failing disk or a
   power cut, and with two copies on one file.
 - Speed. With 256 nearly full banks, 16,384 pieces and about 50,000 uses, opening the file and
-  making suggestions each take about 0.2 seconds.
+  making suggestions each take about 0.2 seconds. If padding rules out nearly every move, suggestions
+  take up to a second.

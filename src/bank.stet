@@ -109,6 +109,21 @@ pub fn Bank.packed(pieces: [Piece]) -> Bank? {
   Bank.in_order(searched)
 }
 
+// Returns true if these fit in the free bytes, in this order. Unlike packing, it takes no longer in
+// a bank of many pieces.
+pub fn Bank.has_room_after(self, added: [Piece]) -> Bool {
+  claim result == (end_in_order(@pieces + added) <= bank_size)
+
+  var end = Int(@end)
+  for at, piece in added {
+    invariant end == end_in_order(@pieces + added[..at])
+
+    end = end.round_up(piece.alignment) + piece.size
+  }
+
+  end <= bank_size
+}
+
 // Returns the layout that closes up after these pieces have left.
 pub fn Bank.without(self, names: Set<Name>) -> Bank {
   claim every piece: Piece {

@@ -3,7 +3,7 @@
 import ./console { bank_size }
 import ./piece { Name, Piece }
 
-// A search takes twice as long for each piece, and about 2 ms for this many.
+// A search takes twice as long for each piece, and a few milliseconds for this many.
 const max_searched = 16
 
 // Unused bytes between two pieces.
@@ -18,6 +18,11 @@ pub fn tight_order(pieces: [Piece]) -> List<Piece> {
   claim is_permutation(result, pieces)
 
   first_fit_order(hardest_first(pieces))
+}
+
+// Returns roughly the most steps that packing this many pieces can take.
+pub fn effort(count: Size) -> Int {
+  (count + 500) * count + if count <= max_searched { count << count } else { 0 }
 }
 
 // So packing a bank again, as opening a file does, finds no order that it hasn't already tried.
@@ -106,10 +111,11 @@ fn soonest_ends(pieces: [Piece]) -> List<Int> {
 // Returns which of a subset's pieces should go last, and where it then ends. `ends` has to cover
 // the smaller subsets.
 fn best_last(pieces: [Piece], ends: [Int], subset: Int) -> (Size, Int) {
-  var best = (Size(0), Int.max_value())
-  for at, piece in pieces {
-    if subset & (1 << at) == 0 { continue }
-    end = ends[subset ^ (1 << at)].round_up(piece.alignment) + piece.size
+  var best = (Size(0), Int.max_value()), untried = subset
+  while untried != 0 {
+    at = untried.trailing_zeros()
+    untried ^= 1 << at
+    end = ends[subset ^ (1 << at)].round_up(pieces[at].alignment) + pieces[at].size
     if end <= best.1 { best = (at, end) }
   }
 

@@ -6,8 +6,12 @@ import ./bank { Bank }
 import ./cartridge { Cartridge, Entry, Lane }
 import ./clusters { Cluster, Edge, Network, has_edge }
 import ./console { BankNumber, bank_size, fixed_bank }
+import ./packing
 import ./piece { Name, Piece }
 import ./sight
+
+// The screen waits for the suggestions, so their packing is held to about a second.
+const max_packing_effort = 500_000_000
 
 // What a move would achieve. One that mends a read or places a piece may cost switches.
 pub data Gain { reads_mended: Size = 0, pieces_placed: Size = 0, switches_saved: Int = 0 }
@@ -54,20 +58,21 @@ pub fn suggestions(cart: Cartridge, count: Size) -> List<Suggestion> {
 
   network = Network.of(cart)
   groups = network.clusters()
-  var chosen = List<Suggestion>()
+  var chosen = List<Suggestion>(), effort_left = max_packing_effort
   for candidate in ranked_candidates(cart, network, groups) {
     invariant every suggestion in chosen { suggestion.hides_nothing(cart) }
 
     if chosen.size == count { break }
     bank = candidate.bank
     arriving = pieces_arriving(network, groups[candidate.cluster], bank)
+    if not fits(cart.banks[bank], arriving, edit effort_left) { continue }
     names = Set.of(arriving.map(piece => piece.name))
     prove every entry in network.entries {
       names.has(entry.piece.name) == arriving.any(piece => piece.name == entry.piece.name)
     }
 
     is_repeat = chosen.any(earlier => earlier.bank == bank and earlier.names.has_any(names))
-    if not is_repeat and Bank.packed(cart.banks[bank].pieces + arriving) is not none {
+    if not is_repeat {
       suggestion = Suggestion { names, bank, bytes: candidate.bytes, gain: candidate.gain }
       proof positions_stand_for_names(cart, network, groups[candidate.cluster].members, suggestion)
       chosen.push(suggestion)
@@ -75,6 +80,14 @@ pub fn suggestions(cart: Cartridge, count: Size) -> List<Suggestion> {
   }
 
   chosen
+}
+
+// Once the effort is spent, it only finds room in a bank's free bytes.
+fn fits(layout: Bank, arriving: [Piece], edit effort_left: Int) -> Bool {
+  if layout.has_room_after(arriving) { return true }
+  if effort_left <= 0 { return false }
+  effort_left -= packing.effort(layout.pieces.size + arriving.size)
+  Bank.packed(layout.pieces + arriving) is not none
 }
 
 fn pieces_arriving(network: Network, cluster: Cluster, bank: BankNumber) -> List<Piece> {
