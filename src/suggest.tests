@@ -52,6 +52,19 @@ test "a move that has the bytes but not the alignment isn't suggested" {
   expect suggestions(cart, 9).map(summary) == ["main to 1"]
 }
 
+test "a piece leaves the shelf for a fuller bank, if the emptiest has no aligned place" {
+  tiles = List.filled_by(4, at => (block("tiles{at}", 2100, 4096), Lane.bank(1)))
+  cart = cartridge_with(
+    tiles + [
+      (routine("main", 16_384), Lane.bank(0)),
+      (routine("think", 9000), Lane.bank(2)),
+      (routine("draw", 16_384), Lane.bank(3)),
+      (block("more", 2100, 4096), Lane.shelf),
+    ]
+  )
+  expect suggestions(cart, 9).map(summary) == ["more to 2"]
+}
+
 test "a cartridge that can't be bettered has no suggestions" {
   expect suggestions(Cartridge.new(), 9).is_empty()
   cart = cartridge_with(
