@@ -2,7 +2,7 @@
 // has eight pieces in four banks.
 import random { Rng }
 import ./cartridge { Cartridge, Lane, Rate, Use }
-import ./piece { Kind, Name, Piece, PieceSize }
+import ./piece { Alignment, Kind, Name, Piece, PieceSize }
 import ./sight
 
 pub fn one_of<T: Copy>(edit rng: Rng, choices: [T]) -> T { choices[rng.below(choices.size)] }
@@ -64,6 +64,25 @@ pub fn from_seed(seed: u64, max_banks: Int = 256) -> Cartridge {
     }
 
     if rng.below(10) == 0 { cart.remove(one_of(edit rng, names)) }
+  }
+
+  cart
+}
+
+// A few pieces that are large or strictly aligned, so a bank's bytes say little about its room.
+pub fn padded_from_seed(seed: u64) -> Cartridge {
+  var rng = random.new(seed), cart = Cartridge.new()
+  for _ in 0..1 + rng.below(3) { cart.add_bank() }
+  for at in 0..6 + rng.below(12) {
+    name: Name = "p{at}"
+    (most_bytes, alignment) = one_of(edit rng, [(9000, 1), (2000, 8192), (2000, 16_384)])
+    bytes = PieceSize(1 + rng.below(most_bytes))
+    kind = one_of(edit rng, Kind.all)
+    cart.add(Piece { name, kind, size: bytes, alignment: Alignment(alignment) })
+    cart.move(Set.of([name]), any_lane(edit rng, cart)) catch :no_room(_) {}
+
+    use = Use { user: name, target: one_of(edit rng, cart.entries.keys()) }
+    cart.set_use(use, any_rate(edit rng)) catch :data_cant_use(_) {}
   }
 
   cart

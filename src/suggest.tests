@@ -85,7 +85,7 @@ test "each suggestion fits, does what it says, and puts no read out of sight" (
   sketch: Sketch,
   seed: u64,
 ) {
-  cart = each(sketch.build(), drawn.from_seed(seed))
+  cart = each(sketch.build(), drawn.from_seed(seed), drawn.padded_from_seed(seed))
   before = sight.report(cart)
   shelved = cart.pieces_in(:shelf).size
   for suggestion in suggestions(cart, 100) {
@@ -107,5 +107,35 @@ test "each suggestion fits, does what it says, and puts no read out of sight" (
     // Something always falls, so following suggestions can't go round in circles.
     expect (after.out_of_sight.size, still_shelved, after.switches)
       < (before.out_of_sight.size, shelved, before.switches)
+  }
+}
+
+// Lower is better.
+fn faults(cart: Cartridge) -> (Size, Size, Int) {
+  report = sight.report(cart)
+  (report.out_of_sight.size, cart.pieces_in(:shelf).size, report.switches)
+}
+
+// Tries every piece in every bank, as a user could.
+fn check_against_single_moves(cart: Cartridge, best: Cartridge) {
+  flagged = sight.report(cart).out_of_sight
+  for name, entry in cart.entries {
+    if entry.is_pinned { continue }
+    for bank in 0..cart.banks.size {
+      var moved = copy cart
+      moved.move(Set.of([name]), :bank(BankNumber(bank))) catch :no_room(_) { continue }
+      if sight.report(moved).out_of_sight.all(use => flagged.has(use)) {
+        expect faults(best) <= faults(moved)
+      }
+    }
+  }
+}
+
+test "no move of one piece does better than the best suggestion" (sketch: Sketch, seed: u64) {
+  var cart = each(sketch.build(), drawn.from_seed(seed, max_banks: 5), drawn.padded_from_seed(seed))
+  for _ in 0..6 {
+    best = if suggestions(cart, 1) is [first] { after_taking(cart, first) } else { cart }
+    check_against_single_moves(cart, best)
+    cart = best
   }
 }
