@@ -87,7 +87,8 @@ These don't rule out a panic. If a key caused one, the screen would say so and t
 Many of these tests draw cartridges of up to 60 pieces of any size, in 2 to 256 banks.
 
 - How tightly a bank is packed, and that up to 16 pieces are accepted if any order of them fits.
-- That suggestions fit, do what they say and leave pinned pieces alone.
+- That suggestions fit, do what they say and leave pinned pieces alone, and that no move of one piece
+  does better than the first.
 - The keys, the forms, undo and the screen. The totals, each bank's byte counts, the ✗ signs and the
   addresses on it are set against the cartridge after random keys.
 - The text of the address map.

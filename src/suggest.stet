@@ -19,8 +19,8 @@ pub data Gain { reads_mended: Size = 0, pieces_placed: Size = 0, switches_saved:
 // `names` has only the pieces that aren't in that bank already.
 pub data Suggestion { names: Set<Name>, bank: BankNumber, bytes: Int, gain: Gain }
 
-// `cluster` is a position in the list of clusters.
-type Candidate { cluster: Size, bank: BankNumber, bytes: Int, gain: Gain }
+// `cluster` is a position in the list of clusters. It would gain the same in any of `banks`.
+type Candidate { cluster: Size, banks: List<BankNumber>, bytes: Int, gain: Gain }
 
 // An edge with at least one end in a cluster.
 type Tie { edge: Edge, user_moves: Bool, target_moves: Bool }
@@ -63,9 +63,12 @@ pub fn suggestions(cart: Cartridge, count: Size) -> List<Suggestion> {
     invariant every suggestion in chosen { suggestion.hides_nothing(cart) }
 
     if chosen.size == count { break }
-    bank = candidate.bank
-    arriving = pieces_arriving(network, groups[candidate.cluster], bank)
-    if not fits(cart.banks[bank], arriving, edit effort_left) { continue }
+    cluster = groups[candidate.cluster]
+    bank = candidate.banks.first_where(number => {
+      fits(cart.banks[number], pieces_arriving(network, cluster, number), edit effort_left)
+    }) else continue
+
+    arriving = pieces_arriving(network, cluster, bank)
     names = Set.of(arriving.map(piece => piece.name))
     prove every entry in network.entries {
       names.has(entry.piece.name) == arriving.any(piece => piece.name == entry.piece.name)
@@ -74,7 +77,7 @@ pub fn suggestions(cart: Cartridge, count: Size) -> List<Suggestion> {
     is_repeat = chosen.any(earlier => earlier.bank == bank and earlier.names.has_any(names))
     if not is_repeat {
       suggestion = Suggestion { names, bank, bytes: candidate.bytes, gain: candidate.gain }
-      proof positions_stand_for_names(cart, network, groups[candidate.cluster].members, suggestion)
+      proof positions_stand_for_names(cart, network, cluster.members, suggestion)
       chosen.push(suggestion)
     }
   }
@@ -110,25 +113,35 @@ fn ranked_candidates(cart: Cartridge, network: Network, groups: [Cluster]) -> Li
   claim every each in result { each.is_safe(network, groups) }
 
   room = cart.banks.map(bank => bank_size - bank.usage().used)
-  roomiest = 1 + (room[1..].find_max_by(bytes => bytes) else panic("there's a switchable bank"))
+  roomiest_first =
+    List.filled_by(room.size, number => BankNumber(number)).sorted_by(number => -room[number])
   var candidates = List<Candidate>()
   for at, cluster in groups {
     invariant every each in candidates { each.is_safe(network, groups) }
 
     ties = ties_of(network, cluster)
-    var banks = banks_at_ends(network, ties)
-    banks.extend([BankNumber(roomiest), fixed_bank])
-    for bank in banks {
-      bytes = cluster.members.sum(member => {
-        entry = network.entries[member]
-        if entry.lane == :bank(bank) { 0 } else { entry.piece.size }
-      })
+    var tied = banks_at_ends(network, ties)
+    tied.add(fixed_bank)
+    for bank in tied {
+      invariant every each in candidates { each.is_safe(network, groups) }
 
+      bytes = bytes_arriving(network, cluster, bank)
       if bytes > room[bank] { continue }
       if gain_from(network, cluster, ties, :bank(bank)) is some(gain) and gain.is_worth_having() {
-        candidates.push(Candidate { cluster: at, bank, bytes, gain })
+        candidates.push(Candidate { cluster: at, banks: [bank], bytes, gain })
       }
     }
+
+    // The other banks are all alike to this cluster, so they share one candidate.
+    roomiest = roomiest_first.first_where(bank => not tied.has(bank)) else continue
+    gain = gain_from(network, cluster, ties, :bank(roomiest)) else continue
+    if cluster.bytes > room[roomiest] or not gain.is_worth_having() { continue }
+    banks = roomiest_first.filter(bank => cluster.bytes <= room[bank] and not tied.has(bank))
+    prove every bank in banks { hides_no_edge(network, cluster.members, :bank(bank)) } by {
+      untied_banks_are_alike(network, cluster.members, ties, roomiest, bank)
+    }
+
+    candidates.push(Candidate { cluster: at, banks, bytes: cluster.bytes, gain })
   }
 
   // Room in the fixed bank is the scarcest, so that loses a tie.
@@ -137,9 +150,16 @@ fn ranked_candidates(cart: Cartridge, network: Network, groups: [Cluster]) -> Li
       -each.gain.reads_mended,
       -each.gain.pieces_placed,
       -each.gain.switches_saved,
-      each.bank == fixed_bank,
+      each.banks[0] == fixed_bank,
       each.bytes,
     )
+  })
+}
+
+fn bytes_arriving(network: Network, cluster: Cluster, bank: BankNumber) -> Int {
+  cluster.members.sum(member => {
+    entry = network.entries[member]
+    if entry.lane == :bank(bank) { 0 } else { entry.piece.size }
   })
 }
 
@@ -177,6 +197,8 @@ fn ties_of(network: Network, cluster: Cluster) -> List<Tie> {
 }
 
 fn banks_at_ends(network: Network, ties: [Tie]) -> Set<BankNumber> {
+  claim every bank: BankNumber { result.has(bank) or not is_tied_to(network, ties, bank) }
+
   var banks = Set<BankNumber>()
   for tie in ties {
     for end in [tie.edge.user, tie.edge.target] {

@@ -21,7 +21,29 @@ spec fn are_joined(network: Network, from: Int, to: Int) -> Bool {
 }
 
 spec fn Candidate.is_safe(self, network: Network, groups: [Cluster]) -> Bool {
-  @cluster < groups.size and hides_no_edge(network, groups[@cluster].members, :bank(@bank))
+  @cluster < groups.size and every bank in @banks {
+    hides_no_edge(network, groups[@cluster].members, :bank(bank))
+  }
+}
+
+spec fn is_tied_to(network: Network, ties: [Tie], bank: BankNumber) -> Bool {
+  any tie in ties {
+    network.entries.get(tie.edge.user)?.lane == :bank(bank)
+      or network.entries.get(tie.edge.target)?.lane == :bank(bank)
+  }
+}
+
+// A cluster that can go to a switchable bank that it has no tie to can go to any bank.
+proof fn untied_banks_are_alike(
+  network: Network,
+  members: [Size],
+  ties: [Tie],
+  untied: BankNumber,
+  other: BankNumber,
+) {
+  require has_every_tie(network, members, ties), hides_no_edge(network, members, :bank(untied))
+  require untied != fixed_bank, not is_tied_to(network, ties, untied)
+  claim hides_no_edge(network, members, :bank(other))
 }
 
 spec fn has_every_tie(network: Network, members: [Size], ties: [Tie]) -> Bool {
