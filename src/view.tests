@@ -238,6 +238,12 @@ test "a use is changed, or removed by emptying its rate" {
   expect player.cart().uses.size == example().uses.size - 1
 }
 
+test "a routine's call of itself can be removed, so that it can become data" {
+  var player = Player.new(cartridge_with([(routine("fill"), :bank(0))], [("fill", "fill", 3)]))
+  _ = player.press("u\r{clear}\r{escape}")
+  expect player.press("e\t\t\t{right}\r").contains("Edited fill.")
+}
+
 test "the list of uses changes nothing until a rate is entered" {
   var player = Player.new(example())
   expect player.press("u").contains("Select the routine that reads font")
