@@ -244,6 +244,21 @@ test "a routine's call of itself can be removed, so that it can become data" {
   expect player.press("e\t\t\t{right}\r").contains("Edited fill.")
 }
 
+test "any use that a cartridge has can be changed and removed by keys" {
+  // Each name is part of the next, so the search has to tell them apart.
+  pieces = [routine("a"), routine("ab"), block("abc")]
+  (user, target) = (each(pieces[0].name, pieces[1].name), pieces[each(0..3)].name)
+  (user_lane, other_lane) = (each(Lane.bank(1), :shelf), each(Lane.bank(0), :bank(1), :shelf))
+  placed = pieces.map(piece => (piece, if piece.name == user { user_lane } else { other_lane }))
+  var player = Player.new(cartridge_with(placed, [(user, target, 3)]))
+  player.screen.app.mark_only(Set.of([user]))
+
+  _ = player.press("u{target}\r{clear}7\r")
+  expect player.cart() == cartridge_with(placed, [(user, target, 7)])
+  _ = player.press("{target}\r{clear}\r")
+  expect player.cart() == cartridge_with(placed)
+}
+
 test "the list of uses changes nothing until a rate is entered" {
   var player = Player.new(example())
   expect player.press("u").contains("Select the routine that reads font")
