@@ -32,6 +32,7 @@ The spec leaves these open. Each says what the program does today.
 ## Other rules
 - A routine in the fixed bank may read any bank, at the cost of switches. Calls are never flagged.
 - Only routines use other pieces, so a routine that has uses can't be changed to data.
+- A routine's call of itself costs nothing. Only a file can add one, but `u` can change or remove it.
 - A name is made of ASCII letters, digits, `_` and `.`, and no two pieces have the same one.
 - A size is from 1 to 16,384 bytes, and an alignment is a power of two up to that.
 - A rate is a whole number up to 4,294,967,295. A rate of 0 means less than once a frame.

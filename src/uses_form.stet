@@ -67,9 +67,11 @@ fn UsesForm.choices(self, cart: Cartridge) -> List<Choice> {
   wanted = search.lower_ascii()
   var choices = List<Choice>()
   for name, entry in cart.entries {
-    if name != @user and name.lower_ascii().contains(wanted) {
-      choices.push(Choice { entry, rate: cart.uses.get(Use { user: @user, target: name }) })
-    }
+    if not name.lower_ascii().contains(wanted) { continue }
+
+    // A routine's call of itself costs nothing, so it's only listed if a file has put it there.
+    rate = cart.uses.get(Use { user: @user, target: name })
+    if name != @user or rate is not none { choices.push(Choice { entry, rate }) }
   }
 
   choices.sorted_by(choice => {
