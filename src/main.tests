@@ -139,3 +139,11 @@ test "the map can't replace the cartridge" {
   expect main() == 0 and Fs.files["game.json"] == example_file
   expect Stdout.out.contains("isn't an address map")
 }
+
+test "the map can't take the name of a cartridge that hasn't been saved yet" {
+  run_as_written()
+  Env.arguments = ["game.json", "--map", each("game.json", "./game.json")]
+  Stdin.after(1s, "w+")
+  Stdin.after(2s, "q")
+  expect main() == 0 and saved().banks.size == 3
+}
