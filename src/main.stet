@@ -45,8 +45,8 @@ fn autosave(path: Path, edit state: State) {
   }
 }
 
-fn write_map(map_path: Path, edit state: App) {
-  storage.save_map(map_path, state.version.cart) catch e {
+fn write_map(path: Path, map_path: Path, edit state: App) {
+  storage.save_map(map_path, path, state.version.cart) catch e {
     return state.report_problem("Can't write the map: {e.message}.")
   }
 
@@ -57,7 +57,10 @@ fn write_map(map_path: Path, edit state: App) {
 fn run_on_screen(path: Path, map_path: Path, edit state: State) -> ui.Ending {
   (ending, received) = terminal.full_screen(time_to_stop, display => with ScreenIo = display.io() {
     ui.run(edit state, screen_options, (edit draft, edit provider) => with ui.View = edit provider {
-      if draft.screen.show() is some(:write_map) { write_map(map_path, edit draft.screen.app) }
+      if draft.screen.show() is some(:write_map) {
+        write_map(path, map_path, edit draft.screen.app)
+      }
+
       autosave(path, edit draft)
     })
   })

@@ -7,7 +7,7 @@ import ./cartridge { Cartridge }
 import ./helpers { example, example_file }
 
 with Env = FakeEnv { vars: Map(), arguments: ["game.json"] },
-  Fs, Disk = FakeDisk.new(),
+  Fs, Disk, FileInfo = FakeDisk.new(),
   Log = FakeLog.new(),
   Signals = FakeSignals.new(),
   Stdin = FakeStdin { input: [], stays_open: true },
@@ -137,6 +137,15 @@ test "the map can't replace the cartridge" {
   Stdin.after(1s, "w")
   Stdin.after(2s, "q")
   expect main() == 0 and Fs.files["game.json"] == example_file
+  expect Stdout.out.contains("is the cartridge's own file")
+}
+
+test "the map can't replace any other file that isn't a map" {
+  run_as_written()
+  Fs.files["addresses.map"] = copy "a linker's".bytes
+  Stdin.after(1s, "w")
+  Stdin.after(2s, "q")
+  expect main() == 0 and Fs.files["addresses.map"] == "a linker's"
   expect Stdout.out.contains("isn't an address map")
 }
 

@@ -67,7 +67,13 @@ pub fn rescue(cart: Cartridge) -> Path {
 }
 
 // Replaces only an earlier map, so that a slip in the map's name can't destroy another file.
-pub fn save_map(path: Path, cart: Cartridge) {
+pub fn save_map(path: Path, cartridge_path: Path, cart: Cartridge) {
+  // This compares the names with their links resolved, since the cartridge may not exist yet.
+  is_cartridge = io.is_within(path, cartridge_path) catch e { fail Error { message: "{e}" } }
+  if is_cartridge {
+    fail Error { message: "{path.display()} is the cartridge's own file" }
+  }
+
   contents = address_map.render(cart).into_bytes()
   io.update(path, wait: time_to_wait, found => {
     if found is some(bytes)
