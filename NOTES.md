@@ -32,7 +32,7 @@ The spec leaves these open. Each says what the program does today.
 ## Other rules
 - A routine in the fixed bank may read any bank, at the cost of switches. Calls are never flagged.
 - Only routines use other pieces, so a routine that has uses can't be changed to data.
-- A routine's call of itself costs nothing. Only a file can add one, but `u` can change or remove it.
+- A routine's call of itself costs nothing. Only a file can add one, but `u` can remove it.
 - A name is made of ASCII letters, digits, `_` and `.`, and no two pieces have the same one.
 - A size is from 1 to 16,384 bytes, and an alignment is a power of two up to that.
 - A rate is a whole number up to 4,294,967,295. A rate of 0 means less than once a frame.
@@ -49,10 +49,11 @@ The spec leaves these open. Each says what the program does today.
 - If padding rules out so many moves that trying them takes about a second, the rest are suggested
   only if they fit in a bank's free bytes.
 - Undo goes back 200 changes in one run, or fewer if there are over 10,000 pieces and uses.
-- A change is saved within a quarter of a second, and at the end of the run.
+- A change is saved within a quarter of a second, and at the end of the run. If Ctrl-Z suspends the
+  program before that, the save waits until it resumes or ends.
 - A file that isn't a valid cartridge, or that has an overfull bank, isn't opened or changed.
 - A file that something else has changed since it was read isn't overwritten. While a save fails,
   the screen says so. If it still fails at the end, the program says where the work went instead.
   The exit code is then 1, unless a signal ended the run, in which case it exits by that signal.
 - The map is written even if reads are flagged or pieces are on the shelf, and lists those at its
-  top. It replaces only an earlier map or an empty file.
+  top. It replaces only an earlier map or an empty file, and is refused the cartridge's name.

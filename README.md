@@ -50,6 +50,9 @@ a build script has rewritten it, your work goes in the folder unsaved when you q
 | `z`, `y` | Undo and redo |
 | `w`, `?`, `q` | Write the map, list the keys and signs, and quit |
 
+When a piece is added, edited, moved or deleted, the others in its bank may get new addresses, even
+if they're pinned. So write the map again afterward.
+
 The file is JSON, like the example, so a build script can write it.
 
 ## What's proved
@@ -68,8 +71,9 @@ The file is JSON, like the example, so a build script can write it.
 - An edit keeps the piece's bank, its pin and every use at its rate, even with a new name. It adds
   no use and alters no other piece, and one that's refused changes nothing. That a fair edit is
   accepted is only tested.
-- A deletion takes away that piece and the uses to and from it, and no others. Adding a piece,
-  pinning one, setting or removing a use, and adding or removing a bank each change nothing else.
+- A deletion takes away that piece and the uses to and from it, and no others. Pinning a piece,
+  setting or removing a use, and adding or removing a bank each change nothing else. Nor does adding
+  a piece to the shelf, and adding one to a bank is that and then a move.
 - If the text that was saved opens, every piece has the bank, the address and the pin that it had,
   and the uses are the same. That it does open, with nothing extra on the shelf, is only tested.
 - Taking a suggestion puts no read out of sight that wasn't so before.
@@ -87,13 +91,13 @@ These don't rule out a panic. If a key caused one, the screen would say so and t
 Many of these tests draw cartridges of up to 60 pieces of any size, in 2 to 256 banks.
 
 - How tightly a bank is packed, and that up to 16 pieces are accepted if any order of them fits.
-- That suggestions fit, do what they say and leave pinned pieces alone, and that no move of one piece
-  does better than the first.
+- That suggestions fit, do what they say and leave pinned pieces alone, and that no move of one
+  piece does better than the first.
 - The keys, the forms, undo and the screen. The totals, each bank's byte counts, the ✗ signs and the
   addresses on it are set against the cartridge after random keys.
 - The text of the address map.
 - Saving, including after a signal, a hangup or a failure of the terminal, with a failing disk or a
   power cut, and with two copies on one file.
 - Speed. With 256 nearly full banks, 16,384 pieces and about 50,000 uses, opening the file and
-  making suggestions each take about 0.2 seconds. If padding rules out nearly every move, suggestions
-  take up to a second.
+  making suggestions each take about 0.2 seconds. If padding rules out nearly every move,
+  suggestions take up to a second.
