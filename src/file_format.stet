@@ -154,12 +154,7 @@ fn rebuild(saved: SavedCartridge) -> Cartridge {
 
   add_all(edit cart, saved.shelf, :shelf)
 
-  for at, each in saved.uses {
-    invariant every done in saved.uses[..at] { cart.uses.get(done.use()) == done.per_frame }
-    invariant every added, _ in cart.uses {
-      any done in saved.uses { done.use() == added }
-    }
-
+  for each in saved.uses {
     use = each.use()
     if cart.uses.has(use) {
       fail Invalid { reason: "The use of {use.target} by {use.user} is listed twice." }

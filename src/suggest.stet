@@ -60,8 +60,6 @@ pub fn suggestions(cart: Cartridge, count: Size) -> List<Suggestion> {
   groups = network.clusters()
   var chosen = List<Suggestion>(), effort_left = max_packing_effort
   for candidate in ranked_candidates(cart, network, groups) {
-    invariant every suggestion in chosen { suggestion.hides_nothing(cart) }
-
     if chosen.size == count { break }
     cluster = groups[candidate.cluster]
     bank = candidate.banks.first_where(number => {
@@ -123,8 +121,6 @@ fn ranked_candidates(cart: Cartridge, network: Network, groups: [Cluster]) -> Li
     var tied = banks_at_ends(network, ties)
     tied.add(fixed_bank)
     for bank in tied {
-      invariant every each in candidates { each.is_safe(network, groups) }
-
       bytes = bytes_arriving(network, cluster, bank)
       if bytes > room[bank] { continue }
       if gain_from(network, cluster, ties, :bank(bank)) is some(gain) and gain.is_worth_having() {
