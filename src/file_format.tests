@@ -1,6 +1,6 @@
 import ./address_map
 import ./drawn
-import ./helpers { Pick, Sketch, names_in }
+import ./helpers { Pick, Sketch, block, file_with, names_in, routines }
 
 fn why_invalid(contents: Str) -> Text {
   _ = decode(contents) catch e { return e.reason }
@@ -31,6 +31,11 @@ test "a short file written by hand is laid out" {
   aligned = `{"name": "a", "kind": "data", "size": 256, "alignment": 256}`
   cart = decode("\{\"banks\": [[], [{small}, {aligned}], []]}")
   expect cart.banks.size == 3 and names_in(cart, :bank(1)) == "a b"
+}
+
+test "a file opens if its 17 pieces only fit in an order that it doesn't give" {
+  pieces = routines(0, 15) + [block("tiles", 1600, 256), block("sprites", 2700, 256)]
+  expect decode(file_with(pieces)).banks[1].pieces.size == 17
 }
 
 test "a file that breaks a rule is refused, with the reason" {

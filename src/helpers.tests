@@ -1,4 +1,5 @@
 // Short ways for tests to build a cartridge.
+import json
 import ./cartridge { Cartridge, Lane, Rate, Use }
 import ./file_format
 import ./piece { Alignment, Kind, Name, Piece, PieceSize }
@@ -24,6 +25,25 @@ pub fn cartridge_with(placed: [(Piece, Lane)], uses: [(Name, Name, Rate)] = []) 
 
   for (user, target, rate) in uses { cart.set_use(Use { user, target }, rate) }
   cart
+}
+
+// Returns `count` routines of 800 bytes, which are numbered from `first`.
+pub fn routines(first: Int, count: Size) -> List<Piece> {
+  List.filled_by(count, at => routine("r{first + at}", 800))
+}
+
+// Returns a file that lists these pieces in bank 1, whether or not they fit there.
+pub fn file_with(pieces: [Piece]) -> Text {
+  listed = pieces.map(piece => {
+    json.object()
+      .put("name", piece.name)
+      .put("kind", piece.kind.name)
+      .put("size", piece.size)
+      .put("alignment", piece.alignment)
+      .finish()
+  })
+
+  `{"banks": [[], [` + listed.join(", ") + "]]}"
 }
 
 pub fn names_in(cart: Cartridge, lane: Lane) -> Text {

@@ -4,7 +4,7 @@ import system { FakeDisk, FakeEnv, FakeLog, FakeStdin, FakeStdout }
 import unix { FakeTerminal }
 import ./address_map
 import ./cartridge { Cartridge }
-import ./helpers { example, example_file }
+import ./helpers { block, example, example_file, file_with, routines }
 
 with Env = FakeEnv { vars: Map(), arguments: ["game.json"] },
   Fs, Disk, FileInfo = FakeDisk.new(),
@@ -155,4 +155,17 @@ test "the map can't take the name of a cartridge that hasn't been saved yet" {
   Stdin.after(1s, "w+")
   Stdin.after(2s, "q")
   expect main() == 0 and saved().banks.size == 3
+}
+
+test "a piece goes back to a bank of 17, which has the same map the next time" {
+  run_as_written()
+  (tiles, sprites) = (block("tiles", 1600, 256), block("sprites", 2700, 256))
+  pieces = routines(0, 8) + [tiles] + routines(8, 6) + [sprites] + routines(14, 1)
+  Fs.files["game.json"] = file_with(pieces).into_bytes()
+  Stdin.after(1s, "l{"j".repeat(each(8, 15))}x1wq")
+  expect main() == 0 and saved().banks[1].usage().used == 16_300
+
+  first_map = Fs.files.swap_remove("addresses.map") else panic("w wrote a map")
+  Stdin.after(1s, "wq")
+  expect main() == 0 and Fs.files["addresses.map"] == first_map
 }
