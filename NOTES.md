@@ -12,9 +12,6 @@ The spec leaves these open. Each says what the program does today.
   look faster.
 - **Who chooses addresses?** The program does, and the user only chooses banks. There's no way to
   tie a piece to an address, such as a reset vector.
-- **How hard should the packer try with more than 16 pieces in a bank?** Trying every order would
-  take too long, so it tries the order given and one other. It may then say that there's no room
-  when some order would fit.
 - **Where should work go if its own file can't be saved?** At the end of the run it goes in a new
   file, such as unsaved/1.json, below the working folder. If that fails too, as on a full disk, it's
   printed. It's then lost if the terminal has hung up, or has too little scrollback.
@@ -39,7 +36,9 @@ The spec leaves these open. Each says what the program does today.
 - Numbers can be typed in hex, after `$` or `0x`.
 - Padding is the gaps between pieces, and free bytes are those after the last one.
 - A bank's pieces change order only if that ends the bank sooner. Up to 16 pieces are accepted in a
-  bank if any order of them fits.
+  bank if any order of them fits. With more, at least 95 in 100 nearly full banks are accepted, and
+  the same pieces in the same order always get the same answer.
+- No key takes more than about a second, and a file of 256 nearly full banks opens within five.
 - The shelf holds pieces that have no bank. Their uses aren't counted or flagged until they get one.
 - A new piece that doesn't fit in the cursor's bank goes on the shelf. An edit that doesn't fit is
   refused.
@@ -47,7 +46,8 @@ The spec leaves these open. Each says what the program does today.
 - Suggestions put mended reads first, then pieces taken off the shelf, then switches saved. They look
   one move ahead, so they can miss a better layout that needs room to be made first.
 - If padding rules out so many moves that trying them takes about a second, the rest are suggested
-  only if they fit in a bank's free bytes.
+  only if they fit in a bank's free bytes. Only the first 16 moves that repack a bank of more than 16
+  pieces get its full search, and later ones have to fit in the order given or the quick one.
 - Undo goes back 200 changes in one run, or fewer if there are over 10,000 pieces and uses.
 - A change is saved within a quarter of a second, and at the end of the run. If Ctrl-Z suspends the
   program before that, the save waits until it resumes or ends.

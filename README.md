@@ -55,6 +55,15 @@ if they're pinned. So write the map again afterward.
 
 The file is JSON, like the example, so a build script can write it.
 
+## How a bank is packed
+The program tries the order given, and a quick one with the strictest alignments first. If neither
+fits, it searches:
+
+- With up to 16 pieces it tries every order, so they're accepted if any order fits.
+- With more, it swaps and moves pieces, and stops at the first order that fits. For n pieces it gives
+  up after 4,000,000 / n tries, which is 100,000 for 40 pieces. So it can miss an order that fits.
+  Of drawn banks of 17 to 40 pieces with 84 to 184 bytes to spare, it accepts over 99 in 100.
+
 ## What's proved
 - In every bank's layout, no two pieces overlap, each is aligned, and none runs past the end.
 - Used bytes, padding and free bytes add up to 16,384, and the used bytes are the pieces' sizes.
@@ -91,6 +100,8 @@ These don't rule out a panic. If a key caused one, the screen would say so and t
 Many of these tests draw cartridges of up to 60 pieces of any size, in 2 to 256 banks.
 
 - How tightly a bank is packed, and that up to 16 pieces are accepted if any order of them fits.
+  That at least 95 in 100 nearly full banks of more pieces are, in a move, an addition, an edit or a
+  file.
 - That suggestions fit, do what they say and leave pinned pieces alone, and that no move of one
   piece does better than the first.
 - The keys, the forms, undo and the screen. The totals, each bank's byte counts, the ✗ signs and the

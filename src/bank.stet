@@ -87,7 +87,8 @@ pub fn Bank.in_order(pieces: [Piece]) -> Bank? {
 
 // Lays out the pieces in a tighter order if one is found, and otherwise in the order given, so that
 // addresses don't change for nothing. Only if neither fits does it search for an order that does.
-pub fn Bank.packed(pieces: [Piece]) -> Bank? {
+// Without `may_shuffle`, it gives up at once if there are too many pieces to try every order.
+pub fn Bank.packed(pieces: [Piece], may_shuffle: Bool = true) -> Bank? uses nothing {
   claim if result is some(bank) { is_permutation(bank.pieces, pieces) }
   claim if end_in_order(pieces) <= bank_size {
     result is some(bank) and bank.end <= end_in_order(pieces)
@@ -104,7 +105,15 @@ pub fn Bank.packed(pieces: [Piece]) -> Bank? {
   }
 
   if given is not none { return given }
-  searched = try packing.tightest_order(pieces)
+  if pieces.sum(piece => piece.size) > bank_size { return none }
+
+  searched = if pieces.size <= packing.max_searched {
+    packing.tightest_order(pieces)
+  } else {
+    nearest = if packing.end_of(pieces) <= packing.end_of(order) { pieces } else { order[..] }
+    if may_shuffle { packing.shuffled_order(nearest) } else { copy nearest }
+  }
+
   proof packing.given_order_is_ignored(pieces, searched)
   Bank.in_order(searched)
 }

@@ -1,10 +1,16 @@
 // Chooses an order for a bank's pieces that needs little padding. A bad order can only waste room,
 // since the bank works out the offsets itself.
+import random
+import ./bank { end_in_order, next_aligned }
 import ./console { bank_size }
-import ./piece { Name, Piece }
+import ./piece { Alignment, Name, Piece }
 
-// A search takes twice as long for each piece, and a few milliseconds for this many.
-const max_searched = 16
+// Trying every order takes twice as long for each piece, and a few milliseconds for this many.
+pub const max_searched = 16
+
+// With more pieces than that, trying one order takes a step for each. This many steps take under
+// 10 ms, so a file opens in a few seconds even if every bank needs them all.
+const max_shuffle_steps = 4_000_000
 
 // Unused bytes between two pieces.
 type Gap { start: Int, end: Int }
@@ -20,7 +26,7 @@ pub fn tight_order(pieces: [Piece]) -> List<Piece> {
   first_fit_order(hardest_first(pieces))
 }
 
-// Returns roughly the most steps that packing this many pieces can take.
+// Returns roughly the most steps that packing this many pieces can take, apart from shuffling.
 pub fn effort(count: Size) -> Int {
   (count + 500) * count + if count <= max_searched { count << count } else { 0 }
 }
@@ -82,12 +88,64 @@ fn Space.insert_gap(edit self, at: Size, gap: Gap) {
   if gap.start < gap.end { @gaps.insert(at, gap) }
 }
 
-// Returns an order that ends as soon as any can. It's none if there are too many pieces to search,
-// or if their sizes alone overfill a bank.
-pub fn tightest_order(pieces: [Piece]) -> List<Piece>? {
-  claim if result is some(order) { is_permutation(order, pieces) }
+// Returns where the pieces end in this order, even if that's past the end of a bank.
+pub fn end_of(pieces: [Piece]) -> Int {
+  claim result == end_in_order(pieces)
 
-  if pieces.size > max_searched or pieces.sum(piece => piece.size) > bank_size { return none }
+  var end = 0
+  for at, piece in pieces {
+    invariant end == end_in_order(pieces[..at])
+
+    end = aligned(end, piece.alignment) + piece.size
+  }
+
+  end
+}
+
+// The searches spend most of their time here, and a mask is much quicker than a division.
+inline fn aligned(offset: Int, alignment: Alignment) -> Int {
+  claim result == next_aligned(offset, alignment)
+
+  (offset + alignment - 1) & -alignment
+}
+
+// Swaps or moves pieces at random until they fit or the steps run out. It keeps each change that
+// ends no later, since one that gains nothing often makes way for one that does. A file that a
+// script wrote may get its addresses from this, so a change here would move them.
+pub fn shuffled_order(pieces: [Piece]) -> List<Piece> uses nothing {
+  require not pieces.is_empty()
+  claim is_permutation(result, pieces)
+  claim end_in_order(result) <= end_in_order(pieces)
+
+  var order = copy pieces, end = end_of(pieces), rng = random.new(0)
+  for turn in 0..max_shuffle_steps / pieces.size {
+    if end <= bank_size { break }
+    (from, to) = (rng.below(order.size), rng.below(order.size))
+    is_swap = turn % 2 == 0
+    if is_swap { order.swap(from, to) } else { move_piece(edit order, from, to) }
+
+    new_end = end_of(order)
+    if new_end <= end {
+      end = new_end
+    } else if is_swap {
+      order.swap(from, to)
+    } else {
+      move_piece(edit order, to, from)
+    }
+  }
+
+  order
+}
+
+fn move_piece(edit order: List<Piece>, from: Size, to: Size) {
+  piece = order.remove(from)
+  order.insert(to, piece)
+}
+
+// Returns an order that ends as soon as any can.
+pub fn tightest_order(pieces: [Piece]) -> List<Piece> {
+  require pieces.size <= max_searched
+  claim is_permutation(result, pieces)
 
   ends = soonest_ends(pieces)
   var piece_ends = Map<Name, Int>(), subset = ends.size - 1
@@ -115,7 +173,7 @@ fn best_last(pieces: [Piece], ends: [Int], subset: Int) -> (Size, Int) {
   while untried != 0 {
     at = untried.trailing_zeros()
     untried ^= 1 << at
-    end = ends[subset ^ (1 << at)].round_up(pieces[at].alignment) + pieces[at].size
+    end = aligned(ends[subset ^ (1 << at)], pieces[at].alignment) + pieces[at].size
     if end <= best.1 { best = (at, end) }
   }
 

@@ -10,8 +10,9 @@ import ./packing
 import ./piece { Name, Piece }
 import ./sight
 
-// The screen waits for the suggestions, so their packing is held to about a second.
-const max_packing_effort = 500_000_000
+// The screen waits for the suggestions, so their packing is held to about a second. Shuffles are
+// counted apart, since a few dozen that failed would leave no effort for the quicker packing.
+type Allowance { effort: Int = 400_000_000, shuffles: Size = 16 }
 
 // What a move would achieve. One that mends a read or places a piece may cost switches.
 pub data Gain { reads_mended: Size = 0, pieces_placed: Size = 0, switches_saved: Int = 0 }
@@ -58,12 +59,12 @@ pub fn suggestions(cart: Cartridge, count: Size) -> List<Suggestion> {
 
   network = Network.of(cart)
   groups = network.clusters()
-  var chosen = List<Suggestion>(), effort_left = max_packing_effort
+  var chosen = List<Suggestion>(), left = Allowance {}
   for candidate in ranked_candidates(cart, network, groups) {
     if chosen.size == count { break }
     cluster = groups[candidate.cluster]
     bank = candidate.banks.first_where(number => {
-      fits(cart.banks[number], pieces_arriving(network, cluster, number), edit effort_left)
+      fits(cart.banks[number], pieces_arriving(network, cluster, number), edit left)
     }) else continue
 
     arriving = pieces_arriving(network, cluster, bank)
@@ -84,11 +85,15 @@ pub fn suggestions(cart: Cartridge, count: Size) -> List<Suggestion> {
 }
 
 // Once the effort is spent, it only finds room in a bank's free bytes.
-fn fits(layout: Bank, arriving: [Piece], edit effort_left: Int) -> Bool {
+fn fits(layout: Bank, arriving: [Piece], edit left: Allowance) -> Bool {
   if layout.has_room_after(arriving) { return true }
-  if effort_left <= 0 { return false }
-  effort_left -= packing.effort(layout.pieces.size + arriving.size)
-  Bank.packed(layout.pieces + arriving) is not none
+  if left.effort <= 0 { return false }
+
+  pieces = layout.pieces + arriving
+  may_shuffle = pieces.size > packing.max_searched and left.shuffles > 0
+  if may_shuffle { left.shuffles -= 1 }
+  left.effort -= packing.effort(pieces.size)
+  Bank.packed(pieces, may_shuffle) is not none
 }
 
 fn pieces_arriving(network: Network, cluster: Cluster, bank: BankNumber) -> List<Piece> {

@@ -1,5 +1,5 @@
 import ./drawn
-import ./helpers { Sketch, block, cartridge_with, example, routine }
+import ./helpers { Sketch, block, cartridge_with, example, routine, routines }
 
 fn summary(suggestion: Suggestion) -> Text {
   "{suggestion.names.keys().sorted().map(name => "{name}").join(" ")} to {suggestion.bank}"
@@ -63,6 +63,15 @@ test "a piece leaves the shelf for a fuller bank, if the emptiest has no aligned
     ]
   )
   expect suggestions(cart, 9).map(summary) == ["more to 2"]
+}
+
+test "a move is suggested if it only fits once a bank of 17 is shuffled" {
+  held = routines(0, 15) + [block("sprites", 2700, 256)]
+  full = [0, 2, 3].map(bank => (routine("full{bank}", 16_384), Lane.bank(BankNumber(bank))))
+  cart = cartridge_with(
+    held.map(piece => (piece, Lane.bank(1))) + full + [(block("tiles", 1600, 256), Lane.shelf)]
+  )
+  expect suggestions(cart, 9).map(summary) == ["tiles to 1"]
 }
 
 test "a cartridge that can't be bettered has no suggestions" {
