@@ -38,6 +38,11 @@ test "a file opens if its 17 pieces only fit in an order that it doesn't give" {
   expect decode(file_with(pieces)).banks[1].pieces.size == 17
 }
 
+test "a file with an overfull bank says by how much" {
+  expect why_invalid(file_with([block("cave", 9000), block("mine", 8000)]))
+    == "The sizes alone come to 616 bytes more than bank 1 holds."
+}
+
 test "a file that breaks a rule is refused, with the reason" {
   use = `{"user": "f", "target": "f", "per_frame": 1}`
   expect why_invalid(with_uses(use)) == "it's valid"

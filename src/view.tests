@@ -38,6 +38,9 @@ fn has_words(screen: Str, words: Str) -> Bool {
   screen.lines().any(line => line.words().list().join(" ").contains(words))
 }
 
+// Returns the lines below the panel as one, since a message there may be wrapped.
+fn message(screen: Str) -> Text { (screen.cut_text("╯").1 else "").words().list().join(" ") }
+
 fn Player.cart(self) -> Cartridge { @screen.app.version.cart }
 
 fn Player.selected(self) -> Text {
@@ -210,6 +213,39 @@ test "a piece is edited, unless it would no longer fit" {
   expect player.press("{clear}50\r").contains("Edited drill2.")
   expect player.cart().entries["drill2"].piece == routine("drill2", 50)
   expect has_words(player.press(""), "✗ reads drill_art")
+}
+
+test "a move or an edit that's too large says by how much" {
+  cart = cartridge_with([
+    (block("cave", 9000), :bank(1)),
+    (block("door"), :bank(1)),
+    (block("mine", 8000), :shelf),
+  ])
+  refusal = "The sizes alone come to 616 bytes more than bank 1 holds."
+  var player = Player.new(cart)
+  expect player.press("lje\t{clear}8000\r").contains(refusal)
+  _ = player.press(escape)
+  expect player.press("dlll1").contains(refusal)
+}
+
+test "a new piece that padding keeps out says how far the best order runs over" {
+  var player =
+    Player.new(cartridge_with(["a", "b"].map(name => (block(name, 4100, 4096), Lane.bank(1)))))
+  expect message(player.press("lathird\t4100\t4096\r")).starts_with(
+    "Because of padding no order fits in bank 1, and the best runs 4,100 bytes past the end. "
+      + "So third is on the shelf."
+  )
+  expect names_in(player.cart(), :shelf) == "third"
+}
+
+test "a seventeenth piece with no aligned place is refused, and nothing changes" {
+  held = List.filled_by(16, at => (block("b{at}", 100, 1024), Lane.bank(1)))
+  cart = cartridge_with(held + [(block("more", 100, 1024), Lane.shelf)])
+  var player = Player.new(cart)
+  expect message(player.press("llll1")).starts_with(
+    "No order was found for bank 1, and the best one tried runs 100 bytes past the end."
+  )
+  expect player.cart() == cart
 }
 
 test "a deleted piece comes back with its uses" {
