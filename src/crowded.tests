@@ -5,7 +5,7 @@ import ./cartridge { Cartridge }
 import ./drawn
 import ./file_format
 import ./helpers { block, file_with }
-import ./piece { Piece, PieceSize }
+import ./piece { Alignment, Piece, PieceSize }
 
 type Way = move | addition | edit_form | file
 type Refused { message: Text }
@@ -61,4 +61,94 @@ test "at least 95 in 100 nearly full banks are accepted, and keep their addresse
   }
 
   expect accepted >= 285
+}
+
+// An addition also says where the piece went, which this leaves out.
+fn refusal(pieces: [Piece], way: Way) -> Text? {
+  _ = offer(pieces, way) catch Refused(refused) { return "{refused.message.cut_text(" So ").0}" }
+  none
+}
+
+fn bytes(count: Int) -> Text {
+  "{count.with_commas()} {if count == 1 { "byte" } else { "bytes" }}"
+}
+
+fn end_after(start: Int, piece: Piece) -> Int {
+  start + (piece.alignment - start % piece.alignment) % piece.alignment + piece.size
+}
+
+// Tries each order in turn, and shares no code with the packer.
+fn soonest_end(start: Int, pieces: [Piece]) -> Int {
+  ends = pieces.map(first => {
+    soonest_end(end_after(start, first), pieces.filter(other => other != first))
+  })
+
+  ends.min() else start
+}
+
+test "a few pieces are refused only if no order fits, with the reason and the exact figure" (
+  seed: u64,
+) {
+  var rng = random.new(seed), pieces = List<Piece>()
+  way = each(Way.all)
+  for at in 0..7 {
+    pieces.push(drawn.any_piece(edit rng, "p{at}"))
+    excess = pieces.sum(piece => piece.size) - 16_384
+    overrun = soonest_end(0, pieces) - 16_384
+    expected: Text? = if excess > 0 {
+      "The sizes alone come to {bytes(excess)} more than bank 1 holds."
+    } else if overrun > 0 {
+      "Because of padding no order fits in bank 1, and the best runs {bytes(overrun)} past the end."
+    } else {
+      none
+    }
+
+    expect refusal(pieces, way) == expected
+    if expected is not none { _ = pieces.pop() }
+  }
+}
+
+test "many pieces whose sizes are too large are refused with the exact figure" (seed: u64) {
+  var rng = random.new(seed), pieces = List<Piece>()
+  while pieces.sum(piece => piece.size) <= 16_384 {
+    pieces.push(block("p{pieces.size}", PieceSize(rng.between(1, 800))))
+  }
+
+  excess = pieces.sum(piece => piece.size) - 16_384
+  expect refusal(pieces, each(Way.all))
+    == "The sizes alone come to {bytes(excess)} more than bank 1 holds."
+}
+
+// Cuts a whole bank into 17 to 60 pieces and shuffles them. They only fit with no padding at all,
+// which the search often can't manage.
+fn jigsaw(edit rng: Rng) -> List<Piece> {
+  count = rng.between(17, 60)
+  var cuts = Set.of([0, 16_384])
+  while cuts.size <= count {
+    step = drawn.one_of(edit rng, [1, 16, 256])
+    cuts.add(step * rng.below(16_384 / step))
+  }
+
+  starts = cuts.keys().sorted()
+  var pieces = List.filled_by(count, at => {
+    block("p{at}", PieceSize(starts[at + 1] - starts[at]), Alignment(starts[at].gcd(256)))
+  })
+
+  rng.shuffle(edit pieces)
+  pieces
+}
+
+test "many pieces that fit in some order are never said not to" (seed: u64) {
+  var rng = random.new(seed)
+  pieces = jigsaw(edit rng)
+  message = refusal(pieces, :file) else return
+  rest = message.strip_prefix("No order was found for bank 1, and the best one tried runs ")
+    else panic("it says: {message}")
+  overrun = rest.cut(' ').0.replace(",", "").to_int() else panic("it says: {message}")
+  expect rest == "{bytes(overrun)} past the end."
+
+  // The order given is one of those that were tried.
+  var given_end = 0
+  for piece in pieces { given_end = end_after(given_end, piece) }
+  expect 1 <= overrun <= given_end - 16_384
 }
