@@ -24,7 +24,9 @@ The spec leaves these open. Each says what the program does today.
 4. Moving pieces never loses, doubles or changes one, and a move that's refused changes nothing.
 5. The switches that I'm shown are those of the layout that I'm looking at.
 6. A suggestion fits, does what it promises, and never puts data out of a routine's sight.
-7. My work is never silently lost, and it has the same addresses when I open it again.
+7. I'm never told that pieces can't fit when some order of them does.
+8. My work is never silently lost, and it has the same addresses when I open it again. A file that
+   opened in an earlier version still opens, with the same addresses.
 
 ## Other rules
 - A routine in the fixed bank may read any bank, at the cost of switches. Calls are never flagged.

@@ -64,6 +64,13 @@ fits, it searches:
   up after 4,000,000 / n tries, which is 100,000 for 40 pieces. So it can miss an order that fits.
   Of drawn banks of 17 to 40 pieces with 84 to 184 bytes to spare, it accepts over 99 in 100.
 
+A refusal names the bank and gives one of three reasons, each with a number of bytes:
+
+- The sizes alone come to that much more than a bank holds.
+- Because of padding no order fits, and the best runs that far past the end. This is only said of up
+  to 16 pieces.
+- No order was found, and the best one tried runs that far past the end. Another order may fit.
+
 ## What's proved
 - In every bank's layout, no two pieces overlap, each is aligned, and none runs past the end.
 - Used bytes, padding and free bytes add up to 16,384, and the used bytes are the pieces' sizes.

@@ -1,5 +1,5 @@
 // The state of the interface, and what the user can do to it. There are no ports here.
-import ./cartridge { Cartridge, Lane, Rate, Use }
+import ./cartridge { Cartridge, Lane, Rate, Refusal, Use }
 import ./piece { Name, Piece }
 import ./sight { Report }
 import ./version { Version }
@@ -12,8 +12,8 @@ const max_undo_items = 2_000_000
 // `version` is the other side of a change: what came before it in `past`, or after it in `future`.
 type Step { version: Frozen<Version>, summary: Text }
 
-// What the last key did, or why it couldn't.
-pub type Notice = done(Text) | problem(Text)
+// What the last key did, or why it couldn't. A refusal says why pieces can't go in a bank.
+pub type Notice = done(Text) | problem(Text) | refusal(Text)
 
 // The cursor is at `row` of `lane`. In an empty lane, that's row 0.
 pub type App {
@@ -90,7 +90,8 @@ pub fn App.move_to(edit self, names: Set<Name>, to: Lane) {
   if names.is_empty() { return }
   what = if names.size == 1 { "{names.key_at(0)}" } else { "{names.size} pieces" }
   @change("Moved {what} to {to.title()}.", (edit cart) => cart.move(names, to)) catch refusal {
-    return @report_problem("{refusal}")
+    @notice = :refusal("{refusal}")
+    return
   }
 
   @select(names.key_at(0))
@@ -100,14 +101,15 @@ pub fn App.move_to(edit self, names: Set<Name>, to: Lane) {
 // The piece goes in the cursor's lane, or on the shelf if it doesn't fit there.
 pub fn App.add(edit self, piece: Piece) {
   lane = @lane
+  var refused: Refusal? = none
   @change("Added {piece.name}.", (edit cart) => {
     cart.add(piece)
-    cart.move(Set.of([piece.name]), lane) catch :no_room(_) {}
+    cart.move(Set.of([piece.name]), lane) catch refusal { refused = refusal }
   })
 
   @select(piece.name)
-  if @lane != lane {
-    @report_problem("There's no room in {lane.title()}, so {piece.name} is on the shelf.")
+  if refused is some(refusal) {
+    @notice = :refusal("{refusal} So {piece.name} is on the shelf.")
   }
 }
 

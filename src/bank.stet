@@ -57,6 +57,12 @@ pub spec fn is_settled(pieces: [Piece]) -> Bool {
 // Padding is the gaps between pieces, and the free bytes are those after the last one.
 pub data Usage { used: Size, padding: Size, free: Size }
 
+// Why some pieces weren't packed, and by how many bytes they're over at best.
+pub type Overrun =
+  | sizes(Int)         // They'd be too large even with no padding.
+  | every_order(Int)   // Padding rules out every order.
+  | orders_tried(Int)  // The search gave up, so some other order may fit.
+
 pub fn Bank.new() -> Bank {
   claim result.pieces.is_empty() and is_settled(result.pieces)
 
@@ -88,14 +94,13 @@ pub fn Bank.in_order(pieces: [Piece]) -> Bank? {
 // Lays out the pieces in a tighter order if one is found, and otherwise in the order given, so that
 // addresses don't change for nothing. Only if neither fits does it search for an order that does.
 // Without `may_shuffle`, it gives up at once if there are too many pieces to try every order.
-pub fn Bank.packed(pieces: [Piece], may_shuffle: Bool = true) -> Bank? uses nothing {
-  claim if result is some(bank) { is_permutation(bank.pieces, pieces) }
-  claim if end_in_order(pieces) <= bank_size {
-    result is some(bank) and bank.end <= end_in_order(pieces)
+pub fn Bank.packed(pieces: [Piece], may_shuffle: Bool = true) -> Bank uses nothing {
+  claim if succeeds {
+    is_permutation(result.pieces, pieces) and is_settled(result.pieces)
   }
 
-  claim if result is some(bank) { is_settled(bank.pieces) }
-  claim if is_settled(pieces) { result is some(bank) and bank.pieces == pieces }
+  claim if end_in_order(pieces) <= bank_size { succeeds and result.end <= end_in_order(pieces) }
+  claim if is_settled(pieces) { succeeds and result.pieces == pieces }
 
   given = Bank.in_order(pieces)
   order = packing.tight_order(pieces)
@@ -104,10 +109,12 @@ pub fn Bank.packed(pieces: [Piece], may_shuffle: Bool = true) -> Bank? uses noth
     return if given is some(bank) and bank.end <= tight.end { bank } else { tight }
   }
 
-  if given is not none { return given }
-  if pieces.sum(piece => piece.size) > bank_size { return none }
+  if given is some(bank) { return bank }
+  used = pieces.sum(piece => piece.size)
+  if used > bank_size { fail Overrun.sizes(used - bank_size) }
 
-  searched = if pieces.size <= packing.max_searched {
+  is_exhaustive = pieces.size <= packing.max_searched
+  searched = if is_exhaustive {
     packing.tightest_order(pieces)
   } else {
     nearest = if packing.end_of(pieces) <= packing.end_of(order) { pieces } else { order[..] }
@@ -115,7 +122,9 @@ pub fn Bank.packed(pieces: [Piece], may_shuffle: Bool = true) -> Bank? uses noth
   }
 
   proof packing.given_order_is_ignored(pieces, searched)
-  Bank.in_order(searched)
+  if Bank.in_order(searched) is some(bank) { return bank }
+  past_end = packing.end_of(searched) - bank_size
+  fail if is_exhaustive { Overrun.every_order(past_end) } else { Overrun.orders_tried(past_end) }
 }
 
 // Returns true if these fit in the free bytes, in this order. Unlike packing, it takes no longer in
@@ -147,7 +156,9 @@ pub fn Bank.without(self, names: Set<Name>) -> Bank {
 
   // So the panic can't happen.
   prove end_in_order(staying) <= bank_size by { fewer_pieces_end_sooner(@pieces, names) }
-  Bank.packed(staying) else panic("pieces that fitted still fit in that order when others leave")
+  Bank.packed(staying) catch _ {
+    panic("pieces that fitted still fit in that order when others leave")
+  }
 }
 
 pub fn Bank.usage(self) -> Usage {

@@ -54,13 +54,13 @@ test "small pieces fill the gaps between aligned ones" {
   pieces = [block(100, 8192), block(200, 8192), block(7000), block(7500)]
   expect Bank.in_order(pieces) is none
 
-  bank = Bank.packed(pieces) else panic("they fit")
+  bank = Bank.packed(pieces)
   expect bank.pieces.map(piece => piece.size) == [200, 7500, 100, 7000]
   expect bank.offsets == [0, 200, 8192, 8292]
 }
 
 test "a piece with a ragged end goes after one without" {
-  expect Bank.packed([block(257, 256), block(256, 256)])?.usage().padding == 0
+  expect Bank.packed([block(257, 256), block(256, 256)]).usage().padding == 0
 }
 
 test "pieces keep their order if packing gains nothing" {
@@ -70,7 +70,7 @@ test "pieces keep their order if packing gains nothing" {
 
 test "packing is never worse, and packing again moves nothing" (shapes: List<(SmallSize, Power)>) {
   pieces = blocks(shapes)
-  packed = Bank.packed(pieces)
+  packed: Bank? = Bank.packed(pieces) catch _ { none }
   if Bank.in_order(pieces) is some(plain) {
     expect packed is some(bank) and bank.usage().free >= plain.usage().free
   }
@@ -82,7 +82,7 @@ test "packing is never worse, and packing again moves nothing" (shapes: List<(Sm
 }
 
 test "a piece can always leave a bank" (shapes: List<(SmallSize, Power)>) {
-  bank = Bank.packed(blocks(shapes)) else return
+  bank = Bank.packed(blocks(shapes)) catch _ { return }
   for leaving in bank.pieces {
     rest = bank.without(Set.of([leaving.name]))
     expect rest.pieces.size == bank.pieces.size - 1 and rest.usage().free >= bank.usage().free
@@ -113,7 +113,7 @@ test "up to 16 pieces that fit in some order are packed, whatever order they com
   var pieces = full_bank(edit rng, count)
   rng.shuffle(edit pieces)
 
-  bank = Bank.packed(pieces) else panic("they fit, but were refused")
+  bank = Bank.packed(pieces)
   check_bytes(bank)
   expect Bank.packed(bank.pieces) == bank
 }

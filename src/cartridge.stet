@@ -1,6 +1,6 @@
 // The hobbyist's pieces, which bank each is in, and how they use each other. This module knows
 // nothing about the screen or files.
-import ./bank { Bank, end_in_order, is_settled }
+import ./bank { Bank, Overrun, end_in_order, is_settled }
 import ./console { BankNumber, bank_size, fixed_bank, max_banks }
 import ./piece { Name, Piece }
 
@@ -27,7 +27,7 @@ pub type Refusal =
   | no_such_piece(Name)
   | data_cant_use(Name)
   | no_such_bank(BankNumber)
-  | no_room(BankNumber)
+  | no_room(BankNumber, Overrun)
   | too_many_banks
   | too_few_banks
   | last_bank_in_use
@@ -79,13 +79,25 @@ pub Refusal is Shown {
       :no_such_piece(name) => "There's no piece named {name}."
       :data_cant_use(name) => "Only a routine can use other pieces, so {name} can't be data."
       :no_such_bank(number) => "There's no bank {number}."
-      :no_room(number) => "There's no room for that in bank {number}."
+      :no_room(number, overrun) => overrun_text(number, overrun)
       :too_many_banks => "A cartridge can't have more than {max_banks} banks."
       :too_few_banks => "A cartridge needs at least {min_banks} banks."
       :last_bank_in_use => "The last bank has to be empty before it's removed."
     }
   }
 }
+
+fn overrun_text(number: BankNumber, overrun: Overrun) -> Text {
+  match overrun {
+    :sizes(over) => "The sizes alone come to {bytes(over)} more than bank {number} holds."
+    :every_order(over) => "Because of padding no order fits in bank {number}, "
+      + "and the best runs {bytes(over)} past the end."
+    :orders_tried(over) => "No order was found for bank {number}, "
+      + "and the best one tried runs {bytes(over)} past the end."
+  }
+}
+
+fn bytes(count: Int) -> Text { count.with_noun("byte", "bytes") }
 
 pub fn Cartridge.new() -> Cartridge {
   Cartridge { entries: Map(), banks: List.filled(min_banks, Bank.new()), uses: Map() }
@@ -295,7 +307,7 @@ pub fn Cartridge.move(edit self, names: Set<Name>, to: Lane) {
       pieces == names.keys().map(name => @entries[name].piece)
     }
 
-    banks[number] = Bank.packed(pieces) else fail Refusal.no_room(number)
+    banks[number] = Bank.packed(pieces) catch overrun { fail Refusal.no_room(number, overrun) }
   }
 
   @banks = banks

@@ -23,7 +23,7 @@ test "a move that doesn't fit changes nothing" {
     (block("c", 1), :bank(2)),
   ])
   var cart = copy was
-  expect cart.move(Set.of(["b", "c"]), :bank(1)) fails :no_room(1)
+  expect cart.move(Set.of(["b", "c"]), :bank(1)) fails :no_room(1, :sizes(1))
   expect cart.move(Set.of(["b"]), :bank(4)) fails :no_such_bank(4)
   expect cart == was
 
@@ -109,7 +109,7 @@ test "a piece that grows pushes the next one along" {
 
 test "a revision that's refused changes nothing" {
   var cart = small_game()
-  expect cart.revise("draw", routine("draw", 16_285)) fails :no_room(1)
+  expect cart.revise("draw", routine("draw", 16_285)) fails :no_room(1, :sizes(1))
   expect cart.revise("draw", routine("main")) fails :name_taken("main")
   expect cart.revise("draw", block("draw")) fails :data_cant_use("draw")
   expect cart == small_game()
@@ -136,7 +136,7 @@ test "an edit is refused only for want of room, or to keep a routine's uses" (se
     after = drawn.any_piece(edit rng, before.name)
     var cart = copy was
     cart.revise(before.name, after) catch refusal {
-      if refusal is :no_room(number) {
+      if refusal is :no_room(number, _) {
         in_turn = was.banks[number].pieces.map(each => if each == before { after } else { each })
         expect entry.lane == :bank(number) and Bank.in_order(in_turn) is none
       } else {

@@ -27,7 +27,7 @@ fn offer(pieces: [Piece], way: Way) -> Cartridge {
     else => state.revise(last.name, last) catch refusal { fail Refused { message: "{refusal}" } }
   }
 
-  if state.notice is some(:problem(message)) { fail Refused { message } }
+  if state.notice is some(:refusal(message)) { fail Refused { message } }
   state.version.cart
 }
 

@@ -56,7 +56,7 @@ pub fn from_seed(seed: u64, max_banks: Int = 256) -> Cartridge {
       Set.of([name])
     }
 
-    cart.move(moving, any_lane(edit rng, cart)) catch :no_room(_) {}
+    cart.move(moving, any_lane(edit rng, cart)) catch :no_room(_, _) {}
 
     for _ in 0..rng.below(6) {
       use = Use { user: one_of(edit rng, names), target: one_of(edit rng, names) }
@@ -79,7 +79,7 @@ pub fn padded_from_seed(seed: u64) -> Cartridge {
     bytes = PieceSize(1 + rng.below(most_bytes))
     kind = one_of(edit rng, Kind.all)
     cart.add(Piece { name, kind, size: bytes, alignment: Alignment(alignment) })
-    cart.move(Set.of([name]), any_lane(edit rng, cart)) catch :no_room(_) {}
+    cart.move(Set.of([name]), any_lane(edit rng, cart)) catch :no_room(_, _) {}
 
     use = Use { user: name, target: one_of(edit rng, cart.entries.keys()) }
     cart.set_use(use, any_rate(edit rng)) catch :data_cant_use(_) {}

@@ -57,7 +57,7 @@ test "a file that breaks a rule is refused, with the reason" {
     == "There's already a piece named a."
   expect why_invalid(
     with_piece(`"name": "a", "size": 16384}, {"kind": "data", "name": "b", "size": 1`)
-  ) == "There's no room for that in bank 0."
+  ) == "The sizes alone come to 1 byte more than bank 0 holds."
   expect why_invalid(`{"banks": [` + "[], ".repeat(256) + "[]]}")
     == "A cartridge can't have more than 256 banks."
 }

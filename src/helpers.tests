@@ -67,7 +67,7 @@ pub fn Sketch.build(self) -> Cartridge {
     cart.add(Piece { name, kind: each.kind, size: each.chunks * 700, alignment: 1 << each.power })
     cart.set_pinned(name, each.pin == 7)
     if each.lane < 4 {
-      cart.move(Set.of([name]), :bank(each.lane)) catch :no_room(_) {}
+      cart.move(Set.of([name]), :bank(each.lane)) catch :no_room(_, _) {}
     }
   }
 

@@ -93,7 +93,8 @@ fn fits(layout: Bank, arriving: [Piece], edit left: Allowance) -> Bool {
   may_shuffle = pieces.size > packing.max_searched and left.shuffles > 0
   if may_shuffle { left.shuffles -= 1 }
   left.effort -= packing.effort(pieces.size)
-  Bank.packed(pieces, may_shuffle) is not none
+  _ = Bank.packed(pieces, may_shuffle) catch _ { return false }
+  true
 }
 
 fn pieces_arriving(network: Network, cluster: Cluster, bank: BankNumber) -> List<Piece> {

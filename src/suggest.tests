@@ -132,7 +132,7 @@ fn check_against_single_moves(cart: Cartridge, best: Cartridge) {
     if entry.is_pinned { continue }
     for bank in 0..cart.banks.size {
       var moved = copy cart
-      moved.move(Set.of([name]), :bank(BankNumber(bank))) catch :no_room(_) { continue }
+      moved.move(Set.of([name]), :bank(BankNumber(bank))) catch :no_room(_, _) { continue }
       if sight.report(moved).out_of_sight.all(use => flagged.has(use)) {
         expect faults(best) <= faults(moved)
       }

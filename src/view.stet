@@ -98,6 +98,7 @@ fn status_line(state: App) {
   match state.notice {
     some(:done(message)) => ui.label(" {message}")
     some(:problem(message)) => ui.label(" {message}", style: look.wrong)
+    some(:refusal(message)) => ui.column(padding: (1, 0), () => ui.text(message, style: look.wrong))
     none if state.marked.is_empty() => ui.label("")
     none => {
       bytes = state.marked.keys().sum(name => state.version.cart.entries[name].piece.size)

@@ -134,7 +134,7 @@ test "marked pieces move together" {
   var player = Player.new(example())
   screen = player.press("l  l")
   expect screen.contains("● miner_art") and screen.contains("2 marked, 7,300 bytes")
-  expect player.press("m").contains("There's no room for that in bank 2.")
+  expect player.press("m").contains("The sizes alone come to 3,216 bytes more than bank 2 holds.")
   expect player.cart() == example() and player.screen.app.marked.size == 2
 
   expect player.press("lm").contains("Moved 2 pieces to Bank 3.")
@@ -202,14 +202,15 @@ test "a form with a mistake stays open at that field" {
 
 test "a new piece that doesn't fit goes on the shelf" {
   var player = Player.new(example())
-  expect player.press("aboss\r9000\r")
-    .contains("There's no room in Fixed, so boss is on the shelf.")
+  expect message(player.press("aboss\r9000\r")).starts_with(
+    "The sizes alone come to 5,972 bytes more than bank 0 holds. So boss is on the shelf."
+  )
   expect player.selected() == "boss"
 }
 
 test "a piece is edited, unless it would no longer fit" {
   var player = Player.new(example())
-  expect player.press("fe2\t{clear}9000\r").contains("There's no room for that in bank 1.")
+  expect player.press("fe2\t{clear}9000\r").contains("4,316 bytes more than bank 1")
   expect player.press("{clear}50\r").contains("Edited drill2.")
   expect player.cart().entries["drill2"].piece == routine("drill2", 50)
   expect has_words(player.press(""), "✗ reads drill_art")
@@ -223,7 +224,8 @@ test "a move or an edit that's too large says by how much" {
   ])
   refusal = "The sizes alone come to 616 bytes more than bank 1 holds."
   var player = Player.new(cart)
-  expect player.press("lje\t{clear}8000\r").contains(refusal)
+  form = player.press("lje\t{clear}8000\r")
+  expect form.contains(refusal.trim_suffix(" holds.")) and form.contains("│ holds. ")
   _ = player.press(escape)
   expect player.press("dlll1").contains(refusal)
 }
