@@ -78,6 +78,18 @@ test "a file that isn't a cartridge is left alone" {
   expect Log.lines.any(line => line.contains("isn't a valid cartridge"))
 }
 
+test "a file with an unknown key is left alone, and the key is named" {
+  use = `{"user": "f", "target": "f", "per_frame": 1, "note": ""}`
+  (contents, path) = each(
+    (`{"banks":[[],[{"name":"a","kind":"data","size":9,"align":2}]]}`, "banks[1][0].align"),
+    (`{"banks":[[],[]],"use":[]}`, "use"),
+    (`{"banks":[[{"name":"f","kind":"routine","size":9}]],"uses":[` + use + "]}", "uses[0].note"),
+  )
+  Fs.files["game.json"] = copy contents.bytes
+  expect main() == 1 and Fs.files["game.json"] == contents
+  expect Log.lines.any(line => line.contains("\"{path}\": isn't known"))
+}
+
 test "a file that's only looked at isn't rewritten" {
   run_as_written()
   Fs.files["game.json"] = copy example_file
