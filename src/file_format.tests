@@ -1,6 +1,6 @@
 import ./address_map
 import ./drawn
-import ./helpers { Pick, Sketch, block, file_with, names_in, routines }
+import ./helpers { Pick, Sketch, block, example_file, file_with, names_in, routines }
 
 fn why_invalid(contents: Str) -> Text {
   _ = decode(contents) catch e { return e.reason }
@@ -60,6 +60,35 @@ test "a file that breaks a rule is refused, with the reason" {
   ) == "The sizes alone come to 1 byte more than bank 0 holds."
   expect why_invalid(`{"banks": [` + "[], ".repeat(256) + "[]]}")
     == "A cartridge can't have more than 256 banks."
+}
+
+// Returns the example with one more key in one of its objects, and the path to that object.
+fn with_extra_key(key: Str, object: u8) -> (Text, Text) {
+  var paths: List<Text> = [""]
+  for bank, count in [7, 5, 5, 5] {
+    paths.append(List.filled_by(count, at => "banks[{bank}][{at}]."))
+  }
+
+  paths.append(List.filled_by(2, at => "shelf[{at}].") + List.filled_by(27, at => "uses[{at}]."))
+
+  chosen = Int(object) % paths.size
+  var parts = example_file.utf8_lossy().split('{').map(part => "{part}")
+  parts[chosen + 1].insert(0, "{json.quote(key)}: 1, ")
+  (parts.join("\{"), paths[chosen])
+}
+
+test "an unknown key is named, wherever it is" (object: u8) {
+  key = each("colour", "Name", "size ", "größe", "*", "")
+  (contents, path) = with_extra_key(key, each(0, object))
+  expect why_invalid(contents).starts_with("\"{path}{key}\": isn't known")
+}
+
+test "any unknown key is short and safe to print" (text: Text, object: u8) {
+  odd = each(text, "\x1b[2J\r\n", "\u{9b}2J\x7f", "\u{202e}", "\"", "é")
+  (contents, path) = with_extra_key("key{odd.repeat(each(1, 5000))}", each(0, object))
+  reason = why_invalid(contents)
+  expect reason.starts_with("\"{path}key") and reason.char_count() <= 200
+  expect not reason.char_list().any(char => char.is_unsafe_to_print())
 }
 
 test "a damaged file is refused or read, with no panic" (sketch: Sketch, position: u16, byte: u8) {
