@@ -53,7 +53,9 @@ The spec leaves these open. Each says what the program does today.
 - Undo goes back 200 changes in one run, or fewer if there are over 10,000 pieces and uses.
 - A change is saved within a quarter of a second, and at the end of the run. If Ctrl-Z suspends the
   program before that, the save waits until it resumes or ends.
-- A file that isn't a valid cartridge, or that has an overfull bank, isn't opened or changed.
+- A file that isn't a valid cartridge, or that has an overfull bank, isn't opened or changed. Nor is
+  one with an unknown key. The first such key is named with its place, as in `banks[1][0].align`.
+  That's cut to 80 bytes, and control characters are replaced.
 - A file that something else has changed since it was read isn't overwritten. While a save fails,
   the screen says so. If it still fails at the end, the program says where the work went instead.
   The exit code is then 1, unless a signal ended the run, in which case it exits by that signal.

@@ -113,7 +113,7 @@ Many of these tests draw cartridges of up to 60 pieces of any size, in 2 to 256 
   piece does better than the first.
 - The keys, the forms, undo and the screen. The totals, each bank's byte counts, the ✗ signs and the
   addresses on it are set against the cartridge after random keys.
-- The text of the address map.
+- The text of the address map, and that a file's unknown key is named and safe to print.
 - Saving, including after a signal, a hangup or a failure of the terminal, with a failing disk or a
   power cut, and with two copies on one file.
 - Speed. With 256 nearly full banks, 16,384 pieces and about 50,000 uses, opening the file and

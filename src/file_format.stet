@@ -1,10 +1,14 @@
 // A cartridge as JSON, which a person or a build script may also write. It has no addresses, since
 // those follow from the order of each bank's pieces.
 import json { Json }
+import printf
 import ./bank { is_settled, order_decides_layout }
 import ./cartridge { Cartridge, Entry, Lane, Rate, Use }
 import ./console { BankNumber }
 import ./piece { Alignment, Kind, Name, Piece, PieceSize }
+
+// How much of an unknown key's path is shown. The longest place in a file takes under 20 bytes.
+const max_path_bytes = 80
 
 data SavedCartridge {
   banks: List<List<SavedPiece>>,
@@ -100,8 +104,21 @@ spec fn SavedCartridge.listed_in(self, lane: Lane) -> [SavedPiece] {
 spec fn pieces_of(listed: [SavedPiece]) -> [Piece] { listed.map(each => each.piece()) }
 
 pub fn decode(contents: [u8]) -> Cartridge {
-  saved = json.decode_saved<SavedCartridge>(contents) catch e { fail Invalid { reason: "{e}" } }
+  saved = json.decode_saved<SavedCartridge>(contents) catch e {
+    fail Invalid { reason: explain(e) }
+  }
+
   rebuild(saved) catch cartridge.Refusal(refusal) { fail Invalid { reason: "{refusal}" } }
+}
+
+// The library's own text is for a log, so it has * in place of a key that it doesn't know. The path
+// has that key as the file spells it.
+fn explain(error: json.Error) -> Text {
+  if not "{error.reason}".starts_with("isn't known") { return "{error}" }
+
+  start = error.path.first_bytes(max_path_bytes)
+  ellipsis = if start.size < error.path.size { "…" } else { "" }
+  "\"{printf.replace_control_chars(start)}{ellipsis}\": {error.reason}"
 }
 
 // A file goes through the same steps as a person's edits, so it's held to the same rules.
