@@ -93,6 +93,24 @@ test "a wide screen has room for addresses" {
   expect player.press("").contains("▦ 4000 miner_art")
 }
 
+test "a screen of 60 by 14 lists three pieces in each lane, and follows the cursor" {
+  var player = Player.new(example(), (60, 14))
+  screen = player.press("")
+  expect screen.starts_with(" 82 switches a frame")
+  expect has_words(screen, "13356 72 2956 │ 12900 0 3484 │ 12300 1348 2736 │")
+  expect has_words(screen, "▦ font 3000│ ▦ miner_art 4000│ ▦ cave_map 3000│")
+  expect has_words(screen, "ƒ collide 3100│ ƒ miner_move 2900│✗▦ drill_art 1100│")
+
+  for _ in 0..6 {
+    _ = player.press("j")
+    expect ui.highlighted_text(player.frame()).contains(player.selected())
+  }
+
+  expect player.selected() == "vblank"
+  expect player.press("f").contains("│✗ƒ drill ")
+  expect player.press(" ").contains("│✗● drill ")
+}
+
 test "a screen of any size can be drawn" (columns: u8, rows: u8, steps: u8) {
   var player = Player.new(example(), (Int(columns), Int(rows)))
   _ = player.press("lj".repeat(Int(steps) % 6))
