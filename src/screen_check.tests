@@ -35,17 +35,33 @@ fn Facts.is_flagged(self, piece: Piece) -> Bool {
 fn squeezed(text: Str) -> Text { text.words().list().join(" ") }
 fn hex(address: Int) -> Text { address.hex(4).upper_ascii() }
 
-// No dialog may be open, and the screen has to be 80 by 24 or more.
+// No dialog may be open, and the screen has to be 60 by 14 or more.
 pub fn check(screen: Str, columns: Size, cart: Cartridge, selected: Piece?) {
   facts = Facts.of(cart)
-  lines = screen.lines()
+  lines = screen.lines().filter(line => not line.starts_with("─"))
   check_totals(lines[0], columns, facts)
 
-  panel = lines.find_where(line => line.starts_with("╭")) else panic("there's a panel")
-  rows = lines[2..panel].map(line => cells(line))
-  expect rows[0].size >= min(cart.banks.size + 1, 4)
-  for column in 0..rows[0].size { check_lane(rows.map(row => row[column]), cart, facts) }
-  if selected is some(piece) { check_panel(lines[panel], lines[panel + 1], piece, facts) }
+  panel = 1 + (lines[1..].find_where(line => not is_across_lanes(line)) else panic("lanes end"))
+  rows = lines[1..panel].map(line => cells(line))
+  expect rows[0].size >= min(cart.banks.size + 1, min(columns / 20, 4))
+
+  var listed = List<Piece>()
+  for column in 0..rows[0].size {
+    listed.append(check_lane(rows.map(row => row[column]), cart, facts))
+  }
+
+  if selected is some(piece) {
+    expect listed.has(piece)
+    check_panel(lines[panel..], columns, piece, facts)
+  }
+}
+
+fn is_across_lanes(line: Str) -> Bool { line.contains("│") and not line.starts_with("╭") }
+
+// A narrow screen wraps a message, and a wide one may cut it at its edge.
+pub fn check_message(screen: Str, columns: Size, message: Str) {
+  is_whole = screen.words().list().join("").contains(message.words().list().join(""))
+  expect is_whole or (columns >= 80 and screen.contains(tui.truncate(" {message}", columns)))
 }
 
 fn cells(line: Str) -> List<Text> {
@@ -68,7 +84,8 @@ fn check_totals(line: Str, columns: Size, facts: Facts) {
   expect line.trim() == tui.truncate(expected, columns - 2)
 }
 
-fn check_lane(rows: [Text], cart: Cartridge, facts: Facts) {
+// Returns the pieces that it lists.
+fn check_lane(rows: [Text], cart: Cartridge, facts: Facts) -> List<Piece> {
   bank: Int? = match rows[0].words().list() {
     ["Fixed", ..] => 0
     ["Bank", number, ..] => number.to_int() else panic("{number} isn't a bank")
@@ -89,7 +106,7 @@ fn check_lane(rows: [Text], cart: Cartridge, facts: Facts) {
   }
 
   // A list that doesn't fit ends by saying how many pieces are above and below.
-  var listed = rows[5..].filter(row => not row.is_blank()), above = 0, below = 0
+  var listed = rows[4..].filter(row => not row.is_blank()), above = 0, below = 0
   if rows[rows.size - 1].words().list() is ["↑", up, "↓", down] {
     above = up.to_int() else panic("{up} isn't a count")
     below = down.to_int() else panic("{down} isn't a count")
@@ -97,7 +114,9 @@ fn check_lane(rows: [Text], cart: Cartridge, facts: Facts) {
   }
 
   expect above + listed.size + below == pieces.size
+  expect listed.size >= min(pieces.size, 3)
   for at, row in listed { check_piece(row, pieces[above + at], cart, facts) }
+  copy pieces[above..above + listed.size]
 }
 
 fn check_piece(row: Str, piece: Piece, cart: Cartridge, facts: Facts) {
@@ -119,8 +138,13 @@ fn check_piece(row: Str, piece: Piece, cart: Cartridge, facts: Facts) {
   }
 }
 
-fn check_panel(title: Str, description: Str, piece: Piece, facts: Facts) {
-  expect title.contains(" {piece.name} ")
+// A panel with no border has the name and the description on one line.
+fn check_panel(lines: [Str], columns: Size, piece: Piece, facts: Facts) {
+  has_border = lines[0].starts_with("╭")
+  expect lines[0].contains(if has_border { " {piece.name} " } else { " {piece.name}: " })
+
+  description = lines[if has_border { 1 } else { 0 }]
+  if (columns < 80 or not has_border) and description.contains("…") { return }
   expect description.contains(
     if facts.places.get(piece.name) is some(place) {
       "in bank {place.bank} at ${hex(place.address)}-${hex(place.address + piece.size - 1)}"

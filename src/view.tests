@@ -55,6 +55,36 @@ test "the screen shows the totals, and each bank's bytes and flags" {
   expect screen.contains("✗ƒ drill") and screen.contains("✗▦ drill_art")
 }
 
+test "the screen at 80 by 24 has its rules, its panel and seven rows of pieces" {
+  var player = Player.new(example())
+  expect player.press("f").lines().map(line => "{line.trim_end()}") == [
+    " 82 switches a frame   ✗ 3 reads out of sight   2 on the shelf, not counted",
+    "────────────────────────────────────────────────────────────────────────────────",
+    " Fixed             │ Bank 1 ✗          │ Bank 2 ✗   hidden │ Bank 3 ✗   hidden ▸",
+    " ▒▒▒▓▓▓▓▓▓▓▓▓▓▓··· │ ▒▒▒▒▒▒▒▒▓▓▓▓██··· │ ▒▒▒░▒▒▒▒▒▒▓▓▓▓··· │ ▒▒▒▓▓▒▒▓········· │",
+    "  used   pad  free │  used   pad  free │  used   pad  free │  used   pad  free │",
+    " 13356    72  2956 │ 12900     0  3484 │ 12300  1348  2736 │  7700     0  8684 │",
+    "───────────────────│───────────────────│───────────────────│───────────────────│",
+    " ▦ font        3000│ ▦ miner_art   4000│ ▦ cave_map    3000│✗▦ bat_art     2000│",
+    " ▦ sine_table   256│✗▦ song_cave   3300│ ▦ cave_tiles  4100│ ▦ waves        500│",
+    " ƒ collide     3100│←ƒ miner_move  2900│✗▦ drill_art   1100│✗ƒ play_music  2800│",
+    " ƒ text_box    2600│ ƒ miner_draw  1500│ ƒ cave_scroll 2400│ ▦ sounds      1500│",
+    " ƒ main ⚑      2200│✗ƒ drill       1200│✗ƒ bat_think   1700│→ƒ play_sound   900│",
+    " ƒ unpack      1300│                   │                   │                   │",
+    " ƒ vblank ⚑     900│                   │                   │                   │",
+    "╭ drill ───────────────────────────────────────────────────────────────────────╮",
+    "│ Routine, 1,200 bytes, in bank 1 at $6DB4-$7263                               │",
+    "│ ✗ reads     drill_art         Bank 2          2 a frame  OUT OF SIGHT        │",
+    "│ → calls     play_sound        Bank 3          1 a frame  2 switches          │",
+    "│ ← called by miner_move        Bank 1          1 a frame  in sight            │",
+    "│                                                                              │",
+    "│                                                                              │",
+    "╰──────────────────────────────────────────────────────────────────────────────╯",
+    "",
+    "? help  a add  e edit  u uses  space mark  m move  s suggest  w map  q quit",
+  ]
+}
+
 test "a huge switch count doesn't cut the warning short" {
   var player = Player.new(
     cartridge_with(
@@ -411,12 +441,31 @@ fn Player.press_and_check(edit self, keys: Str) {
   if @screen.dialog is not none { return }
   columns = @frame().columns
   screen_check.check(text, columns, @cart(), @screen.app.selected())
+  if @screen.app.notice is some(:done(said) | :problem(said) | :refusal(said)) {
+    screen_check.check_message(text, columns, said)
+  }
 }
 
 // The wide screen has room for the addresses of up to 12 banks.
 fn drawn_player(seed: u64) -> Player {
   cart = drawn.from_seed(seed)
-  Player.new(cart, each((80, 24), (30 * (min(cart.banks.size, 12) + 2), 48)))
+  Player.new(cart, each((60, 14), (80, 24), (30 * (min(cart.banks.size, 12) + 2), 48)))
+}
+
+test "a screen of 60 by 14 or more lists its pieces, whatever message it shows" {
+  var player = Player.new(example(), (each(60, 73, 79, 80, 120), each(14..26)))
+  for keys in ["", end, "f ", "2", "{escape}ff1", "z", "aboss\r9000\r"] {
+    player.press_and_check(keys)
+  }
+}
+
+test "a long warning leaves the totals, the byte counts and the message in view" {
+  var player = Player.new(example(), (each(60, 80), each(14..26)))
+  player.screen.app.save_problem = "no such folder as {"very/".repeat(each(1, 200))}"
+  screen = player.press("l0")
+  expect screen.contains("82 switches") and screen.contains("Not saved")
+  expect has_words(screen, "13356 72 2956 │ 12900 0 3484 │")
+  expect screen.contains("The sizes alone come to 972 bytes more than bank 0 holds.")
 }
 
 test "every lane on the screen agrees with the cartridge" (seed: u64) {
