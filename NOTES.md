@@ -50,6 +50,12 @@ The spec leaves these open. Each says what the program does today.
 - If padding rules out so many moves that trying them takes about a second, the rest are suggested
   only if they fit in a bank's free bytes. Only the first 16 moves that repack a bank of more than 16
   pieces get its full search, and later ones have to fit in the order given or the quick one.
+- At 60 by 14 and larger, each lane in view lists at least three of its pieces, and the selected one
+  is listed. The totals, each bank's byte counts and the latest message stay in view. The panel
+  shrinks to allow that, and under 19 rows the rules and the panel's border are left out.
+- Only the warning that work isn't saved takes rows from the list, and it's cut at a third of the
+  screen. A refusal for want of room is wrapped over the line of keys, to two rows, or three under 80
+  columns. Other messages are wrapped only under 80 columns.
 - Undo goes back 200 changes in one run, or fewer if there are over 10,000 pieces and uses.
 - A change is saved within a quarter of a second, and at the end of the run. If Ctrl-Z suspends the
   program before that, the save waits until it resumes or ends.

@@ -53,6 +53,8 @@ a build script has rewritten it, your work goes in the folder unsaved when you q
 When a piece is added, edited, moved or deleted, the others in its bank may get new addresses, even
 if they're pinned. So write the map again afterward.
 
+The terminal should be at least 60 columns by 14 rows.
+
 The file is JSON, like the example, so a build script can write it.
 
 ## How a bank is packed
@@ -112,7 +114,7 @@ Many of these tests draw cartridges of up to 60 pieces of any size, in 2 to 256 
 - That suggestions fit, do what they say and leave pinned pieces alone, and that no move of one
   piece does better than the first.
 - The keys, the forms, undo and the screen. The totals, each bank's byte counts, the ✗ signs and the
-  addresses on it are set against the cartridge after random keys.
+  addresses on it are set against the cartridge after random keys, on screens from 60 by 14 up.
 - The text of the address map, and that a file's unknown key is named and safe to print.
 - Saving, including after a signal, a hangup or a failure of the terminal, with a failing disk or a
   power cut, and with two copies on one file.

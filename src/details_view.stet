@@ -7,22 +7,29 @@ import ./look
 import ./piece { Piece }
 import ./sight { Link }
 
-const height: ui.Length = :percent(36)
-
-pub fn show(state: App, links: [Link]) {
-  piece = state.selected() else return ui.panel(state.lane.title(), height: height, () => {
-    ui.text(" There's nothing here yet. Press a to add a routine or some data.", style: look.faint)
+pub fn show(state: App, links: [Link], rows: Size, has_border: Bool) {
+  piece = state.selected() else return panel(state.lane.title(), rows, has_border, () => {
+    ui.text("There's nothing here yet. Press a to add a routine or some data.", style: look.faint)
   })
 
   // Each piece's list starts at its top.
-  ui.component(piece.name, () => ui.panel(piece.name, height: height, padding: (1, 0), () => {
-    ui.label(description(state, piece), style: look.strong)
+  ui.component(piece.name, () => panel(piece.name, rows, has_border, () => {
+    title = if has_border { "" } else { "{piece.name}: " }
+    ui.label("{title}{description(state, piece)}", style: look.strong)
     if links.is_empty() {
       ui.label("It uses nothing, and nothing uses it.", style: look.faint)
     }
 
     ui.scroll_list("links", links.size, takes_focus: false, at => link_row(piece, links[at]))
   }))
+}
+
+fn panel(title: Str, rows: Size, has_border: Bool, contents: fn()) {
+  if has_border {
+    ui.panel(title, height: :fixed(rows), padding: (1, 0), contents)
+  } else {
+    ui.column(height: :fixed(rows), padding: (1, 0), contents)
+  }
 }
 
 fn description(state: App, piece: Piece) -> Text {

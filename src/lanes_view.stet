@@ -12,15 +12,22 @@ import ./sight { Link }
 const min_lane_width = 20
 const max_lane_width = 40
 const min_width_for_addresses = 27
-const heading_rows = 5
+
+// The title, the gauge and the byte counts, with or without a rule below them.
+fn heading_rows(has_rule: Bool) -> Size {
+  if has_rule { 5 } else { 4 }
+}
+
+// Enough for three pieces, and the row that says how many are left out.
+pub fn min_rows(has_rule: Bool) -> Size { heading_rows(has_rule) + 4 }
 
 // `links` are those of the selected piece.
-pub fn draw(edit frame: Frame, state: App, links: [Link]) {
+pub fn draw(edit frame: Frame, state: App, links: [Link], has_rule: Bool) {
   columns = visible_columns(state, max(frame.columns / min_lane_width, 1))
   width = min(frame.columns / columns.size, max_lane_width)
   for place, column in columns {
     var area = Frame.new((max(width - 1, 0), frame.rows))
-    draw_lane(edit area, state, links, state.version.lane_at(column))
+    draw_lane(edit area, state, links, state.version.lane_at(column), has_rule)
     frame.put_frame(place * width, 0, area)
 
     // An arrow on the line after a lane says that the lanes next to it are scrolled away.
@@ -52,7 +59,7 @@ fn first_visible(cursor: Size, count: Size, room: Size) -> Size {
   (cursor - room / 2).clamp(0, max(count - room, 0))
 }
 
-fn draw_lane(edit area: Frame, state: App, links: [Link], lane: Lane) {
+fn draw_lane(edit area: Frame, state: App, links: [Link], lane: Lane, has_rule: Bool) {
   draw_title(edit area, state, lane)
   if lane is :bank(number) {
     bank = state.version.cart.banks[number]
@@ -64,8 +71,9 @@ fn draw_lane(edit area: Frame, state: App, links: [Link], lane: Lane) {
     area.put(1, 3, "{bytes.with_commas()} bytes", look.plain)
   }
 
-  area.put(0, heading_rows - 1, "─".repeat(area.columns), look.faint)
-  draw_pieces(edit area, state, links, lane)
+  top = heading_rows(has_rule)
+  if has_rule { area.put(0, top - 1, "─".repeat(area.columns), look.faint) }
+  draw_pieces(edit area, top, state, links, lane)
 }
 
 fn draw_title(edit area: Frame, state: App, lane: Lane) {
@@ -117,20 +125,20 @@ fn draw_usage(edit area: Frame, bank: Bank) {
   }
 }
 
-fn draw_pieces(edit area: Frame, state: App, links: [Link], lane: Lane) {
+fn draw_pieces(edit area: Frame, top: Size, state: App, links: [Link], lane: Lane) {
   count = state.version.pieces_in(lane).size
-  rows = max(area.rows - heading_rows, 0)
+  rows = max(area.rows - top, 0)
 
   // If they don't all fit, the last row says how many are left out.
   room = if count > rows and rows > 1 { rows - 1 } else { rows }
   first = if lane == state.lane { first_visible(state.row, count, room) } else { 0 }
   end = min(first + room, count)
   for at in first..end {
-    draw_piece(edit area, heading_rows + at - first, state, links, lane, at)
+    draw_piece(edit area, top + at - first, state, links, lane, at)
   }
 
   if room < rows {
-    area.put(3, heading_rows + room, "↑ {first}  ↓ {count - end}", look.faint)
+    area.put(3, top + room, "↑ {first}  ↓ {count - end}", look.faint)
   }
 }
 

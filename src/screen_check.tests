@@ -77,6 +77,13 @@ fn check_totals(line: Str, columns: Size, facts: Facts) {
   }
 
   var expected = "{facts.switches.with_commas()} switches a frame   {reads} out of sight"
+
+  // A narrow screen may cut the words after a count of billions, but not the figures.
+  if columns < 80 and expected.char_count() > columns - 6 {
+    expect line.starts_with(" {facts.switches.with_commas()} switches") and line.contains(reads)
+    return
+  }
+
   if not facts.shelf.is_empty() {
     expected.add("   {facts.shelf.size} on the shelf, not counted")
   }

@@ -1,5 +1,6 @@
 // What the screen shows, and what each key does.
 import extra/term_ui as ui
+import extra/tui { Style }
 import ./app { App }
 import ./details_view
 import ./help_dialog
@@ -15,6 +16,12 @@ pub type Request = write_map
 
 type Dialog = piece(PieceForm) | uses(UsesForm) | suggestions(SuggestionsDialog) | help
 
+// A screen with fewer rows leaves out the rules and the panel's border, to make room for pieces.
+const min_rows_for_rules = 19
+
+// On a narrower screen, the line of keys and many of the messages need a second row.
+const min_columns_for_one_line = 80
+
 pub type Screen { pub app: App, dialog: Dialog? = none }
 
 pub fn Screen.new(take state: App) -> Screen { Screen { app: state } }
@@ -22,7 +29,7 @@ pub fn Screen.new(take state: App) -> Screen { Screen { app: state } }
 // This runs again after every key or timer, so change the state only inside a handler, such as
 // `if ui.is_pressed(…)`.
 pub fn Screen.show(edit self) -> Request? {
-  overview(@app)
+  ui.with_size((columns, rows) => overview(@app, columns, rows, shows_keys: @dialog is none))
 
   // A notice lasts until the next key.
   ui.intercept_keys(_ => {
@@ -40,7 +47,6 @@ pub fn Screen.show(edit self) -> Request? {
 
   wants_map = ui.is_pressed(:char('w'), help: "map")
   if ui.is_pressed(:char('q'), help: "quit") { ui.quit() }
-  if @dialog is none { ui.key_help() } else { ui.label("") }
 
   @show_dialog()
   if wants_map { :write_map } else { none }
@@ -58,19 +64,35 @@ fn Screen.show_dialog(edit self) {
   if status is :closed { @dialog = none }
 }
 
-fn overview(state: App) {
+fn overview(state: App, columns: Size, rows: Size, shows_keys: Bool) {
   links = state.selected().map(piece => sight.links_of(state.version.cart, piece.name)) else []
+  has_rules = rows >= min_rows_for_rules
   totals_line(state)
-  ui.canvas((edit frame) => lanes_view.draw(edit frame, state, links))
-  details_view.show(state, links)
+  if has_rules { ui.separator() }
+
+  // The panel gives up its share of the screen before the lanes go short.
+  ui.with_size((_, shared_rows) => {
+    spare_rows = max(shared_rows - lanes_view.min_rows(has_rules), 0)
+    ui.canvas((edit frame) => lanes_view.draw(edit frame, state, links, has_rules))
+    details_view.show(state, links, min(rows * 36 / 100, spare_rows), has_rules)
+  })
+
   if state.save_problem is some(problem) {
-    ui.text(
-      " Not saved: {problem}. If you quit, your work will be put in unsaved/ or printed.",
-      style: look.wrong,
+    ui.column(
+      height: :at_most(rows / 3),
+      () => ui.text(
+        " Not saved: {problem}. If you quit, your work will be put in unsaved/ or printed.",
+        style: look.wrong,
+      ),
     )
   }
 
-  status_line(state)
+  // A message that's wrapped takes its rows from the keys, so the lanes never move for one.
+  is_narrow = columns < min_columns_for_one_line
+  ui.column(height: :fixed(if is_narrow { 3 } else { 2 }), () => {
+    status_line(state, is_narrow)
+    if shows_keys { ui.with_size((_, _) => ui.key_help()) }
+  })
 }
 
 fn totals_line(state: App) {
@@ -90,21 +112,28 @@ fn totals_line(state: App) {
       ui.label("{shelved} on the shelf, not counted", style: look.costly, width: :fill)
     }
   })
-
-  ui.separator()
 }
 
-fn status_line(state: App) {
+// A refusal is wrapped on any screen, since it ends with its figure.
+fn status_line(state: App, is_narrow: Bool) {
   match state.notice {
-    some(:done(message)) => ui.label(" {message}")
-    some(:problem(message)) => ui.label(" {message}", style: look.wrong)
-    some(:refusal(message)) => ui.column(padding: (1, 0), () => ui.text(message, style: look.wrong))
+    some(:done(message)) => message_line(message, look.plain, wraps: is_narrow)
+    some(:problem(message)) => message_line(message, look.wrong, wraps: is_narrow)
+    some(:refusal(message)) => message_line(message, look.wrong, wraps: true)
     none if state.marked.is_empty() => ui.label("")
     none => {
       bytes = state.marked.keys().sum(name => state.version.cart.entries[name].piece.size)
       marked = "{state.marked.size} marked, {bytes.with_noun("byte", "bytes")}"
       ui.label(" {look.mark} {marked}. m brings them to this lane, and Esc unmarks them.")
     }
+  }
+}
+
+fn message_line(message: Str, style: Style, wraps: Bool) {
+  if wraps {
+    ui.column(padding: (1, 0), () => ui.text(message, style: style))
+  } else {
+    ui.label(" {message}", style: style)
   }
 }
 

@@ -96,6 +96,18 @@ test "a huge switch count doesn't cut the warning short" {
     .contains("8,589,934,590 switches a frame   ✗ 1 read out of sight   1 on the shelf")
 }
 
+test "a huge switch count leaves both figures in view on a narrow screen" {
+  names = List.filled_by(30, at => Name("b{at}"))
+  placed = names.map(name => (block(name), Lane.bank(2)))
+  cart = cartridge_with(
+    placed + [(routine("draw"), Lane.bank(1)), (block("song"), Lane.shelf)],
+    names.map(name => (Name("draw"), name, Rate(4_294_967_295))),
+  )
+  var player = Player.new(cart, (60, 14))
+  screen = player.press("")
+  expect screen.contains(" 257,698,037,700 switches") and screen.contains("✗ 30 reads")
+}
+
 test "the banks that can't be seen with the cursor's are called hidden" {
   var player = Player.new(example())
   expect player.press("").count("hidden") == 0
