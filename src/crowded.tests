@@ -16,6 +16,12 @@ fn offer(pieces: [Piece], way: Way) -> Cartridge {
   if way is :file { return open(pieces) }
 
   (others, last) = (pieces[..pieces.size - 1], pieces[pieces.size - 1])
+
+  // An edit starts from a piece of one byte, which a bank that's already full can't have.
+  if way is :edit_form and others.sum(piece => piece.size) == 16_384 {
+    return offer(pieces, :addition)
+  }
+
   var cart = open(if way is :edit_form { others + [block(last.name, 1)] } else { others })
   if way is :move { cart.add(last) }
 
