@@ -106,7 +106,19 @@ pub fn end_of(pieces: [Piece]) -> Int {
 inline fn aligned(offset: Int, alignment: Alignment) -> Int {
   claim result == next_aligned(offset, alignment)
 
+  proof factor_is_power_of_two(alignment, bank_size / alignment, 14)
   (offset + alignment - 1) & -alignment
+}
+
+proof fn factor_is_power_of_two(factor: Int, other: Int, power: Int) {
+  require factor >= 1, other >= 1, 0 <= power <= 14, factor * other == 1 << power
+  claim any own in 0..=power { factor == 1 << own }
+
+  if power > 0 and factor % 2 == 0 {
+    factor_is_power_of_two(factor / 2, other, power - 1)
+  } else if power > 0 {
+    factor_is_power_of_two(factor, other / 2, power - 1)
+  }
 }
 
 // Swaps or moves pieces at random until they fit or the steps run out. It keeps each change that
