@@ -86,6 +86,10 @@ A refusal names the bank and gives one of three reasons, each with a number of b
   do with. A move that's refused changes nothing.
 - A move to the shelf is never refused. Nor is a move of pieces into another bank, if they fit in
   the order given after those that are there.
+- The packer's reasons and figures are true. If it says that the sizes are too large or that no order
+  fits, then none does. Its figure for "no order fits" is the best order's, and for "no order was
+  found" it's a real order's, no worse than the one given. Up to 16 pieces are accepted if any order
+  of them fits. Putting a reason into words on the screen is only tested.
 - An edit keeps the piece's bank, its pin and every use at its rate, even with a new name. It adds
   no use and alters no other piece, and one that's refused changes nothing. That a fair edit is
   accepted is only tested.
@@ -108,9 +112,8 @@ These don't rule out a panic. If a key caused one, the screen would say so and t
 ## What's only tested
 Many of these tests draw cartridges of up to 60 pieces of any size, in 2 to 256 banks.
 
-- How tightly a bank is packed, and that up to 16 pieces are accepted if any order of them fits.
-  That at least 95 in 100 nearly full banks of more pieces are, in a move, an addition, an edit or a
-  file.
+- How tightly a bank is packed, and that at least 95 in 100 nearly full banks of 17 to 40 pieces are
+  accepted. That a move, an addition, an edit and a file each give the packer's answer.
 - That suggestions fit, do what they say and leave pinned pieces alone, and that no move of one
   piece does better than the first.
 - The keys, the forms, undo and the screen. The totals, each bank's byte counts, the ✗ signs and the

@@ -36,6 +36,13 @@ pub spec fn end_in_order(pieces: [Piece]) -> Int {
   next_aligned(end_in_order(pieces[..pieces.size - 1]), last.alignment) + last.size
 }
 
+// In whatever order they're put, the pieces reach at least this far.
+pub spec fn none_ends_before(pieces: [Piece], end: Int) -> Bool {
+  every order: List<Piece> {
+    if is_permutation(order, pieces) { end <= end_in_order(order) }
+  }
+}
+
 pub spec fn next_aligned(offset: Int, alignment: Alignment) -> Int {
   claim offset <= result < offset + alignment and result % alignment == 0
 
@@ -62,6 +69,24 @@ pub type Overrun =
   | sizes(Int)         // They'd be too large even with no padding.
   | every_order(Int)   // Padding rules out every order.
   | orders_tried(Int)  // The search gave up, so some other order may fit.
+
+spec fn Overrun.is_true_of(self, pieces: [Piece]) -> Bool {
+  match self {
+    :sizes(over) => over > 0
+      and pieces.sum(piece => piece.size) == bank_size + over
+      and none_ends_before(pieces, bank_size + over)
+    :every_order(over) => over > 0
+      and one_ends_at(pieces, bank_size + over)
+      and none_ends_before(pieces, bank_size + over)
+    :orders_tried(over) => over > 0
+      and one_ends_at(pieces, bank_size + over)
+      and bank_size + over <= end_in_order(pieces)
+  }
+}
+
+spec fn one_ends_at(pieces: [Piece], end: Int) -> Bool {
+  any order: List<Piece> { is_permutation(order, pieces) and end_in_order(order) == end }
+}
 
 pub fn Bank.new() -> Bank {
   claim result.pieces.is_empty() and is_settled(result.pieces)
@@ -102,6 +127,10 @@ pub fn Bank.packed(pieces: [Piece], may_shuffle: Bool = true) -> Bank uses nothi
   claim if end_in_order(pieces) <= bank_size { succeeds and result.end <= end_in_order(pieces) }
   claim if is_settled(pieces) { succeeds and result.pieces == pieces }
 
+  // A refusal is true, and pieces are never said not to fit if some order of them does.
+  claim if fails Overrun(overrun) { overrun.is_true_of(pieces) }
+  claim if pieces.size <= 16 and fails { none_ends_before(pieces, bank_size + 1) }
+
   given = Bank.in_order(pieces)
   order = packing.tight_order(pieces)
   proof packing.given_order_is_ignored(pieces, order)
@@ -111,6 +140,7 @@ pub fn Bank.packed(pieces: [Piece], may_shuffle: Bool = true) -> Bank uses nothi
 
   if given is some(bank) { return bank }
   used = pieces.sum(piece => piece.size)
+  proof no_order_saves_bytes(pieces)
   if used > bank_size { fail Overrun.sizes(used - bank_size) }
 
   is_exhaustive = pieces.size <= packing.max_searched
@@ -200,6 +230,23 @@ pub proof fn free_bytes_are_enough(bank: Bank, added: [Piece]) {
   }
 
   padding_is_less_than_alignment(bank.pieces, added)
+}
+
+proof fn no_order_saves_bytes(pieces: [Piece]) {
+  claim none_ends_before(pieces, pieces.sum(piece => piece.size))
+
+  prove every order: List<Piece> {
+    if is_permutation(order, pieces) { pieces.sum(piece => piece.size) <= end_in_order(order) }
+  } by {
+    permutation_sum(order, pieces, piece => piece.size)
+    padding_only_adds(order)
+  }
+}
+
+proof fn padding_only_adds(pieces: [Piece]) {
+  claim pieces.sum(piece => piece.size) <= end_in_order(pieces)
+
+  if pieces.size > 0 { padding_only_adds(pieces[..pieces.size - 1]) }
 }
 
 proof fn first_pieces_end_sooner(pieces: [Piece], count: Int) {

@@ -1,7 +1,9 @@
 // Chooses an order for a bank's pieces that needs little padding. A bad order can only waste room,
 // since the bank works out the offsets itself.
+part proofs/packing
+
 import random
-import ./bank { end_in_order, next_aligned }
+import ./bank { end_in_order, next_aligned, none_ends_before }
 import ./console { bank_size }
 import ./piece { Alignment, Name, Piece }
 
@@ -110,17 +112,6 @@ inline fn aligned(offset: Int, alignment: Alignment) -> Int {
   (offset + alignment - 1) & -alignment
 }
 
-proof fn factor_is_power_of_two(factor: Int, other: Int, power: Int) {
-  require factor >= 1, other >= 1, 0 <= power <= 14, factor * other == 1 << power
-  claim any own in 0..=power { factor == 1 << own }
-
-  if power > 0 and factor % 2 == 0 {
-    factor_is_power_of_two(factor / 2, other, power - 1)
-  } else if power > 0 {
-    factor_is_power_of_two(factor, other / 2, power - 1)
-  }
-}
-
 // Swaps or moves pieces at random until they fit or the steps run out. It keeps each change that
 // ends no later, since one that gains nothing often makes way for one that does. A file that a
 // script wrote may get its addresses from this, so a change here would move them.
@@ -158,32 +149,79 @@ fn move_piece(edit order: List<Piece>, from: Size, to: Size) {
 pub fn tightest_order(pieces: [Piece]) -> List<Piece> {
   require pieces.size <= max_searched
   claim is_permutation(result, pieces)
+  claim none_ends_before(pieces, end_in_order(result))
 
   ends = soonest_ends(pieces)
-  var piece_ends = Map<Name, Int>(), subset = ends.size - 1
-  while subset != 0 {
-    last = best_last(pieces, ends, subset).0
-    piece_ends[pieces[last].name] = ends[subset]
-    subset ^= 1 << last
-  }
+  proof last_subset_has_all(pieces, pieces.size)
+  proof no_order_of_all_ends_sooner(pieces, ends)
+  best_order(pieces, ends, ends.size - 1)
+}
 
-  pieces.sorted_by(piece => piece_ends[piece.name])
+fn best_order(pieces: [Piece], ends: [Int], subset: Int) -> List<Piece> {
+  proved require are_soonest(pieces, ends, ends.size), 0 <= subset < ends.size
+  claim is_permutation(result, members(pieces, subset, pieces.size))
+  claim end_in_order(result) <= ends[subset]
+
+  proof first_subset_is_empty(pieces, pieces.size)
+  if subset == 0 { return [] }
+
+  last = best_last(pieces, ends, subset).0
+  proof member_leaves(pieces, subset, last, pieces.size)
+  var order = best_order(pieces, ends, subset ^ (1 << last))
+  order.push(pieces[last])
+  order
 }
 
 // For each subset of the pieces, returns where its best order ends. A subset is a number with a bit
 // for each piece. Ending sooner never hurts the pieces that follow, so that's all that's needed.
 fn soonest_ends(pieces: [Piece]) -> List<Int> {
+  require pieces.size <= max_searched
+  claim are_soonest(pieces, result, result.size)
+
   var ends = List.filled(1 << pieces.size, 0)
-  for subset in 1..ends.size { ends[subset] = best_last(pieces, ends, subset).1 }
+  for subset in 1..ends.size {
+    invariant are_soonest(pieces, ends, subset)
+
+    spec before = ends
+    ends[subset] = best_last(pieces, ends, subset).1
+    prove every done in 1..=subset { is_soonest(pieces, ends, done, ends[done]) } by {
+      only_smaller_subsets_matter(pieces, before, ends, done, ends[done])
+    }
+  }
+
   ends
 }
 
 // Returns which of a subset's pieces should go last, and where it then ends. `ends` has to cover
 // the smaller subsets.
 fn best_last(pieces: [Piece], ends: [Int], subset: Int) -> (Size, Int) {
+  proved require pieces.size <= max_searched, 0 < subset < ends.size == 1 << pieces.size
+  claim result.0 < pieces.size and has(subset, result.0)
+  claim result.1 == end_with_last(pieces, ends, subset, result.0)
+  claim every at in 0..pieces.size {
+    if has(subset, at) { result.1 <= end_with_last(pieces, ends, subset, at) }
+  }
+
   var best = (Size(0), Int.max_value()), untried = subset
   while untried != 0 {
+    invariant 0 <= untried <= subset and untried & subset == untried
+    invariant if untried == subset {
+      best.1 == Int.max_value()
+    } else {
+      best.0 < pieces.size
+        and has(subset, best.0)
+        and best.1 == end_with_last(pieces, ends, subset, best.0)
+    }
+
+    invariant every done in 0..pieces.size {
+      if has(subset, done) and not has(untried, done) {
+        best.1 <= end_with_last(pieces, ends, subset, done)
+      }
+    }
+
     at = untried.trailing_zeros()
+    prove at < pieces.size and has(untried, at) and has(subset, at)
+    proof bit_is_cleared(untried, at)
     untried ^= 1 << at
     end = aligned(ends[subset ^ (1 << at)], pieces[at].alignment) + pieces[at].size
     if end <= best.1 { best = (at, end) }
