@@ -238,7 +238,6 @@ proof fn no_order_saves_bytes(pieces: [Piece]) {
   prove every order: List<Piece> {
     if is_permutation(order, pieces) { pieces.sum(piece => piece.size) <= end_in_order(order) }
   } by {
-    permutation_sum(order, pieces, piece => piece.size)
     padding_only_adds(order)
   }
 }

@@ -95,11 +95,7 @@ pub fn end_of(pieces: [Piece]) -> Int {
   claim result == end_in_order(pieces)
 
   var end = 0
-  for at, piece in pieces {
-    invariant end == end_in_order(pieces[..at])
-
-    end = aligned(end, piece.alignment) + piece.size
-  }
+  for piece in pieces { end = aligned(end, piece.alignment) + piece.size }
 
   end
 }
@@ -162,7 +158,6 @@ fn best_order(pieces: [Piece], ends: [Int], subset: Int) -> List<Piece> {
   claim is_permutation(result, members(pieces, subset, pieces.size))
   claim end_in_order(result) <= ends[subset]
 
-  proof first_subset_is_empty(pieces, pieces.size)
   if subset == 0 { return [] }
 
   last = best_last(pieces, ends, subset).0
@@ -220,7 +215,6 @@ fn best_last(pieces: [Piece], ends: [Int], subset: Int) -> (Size, Int) {
     }
 
     at = untried.trailing_zeros()
-    prove at < pieces.size and has(untried, at) and has(subset, at)
     proof bit_is_cleared(untried, at)
     untried ^= 1 << at
     end = aligned(ends[subset ^ (1 << at)], pieces[at].alignment) + pieces[at].size

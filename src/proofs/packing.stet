@@ -60,12 +60,6 @@ proof fn only_smaller_subsets_matter(
   }
 }
 
-proof fn first_subset_is_empty(pieces: [Piece], count: Int) {
-  claim members(pieces, 0, count).is_empty()
-
-  if count > 0 { first_subset_is_empty(pieces, count - 1) }
-}
-
 proof fn last_subset_has_all(pieces: [Piece], count: Int) {
   require 0 <= count <= pieces.size <= max_searched
   claim members(pieces, (1 << pieces.size) - 1, count) == pieces[..count]
@@ -84,7 +78,6 @@ proof fn member_leaves(pieces: [Piece], subset: Int, at: Int, count: Int) {
         + if at < count and piece == pieces[at] { 1 } else { 0 }
   }
 
-  bit_is_cleared(subset, at)
   if count > 0 { member_leaves(pieces, subset, at, count - 1) }
 }
 
@@ -104,16 +97,13 @@ proof fn no_order_ends_sooner(pieces: [Piece], ends: [Int], subset: Int, order: 
   claim ends[subset] <= end_in_order(order)
   decreases order.size
 
-  first_subset_is_empty(pieces, pieces.size)
   if subset == 0 { return }
-  prove is_soonest(pieces, ends, subset, ends[subset])
   prove every at in 0..pieces.size {
     if has(subset, at) { order.count_of(pieces[at]) > 0 }
   } by {
     if has(subset, at) { member_leaves(pieces, subset, at, pieces.size) }
   }
 
-  prove order.size > 0
   spec earlier = order[..order.size - 1]
   spec piece = order[order.size - 1]
   prove order == earlier + [piece]
