@@ -38,6 +38,16 @@ test "a file opens if its 17 pieces only fit in an order that it doesn't give" {
   expect decode(file_with(pieces)).banks[1].pieces.size == 17
 }
 
+// A file that a script wrote is searched each time that it's opened, until a change is saved.
+test "the searches give a file the addresses that they always have" {
+  few = [block("a", 2100, 4096), block("b", 2100, 4096), block("c", 5000), block("d", 5500)]
+  expect names_in(decode(file_with(few)), :bank(1)) == "a d b c"
+
+  many = routines(0, 15) + [block("tiles", 1600, 256), block("sprites", 2700, 256)]
+  expect names_in(decode(file_with(many)), :bank(1))
+    == "sprites r4 r0 r1 r10 r11 r12 r14 r2 r13 r5 tiles r9 r6 r8 r7 r3"
+}
+
 test "a file with an overfull bank says by how much" {
   expect why_invalid(file_with([block("cave", 9000), block("mine", 8000)]))
     == "The sizes alone come to 616 bytes more than bank 1 holds."
