@@ -1,20 +1,7 @@
 # Notes
 
 ## Open questions
-The spec leaves these open. Each says what the program does today.
-
-- **What is the console like?** Every bank holds 16 KiB. Bank 0 is always seen at $0000, and one of
-  banks 1 to 255 is seen at $4000.
-- **What does a use cost?** The spec gives how often pieces use each other, but not in what order.
-  So each use of a piece in a switchable bank, from outside that bank, counts as two switches: one
-  there and one back. A game that leaves a bank switched in between uses will need fewer.
-- **Does a read that's out of sight cost switches?** Yes, so that breaking a layout can't make it
-  look faster.
-- **Who chooses addresses?** The program does, and the user only chooses banks. There's no way to
-  tie a piece to an address, such as a reset vector.
-- **Where should work go if its own file can't be saved?** At the end of the run it goes in a new
-  file, such as unsaved/1.json, below the working folder. If that fails too, as on a full disk, it's
-  printed. It's then lost if the terminal has hung up, or has too little scrollback.
+None.
 
 ## Rules that must always hold
 1. My pieces never overlap, break their alignment or run past a bank's end.
@@ -29,6 +16,12 @@ The spec leaves these open. Each says what the program does today.
    opened in an earlier version still opens, with the same addresses.
 
 ## Other rules
+- Every bank holds 16 KiB. Bank 0 is always seen at $0000, and one of banks 1 to 255 is seen at $4000.
+- Each use of a piece in a switchable bank, from outside that bank, counts as two switches: one there
+  and one back. So does a read that's out of sight, so that breaking a layout can't make it look
+  faster.
+- The program chooses addresses, and the user only chooses banks. There's no way to tie a piece to an
+  address, such as a reset vector.
 - A routine in the fixed bank may read any bank, at the cost of switches. Calls are never flagged.
 - Only routines use other pieces, so a routine that has uses can't be changed to data.
 - A routine's call of itself costs nothing. Only a file can add one, but `u` can remove it.
@@ -65,5 +58,9 @@ The spec leaves these open. Each says what the program does today.
 - A file that something else has changed since it was read isn't overwritten. While a save fails,
   the screen says so. If it still fails at the end, the program says where the work went instead.
   The exit code is then 1, unless a signal ended the run, in which case it exits by that signal.
+- Work that can't be saved in its own file goes in a new one at the end of the run, such as
+  unsaved/1.json below the working folder. If that fails too, as on a full disk, it's printed. It's
+  then lost if the terminal has hung up, or has too little scrollback.
+- Esc followed at once by a letter is read as Alt with that letter, and does nothing.
 - The map is written even if reads are flagged or pieces are on the shelf, and lists those at its
   top. It replaces only an earlier map or an empty file, and is refused the cartridge's name.

@@ -123,4 +123,5 @@ Many of these tests draw cartridges of up to 60 pieces of any size, in 2 to 256 
   power cut, and with two copies on one file.
 - Speed. With 256 nearly full banks, 16,384 pieces and about 50,000 uses, opening the file and
   making suggestions each take about 0.2 seconds. If padding rules out nearly every move,
-  suggestions take up to a second.
+  suggestions take up to a second. A search that gives up on a bank takes about 10 ms, and a file of
+  256 banks with under 200 bytes to spare in each opens in about 0.1 seconds.
