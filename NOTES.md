@@ -14,6 +14,10 @@ None.
 7. I'm never told that pieces can't fit when some order of them does.
 8. My work is never silently lost, and it has the same addresses when I open it again. A file that
    opened in an earlier version still opens, with the same addresses.
+9. Taking a plan gives exactly the layout and the figures that its preview showed.
+10. A plan never loses or alters a piece, moves a pinned one, shelves one, or puts a new read out of
+    sight.
+11. Unless I ask for fewer banks, any plan that I'm offered is better than what I have.
 
 ## Other rules
 - Every bank holds 16 KiB. Bank 0 is always seen at $0000, and one of banks 1 to 255 is seen at $4000.
@@ -33,16 +37,30 @@ None.
 - A bank's pieces change order only if that ends the bank sooner. Up to 16 pieces are accepted in a
   bank if any order of them fits. With more, at least 95 in 100 nearly full banks are accepted, and
   the same pieces in the same order always get the same answer.
-- No key takes more than about a second, and a file of 256 nearly full banks opens within five.
+- A file of 256 nearly full banks opens within five seconds. Planning takes about a second at most
+  for 200 pieces, and five for 256 banks, 16,384 pieces and 50,000 uses. No other key takes more than
+  about a second.
 - The shelf holds pieces that have no bank. Their uses aren't counted or flagged until they get one.
 - A new piece that doesn't fit in the cursor's bank goes on the shelf. An edit that doesn't fit is
   refused.
-- Only the last bank can be removed, and only if it's empty. There are always at least two.
+- Only the last bank can be removed, and only if it's empty or a plan rehouses its pieces. There are
+  always at least two.
 - Suggestions put mended reads first, then pieces taken off the shelf, then switches saved. They look
   one move ahead, so they can miss a better layout that needs room to be made first.
 - If padding rules out so many moves that trying them takes about a second, the rest are suggested
   only if they fit in a bank's free bytes. Only the first 16 moves that repack a bank of more than 16
   pieces get its full search, and later ones have to fit in the order given or the quick one.
+- One layout is better than another if it has fewer reads out of sight. Ties go to fewer pieces on
+  the shelf, and then to fewer switches. Among equals, a plan prefers to move fewer pieces.
+- A plan leaves a pinned piece on the shelf, ignores marks, and keeps the addresses of a bank that
+  gains and loses no piece. A read with an end on the shelf isn't out of sight, so a plan can't make
+  it so.
+- The same cartridge and number of banks give the same plan on any machine. Unless it's for fewer
+  banks, it's at least as good as the best suggestion.
+- A plan for more banks is offered only if its layout is better, and then it adds them all, even any
+  that it leaves empty. One for fewer is offered even if it's no better.
+- In the preview, a `+` or `-` that's refused leaves the plan as it was. If there's no plan, Enter
+  closes the preview and leaves nothing to undo. All of the preview can be read at 60 by 14.
 - At 60 by 14 and larger, each lane in view lists at least three of its pieces, and the selected one
   is listed. The totals, each bank's byte counts and the latest message stay in view. The panel
   shrinks to allow that, and under 19 rows the rules and the panel's border are left out.
