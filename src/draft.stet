@@ -1,0 +1,195 @@
+// A layout that a search is working on. Pieces are known by number, and a change is scored from the
+// uses that it touches, so that millions can be tried in a second. A change is tried out with
+// `send`, and then kept or taken back.
+import ./bank { Bank }
+import ./cartridge { Cartridge, Entry, Lane }
+import ./clusters { Edge, Network }
+import ./console { BankNumber, bank_size }
+import ./packing
+import ./piece { Piece }
+import ./sight { Reach }
+
+// What's wrong with a draft, with the most serious first. A piece is stranded if it began in a bank
+// and has none now, as when its bank is to go. `moved` counts the pieces that aren't where they
+// began.
+pub data Score {
+  stranded_bytes: Int = 0,
+  out_of_sight: Int = 0,
+  shelved: Int = 0,
+  shelved_bytes: Int = 0,
+  switches: Int = 0,
+  moved: Int = 0,
+}
+
+pub type Draft {
+  // The cartridge that the plan is for. A piece's lane here is its home.
+  pub readonly network: Frozen<Network>,
+  pub readonly lanes: List<Lane>,
+  // Each bank's pieces, in an order that fits.
+  pub readonly orders: List<List<Size>>,
+  pub readonly score: Score = Score {},
+  // These three include the change that's being tried.
+  pub readonly trial_lanes: List<Lane>,
+  pub readonly room: List<Int>,
+  pub readonly sent: List<Size> = [],
+  // The work done so far. A search is limited by this and not by a clock, so that it gives the same
+  // answer on any machine.
+  pub steps: Int = 0,
+}
+
+// `start` is the network's cartridge, perhaps after a move. The pieces of any banks beyond
+// `bank_count` are stranded.
+pub fn Draft.new(take network: Frozen<Network>, start: Cartridge, bank_count: Size) -> Draft {
+  positions = Map.of_pairs(
+    List.filled_by(network.entries.size, at => (network.entries[at].piece.name, Size(at)))
+  )
+  var lanes = List.filled(network.entries.size, Lane.shelf), score = Score {}
+  var orders = List.filled(bank_count, List<Size>()), room = List.filled(bank_count, bank_size)
+  for number, layout in start.banks.first_items(bank_count) {
+    orders[number] = layout.pieces.map(piece => positions[piece.name])
+    room[number] -= layout.usage().used
+    for at in orders[number] { lanes[at] = :bank(BankNumber(number)) }
+  }
+
+  for at, entry in network.entries {
+    score.count_piece(entry, lanes[at], 1)
+    for edge in network.edges_at[at] {
+      if edge.user == at { score.count_use(edge, reach_in(network, lanes, edge), 1) }
+    }
+  }
+
+  Draft { network, trial_lanes: lanes, lanes, orders, room, score }
+}
+
+// `times` is 1 to count a piece, and -1 to take it off the score.
+fn Score.count_piece(edit self, entry: Entry, lane: Lane, times: Int) {
+  if lane != entry.lane { @moved += times }
+  if lane is not :shelf { return }
+  if entry.lane is :shelf {
+    @shelved += times
+    @shelved_bytes += times * entry.piece.size
+  } else {
+    @stranded_bytes += times * entry.piece.size
+  }
+}
+
+fn Score.count_use(edit self, edge: Edge, reach: Reach, times: Int) {
+  if reach is :out_of_sight { @out_of_sight += times }
+  @switches += times * reach.switches_per_frame(edge.rate)
+}
+
+fn reach_in(network: Network, lanes: [Lane], edge: Edge) -> Reach {
+  sight.reach(lanes[edge.user], lanes[edge.target], network.entries[edge.target].piece.kind)
+}
+
+pub fn Draft.trial_reach(self, edge: Edge) -> Reach { reach_in(@network, @trial_lanes, edge) }
+
+pub fn Draft.was_out_of_sight(self, edge: Edge) -> Bool {
+  (user, target) = (@network.entries[edge.user], @network.entries[edge.target])
+  sight.reach(user.lane, target.lane, target.piece.kind) is :out_of_sight
+}
+
+// A change moves a piece once at most.
+pub fn Draft.can_send(self, at: Size) -> Bool {
+  @trial_lanes[at] == @lanes[at] and not @network.entries[at].is_pinned
+}
+
+pub fn Draft.send(edit self, at: Size, to: Lane) {
+  require @can_send(at), to != @lanes[at]
+
+  @set_trial_lane(at, to)
+  @sent.push(at)
+}
+
+// Takes back all but the first `count` pieces that were sent.
+pub fn Draft.take_back(edit self, count: Size = 0) {
+  for turn in count..@sent.size { @set_trial_lane(@sent[turn], @lanes[@sent[turn]]) }
+  @sent.truncate(count)
+}
+
+fn Draft.set_trial_lane(edit self, at: Size, to: Lane) {
+  size = @network.entries[at].piece.size
+  if @trial_lanes[at] is :bank(number) { @room[number] += size }
+  if to is :bank(number) { @room[number] -= size }
+  @trial_lanes[at] = to
+  @steps += 1
+}
+
+// Returns none if the change would hide a read that the cartridge doesn't, or if a bank lacks the
+// bytes for it.
+pub fn Draft.trial_score(edit self) -> Score? {
+  if @sent.any(at => @trial_lanes[at] is :bank(number) and @room[number] < 0) { return none }
+
+  var score = @score
+  for at in @sent {
+    score.count_piece(@network.entries[at], @lanes[at], -1)
+    score.count_piece(@network.entries[at], @trial_lanes[at], 1)
+    @steps += @network.edges_at[at].size
+    for edge in @network.edges_at[at] {
+      // An edge whose ends both move is met twice, and is counted at its user's end.
+      if edge.user != at and @trial_lanes[edge.user] != @lanes[edge.user] { continue }
+      reach = @trial_reach(edge)
+      if reach is :out_of_sight and not @was_out_of_sight(edge) { return none }
+      score.count_use(edge, reach_in(@network, @lanes, edge), -1)
+      score.count_use(edge, reach, 1)
+    }
+  }
+
+  score
+}
+
+// Keeps the change, whose score this is, unless padding rules it out. Then it's taken back. Only
+// with `may_search` does it try more orders than the given one and the quick one.
+pub fn Draft.keep(edit self, score: Score, may_search: Bool) -> Bool {
+  var touched = List<BankNumber>(), orders = List<List<Size>>()
+  for at in @sent {
+    if @trial_lanes[at] is :bank(number) { _ = touched.push_unique(number) }
+    if @lanes[at] is :bank(number) { _ = touched.push_unique(number) }
+  }
+
+  for number in touched {
+    var order = @orders[number].filter(at => @trial_lanes[at] == :bank(number))
+    order.extend(@sent.filter(at => @trial_lanes[at] == :bank(number)))
+    @steps += order.size + @sent.size
+    orders.push(@fitting_order(order, may_search) else {
+      @take_back()
+      return false
+    })
+  }
+
+  for turn, order in take orders { @orders[touched[turn]] = order }
+  for at in @sent { @lanes[at] = @trial_lanes[at] }
+  @sent.clear()
+  @score = score
+  true
+}
+
+fn Draft.fitting_order(edit self, take order: List<Size>, may_search: Bool) -> List<Size>? {
+  if @fits(order) { return order }
+
+  pieces = @pieces_of(order)
+  @steps += packing.effort(order.size)
+  packed = if may_search {
+    (Bank.packed(pieces) catch _ { return none }).pieces
+  } else {
+    packing.tight_order(pieces)
+  }
+
+  positions = Map.of(order, at => (@network.entries[at].piece.name, at))
+  tight = packed.map(piece => positions[piece.name])
+  if @fits(tight) { tight } else { none }
+}
+
+fn Draft.fits(self, order: [Size]) -> Bool {
+  var end = 0
+  for at in order {
+    piece = @network.entries[at].piece
+    end = end.round_up(piece.alignment) + piece.size
+  }
+
+  end <= bank_size
+}
+
+pub fn Draft.pieces_of(self, order: [Size]) -> List<Piece> {
+  order.map(at => @network.entries[at].piece)
+}
