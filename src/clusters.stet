@@ -6,6 +6,10 @@ import ./console { bank_size, fixed_bank }
 // A use, between two positions in `Network.entries`.
 pub data Edge { user: Size, target: Size, rate: Rate }
 
+pub fn Edge.other_end(self, end: Size) -> Size {
+  if end == @user { @target } else { @user }
+}
+
 // A cartridge's pieces and uses by number, which is much faster to search than by name.
 pub type Network {
   pub readonly entries: List<Entry>,

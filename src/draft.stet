@@ -82,11 +82,16 @@ fn reach_in(network: Network, lanes: [Lane], edge: Edge) -> Reach {
   sight.reach(lanes[edge.user], lanes[edge.target], network.entries[edge.target].piece.kind)
 }
 
+pub fn Draft.reach(self, edge: Edge) -> Reach { reach_in(@network, @lanes, edge) }
 pub fn Draft.trial_reach(self, edge: Edge) -> Reach { reach_in(@network, @trial_lanes, edge) }
 
 pub fn Draft.was_out_of_sight(self, edge: Edge) -> Bool {
   (user, target) = (@network.entries[edge.user], @network.entries[edge.target])
   sight.reach(user.lane, target.lane, target.piece.kind) is :out_of_sight
+}
+
+pub fn Draft.has_lane(self, lane: Lane) -> Bool {
+  if lane is :bank(number) { number < @orders.size } else { true }
 }
 
 // A change moves a piece once at most.
@@ -115,10 +120,19 @@ fn Draft.set_trial_lane(edit self, at: Size, to: Lane) {
   @steps += 1
 }
 
+// Returns a bank that lacks the bytes for the change.
+pub fn Draft.overfull_bank(self) -> BankNumber? {
+  for at in @sent {
+    if @trial_lanes[at] is :bank(number) and @room[number] < 0 { return number }
+  }
+
+  none
+}
+
 // Returns none if the change would hide a read that the cartridge doesn't, or if a bank lacks the
 // bytes for it.
 pub fn Draft.trial_score(edit self) -> Score? {
-  if @sent.any(at => @trial_lanes[at] is :bank(number) and @room[number] < 0) { return none }
+  if @overfull_bank() is not none { return none }
 
   var score = @score
   for at in @sent {
@@ -130,7 +144,7 @@ pub fn Draft.trial_score(edit self) -> Score? {
       if edge.user != at and @trial_lanes[edge.user] != @lanes[edge.user] { continue }
       reach = @trial_reach(edge)
       if reach is :out_of_sight and not @was_out_of_sight(edge) { return none }
-      score.count_use(edge, reach_in(@network, @lanes, edge), -1)
+      score.count_use(edge, @reach(edge), -1)
       score.count_use(edge, reach, 1)
     }
   }

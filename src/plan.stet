@@ -1,9 +1,10 @@
 // A new layout for the whole cartridge. A search proposes it, and this module decides whether it
 // may be offered. A Plan can only be made here, so its claims hold whatever the search does.
-import ./cartridge { Cartridge, Entry, Lane }
-import ./console { BankNumber, bank_size }
+import ./cartridge { Cartridge, Entry, Lane, min_banks }
+import ./console { BankNumber, bank_size, max_banks }
 import ./packing
 import ./piece { Name, Piece }
+import ./search
 import ./version { Version }
 
 pub data Move { name: Name, from: Lane, to: Lane }
@@ -13,6 +14,13 @@ pub type Plan {
   pub readonly before: Frozen<Version>,
   pub readonly after: Frozen<Version>,
   pub readonly moves: List<Move>,
+}
+
+// Returns none if no better layout was found, or with fewer banks, none at all.
+pub fn find(before: Frozen<Version>, bank_count: Size) -> Plan? uses nothing {
+  require min_banks <= bank_count <= max_banks
+
+  Plan.of(before, try search.best_orders(before.cart, bank_count))
 }
 
 // `orders` lists the pieces of each bank that there would be, in an order that fits. Returns none
