@@ -24,6 +24,8 @@ pub data Score {
 pub type Draft {
   // The cartridge that the plan is for. A piece's lane here is its home.
   pub readonly network: Frozen<Network>,
+  // Each piece's turn in the packer's quick order.
+  hardness_ranks: List<Size>,
   pub readonly lanes: List<Lane>,
   // Each bank's pieces, in an order that fits.
   pub readonly orders: List<List<Size>>,
@@ -58,7 +60,17 @@ pub fn Draft.new(take network: Frozen<Network>, start: Cartridge, bank_count: Si
     }
   }
 
-  Draft { network, trial_lanes: lanes, lanes, orders, room, score }
+  hardness_ranks = ranks_by_hardness(network.entries)
+  Draft { network, hardness_ranks, trial_lanes: lanes, lanes, orders, room, score }
+}
+
+fn ranks_by_hardness(entries: [Entry]) -> List<Size> {
+  var ranks = List.filled_by(entries.size, at => Size(at))
+  for rank, at in ranks.sorted_by(each => packing.hardness(entries[each].piece)) {
+    ranks[at] = rank
+  }
+
+  ranks
 }
 
 // `times` is 1 to count a piece, and -1 to take it off the score.
@@ -179,29 +191,33 @@ pub fn Draft.keep(edit self, score: Score, may_search: Bool) -> Bool {
 }
 
 fn Draft.fitting_order(edit self, take order: List<Size>, may_search: Bool) -> List<Size>? {
-  if @fits(order) { return order }
-
-  pieces = @pieces_of(order)
-  @steps += packing.effort(order.size)
-  packed = if may_search {
-    (Bank.packed(pieces) catch _ { return none }).pieces
-  } else {
-    packing.tight_order(pieces)
-  }
-
-  positions = Map.of(order, at => (@network.entries[at].piece.name, at))
-  tight = packed.map(piece => positions[piece.name])
-  if @fits(tight) { tight } else { none }
-}
-
-fn Draft.fits(self, order: [Size]) -> Bool {
   var end = 0
   for at in order {
     piece = @network.entries[at].piece
-    end = end.round_up(piece.alignment) + piece.size
+    end = packing.aligned(end, piece.alignment) + piece.size
   }
 
-  end <= bank_size
+  if end <= bank_size { return order }
+  @quick_order(order) else if may_search { @searched_order(order) } else { none }
+}
+
+// This is the packer's quick order, without the cost of copying and comparing names.
+fn Draft.quick_order(edit self, order: [Size]) -> List<Size>? {
+  @steps += order.size * (8 + order.size / 4)
+  var space = packing.Space.new(), offsets = List<(Int, Size)>()
+  for at in order.sorted_by(each => @hardness_ranks[each]) {
+    offsets.push((space.allocate(@network.entries[at].piece), at))
+  }
+
+  if space.end > bank_size { return none }
+  offsets.sorted().map(((_, at)) => at)
+}
+
+fn Draft.searched_order(edit self, order: [Size]) -> List<Size>? {
+  @steps += packing.effort(order.size)
+  layout = Bank.packed(@pieces_of(order)) catch _ { return none }
+  positions = Map.of(order, at => (@network.entries[at].piece.name, at))
+  layout.pieces.map(piece => positions[piece.name])
 }
 
 pub fn Draft.pieces_of(self, order: [Size]) -> List<Piece> {

@@ -57,6 +57,16 @@ test "after any changes, a draft fits, has its layout's score and hides no new r
   expect sight.report(after).out_of_sight.all(use => sight.report(cart).out_of_sight.has(use))
 }
 
+test "a draft's quick order is the packer's" (seed: u64) {
+  cart = drawn.from_seed(seed)
+  var draft = draft_of(cart, cart.banks.size)
+  for order in copy draft.orders {
+    tight = packing.tight_order(draft.pieces_of(order))
+    expect draft.quick_order(order).map(quick => draft.pieces_of(quick))
+      == Bank.in_order(tight)?.pieces
+  }
+}
+
 test "a piece that only fits in a searched order is kept only if it may search" {
   held = routines(0, 15) + [block("sprites", 2700, 256)]
   cart = cartridge_with(

@@ -18,7 +18,9 @@ const max_shuffle_steps = 4_000_000
 type Gap { start: Int, end: Int }
 
 // A bank that's being filled, and has no upper end.
-type Space { gaps: List<Gap> = [], end: Int = 0 }
+pub type Space { gaps: List<Gap> = [], pub readonly end: Int = 0 }
+
+pub fn Space.new() -> Space { Space {} }
 
 // This is quick, but it's only a heuristic. Opening a file uses it, so a change here would move the
 // addresses in saved cartridges.
@@ -53,7 +55,7 @@ fn hardest_first(pieces: [Piece]) -> List<Piece> { pieces.sorted_by(piece => har
 // The strictest alignments go first, and the other pieces fill the gaps that those leave. Among
 // equals, the piece that would leave the largest gap goes last, where nothing may have to follow
 // it. Every field is in the key, so that two different pieces never tie.
-fn hardness(piece: Piece) -> (Int, Int, Int, Str, Bool) {
+pub fn hardness(piece: Piece) -> (Int, Int, Int, Str, Bool) {
   (-piece.alignment, gap_after(piece), -piece.size, piece.name[..], piece.kind is :data)
 }
 
@@ -70,7 +72,7 @@ fn Gap.has_room_for(self, piece: Piece) -> Bool {
 }
 
 // Takes the lowest offset that has room for the piece.
-fn Space.allocate(edit self, piece: Piece) -> Int {
+pub fn Space.allocate(edit self, piece: Piece) -> Int {
   at = @gaps.find_where(gap => gap.has_room_for(piece)) else return @allocate_at_end(piece)
   gap = @gaps.remove(at)
   offset = gap.start.round_up(piece.alignment)
@@ -101,7 +103,7 @@ pub fn end_of(pieces: [Piece]) -> Int {
 }
 
 // The searches spend most of their time here, and a mask is much quicker than a division.
-inline fn aligned(offset: Int, alignment: Alignment) -> Int {
+pub inline fn aligned(offset: Int, alignment: Alignment) -> Int {
   claim result == next_aligned(offset, alignment)
 
   proof factor_is_power_of_two(alignment, bank_size / alignment, 14)
