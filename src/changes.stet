@@ -29,6 +29,12 @@ pub fn propose(edit draft: Draft, network: Network, edit rng: Rng, at: Size) {
   }
 }
 
+// Takes the piece out of its bank, perhaps with others.
+pub fn shelve(edit draft: Draft, network: Network, edit rng: Rng, at: Size) {
+  if draft.lanes[at] is :shelf or not draft.can_send(at) { return }
+  _ = send_group(edit draft, network, edit rng, at, :shelf, may_crowd: false)
+}
+
 // The lane of a piece that this one uses or is used by, its home, the fixed bank or any bank.
 fn likely_lane(draft: Draft, network: Network, edit rng: Rng, at: Size) -> Lane {
   edges = network.edges_at[at]
@@ -89,7 +95,7 @@ fn send_group(
       follows = match draft.trial_reach(edge) {
         :direct => false
         :switched | :undecided => edge.rate >= min_rate and draft.lanes[other] == draft.lanes[at]
-        :out_of_sight => edge.rate >= min_rate or draft.reach(edge) is not :out_of_sight
+        :out_of_sight => edge.rate >= min_rate or not draft.was_out_of_sight(edge)
       }
 
       if follows and draft.can_send(other) {

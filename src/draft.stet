@@ -37,6 +37,8 @@ pub type Draft {
   // The work done so far. A search is limited by this and not by a clock, so that it gives the same
   // answer on any machine.
   pub steps: Int = 0,
+  // The packer's searches are slow, so each is followed by a spell without one.
+  next_search_step: Int = 0,
 }
 
 // `start` is the network's cartridge, perhaps after a move. The pieces of any banks beyond
@@ -104,6 +106,17 @@ pub fn Draft.was_out_of_sight(self, edge: Edge) -> Bool {
 
 pub fn Draft.has_lane(self, lane: Lane) -> Bool {
   if lane is :bank(number) { number < @orders.size } else { true }
+}
+
+// Returns the stranded pieces, or if there are none, those on the shelf that may leave it.
+pub fn Draft.pieces_waiting(self) -> List<Size> {
+  var waiting = List<Size>()
+  for at, entry in @network.entries {
+    if @lanes[at] is not :shelf or entry.is_pinned { continue }
+    if @score.stranded_bytes == 0 or entry.lane is not :shelf { waiting.push(at) }
+  }
+
+  waiting
 }
 
 // A change moves a piece once at most.
@@ -214,7 +227,11 @@ fn Draft.quick_order(edit self, order: [Size]) -> List<Size>? {
 }
 
 fn Draft.searched_order(edit self, order: [Size]) -> List<Size>? {
-  @steps += packing.effort(order.size)
+  if @steps < @next_search_step { return none }
+  shuffling = if order.size > packing.max_searched { packing.max_shuffle_steps } else { 0 }
+  effort = packing.effort(order.size) + shuffling
+  @next_search_step = @steps + effort
+  @steps += effort / 4  // The packer's steps are shorter than a draft's.
   layout = Bank.packed(@pieces_of(order)) catch _ { return none }
   positions = Map.of(order, at => (@network.entries[at].piece.name, at))
   layout.pieces.map(piece => positions[piece.name])

@@ -12,7 +12,7 @@ pub const max_searched = 16
 
 // With more pieces than that, trying one order takes a step for each. This many steps take under
 // 10 ms, so a file opens in a few seconds even if every bank needs them all.
-const max_shuffle_steps = 4_000_000
+pub const max_shuffle_steps = 4_000_000
 
 // Unused bytes between two pieces.
 type Gap { start: Int, end: Int }

@@ -1,4 +1,6 @@
 // Looks for a better layout of the whole cartridge, by trying changes at random from a fixed seed.
+// It keeps every change that does no harm. That soon gets stuck, so each later round upsets the
+// best layout so far, improves the result in the same way, and keeps it if it's no worse.
 import random { Rng }
 import ./cartridge { Cartridge }
 import ./changes
@@ -7,20 +9,47 @@ import ./draft { Draft, Score }
 import ./piece { Piece }
 import ./suggest
 
-const steps_per_piece = 20_000
-const max_steps = 200_000_000
+// All the rounds take about a quarter of a second for 200 pieces. Over 625 pieces get fewer rounds,
+// which take under two seconds in all.
+const max_rounds = 16
+const round_steps_per_piece = 12_000
+const max_steps = 120_000_000
 
 // Drawing a change takes about as long as this many of a draft's steps.
 const steps_per_try = 4
+
+// How many groups of pieces a shake may take out of their banks.
+const max_shaken_groups = 8
+
+// Aiming for room gives up switches freely, and counts the shelf in bytes. So a large piece can
+// take the place of a smaller one, which is easier to find room for.
+type Aim = best_layout | room
 
 // Returns each bank's pieces in an order that fits, or none if it found no home for some piece of a
 // bank that's to go.
 pub fn best_orders(cart: Cartridge, bank_count: Size) -> List<List<Piece>>? uses nothing {
   network = Frozen.of(Network.of(cart))
-  var draft = Draft.new(network, starting_layout(cart, bank_count), bank_count), rng = random.new(0)
-  descend(edit draft, network, edit rng, min(cart.entries.size * steps_per_piece, max_steps))
-  if draft.score.stranded_bytes > 0 { return none }
-  draft.orders.map(order => draft.pieces_of(order))
+  var best = Draft.new(network, starting_layout(cart, bank_count), bank_count), rng = random.new(0)
+  round_steps = min(cart.entries.size * round_steps_per_piece, max_steps)
+  improve(edit best, network, edit rng, :best_layout, until_step: round_steps)
+
+  for round in 1..max_rounds {
+    end = best.steps + round_steps
+    if cart.entries.is_empty() or end > max_steps { break }
+    var next = copy best
+    if round % 2 == 1 and rank(best.score, :room) != rank(Score {}, :room) {
+      improve(edit next, network, edit rng, :room, until_step: end - round_steps / 2)
+    } else {
+      shake(edit next, network, edit rng)
+    }
+
+    improve(edit next, network, edit rng, :best_layout, until_step: end)
+    best.steps = next.steps
+    if rank(next.score, :best_layout) <= rank(best.score, :best_layout) { best = next }
+  }
+
+  if best.score.stranded_bytes > 0 { return none }
+  best.orders.map(order => best.pieces_of(order))
 }
 
 // The search never ends worse than it starts, so this makes it as good as any suggestion.
@@ -33,22 +62,39 @@ fn starting_layout(cart: Cartridge, bank_count: Size) -> Cartridge {
   start
 }
 
+// Lower is better. While any piece is stranded, aiming for room leaves the shelf's pieces there.
+fn rank(score: Score, aim: Aim) -> (Int, Int, Int, Int, Int) {
+  match aim {
+    :best_layout =>
+      (score.stranded_bytes, score.out_of_sight, score.shelved, score.switches, score.moved)
+    :room if score.stranded_bytes > 0 => (score.stranded_bytes, -score.shelved_bytes, 0, 0, 0)
+    :room => (0, score.out_of_sight, score.shelved_bytes, 0, 0)
+  }
+}
+
 // Keeps each change that leaves the draft no worse.
-fn descend(edit draft: Draft, network: Network, edit rng: Rng, steps: Int) {
-  end = draft.steps + steps
-  while draft.steps < end {
-    draft.steps += steps_per_try
-    at = rng.below(draft.lanes.size)
-    changes.propose(edit draft, network, edit rng, at)
-    if draft.trial_score() is some(score) and rank(score) <= rank(draft.score) {
-      _ = draft.keep(score, may_search: false)
-    } else {
-      draft.take_back()
+fn improve(edit draft: Draft, network: Network, edit rng: Rng, aim: Aim, until_step: Int) {
+  while draft.steps < until_step {
+    // Half of the tries go to the pieces that need a bank, however few they are.
+    waiting = draft.pieces_waiting()
+    for turn in 0..draft.lanes.size {
+      if draft.steps >= until_step { return }
+      draft.steps += steps_per_try
+      at = (if turn % 2 == 1 { rng.choice(waiting) } else { none }) else rng.below(draft.lanes.size)
+      changes.propose(edit draft, network, edit rng, at)
+      if draft.trial_score() is some(score) and rank(score, aim) <= rank(draft.score, aim) {
+        _ = draft.keep(score, may_search: rank(score, aim) < rank(draft.score, aim))
+      } else {
+        draft.take_back()
+      }
     }
   }
 }
 
-// Lower is better.
-fn rank(score: Score) -> (Int, Int, Int, Int, Int) {
-  (score.stranded_bytes, score.out_of_sight, score.shelved, score.switches, score.moved)
+fn shake(edit draft: Draft, network: Network, edit rng: Rng) {
+  for _ in 0..rng.between(1, max_shaken_groups) {
+    changes.shelve(edit draft, network, edit rng, rng.below(draft.lanes.size))
+    score = draft.trial_score() else panic("the shelf has room, and hides no read")
+    _ = draft.keep(score, may_search: false)
+  }
 }

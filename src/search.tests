@@ -1,5 +1,8 @@
+import ./cartridge { Lane, Use }
+import ./console { BankNumber }
 import ./drawn
-import ./helpers { Sketch, names_in }
+import ./helpers { Sketch, example, names_in }
+import ./piece { Kind, Name }
 import ./plan { Plan }
 import ./plan_cases { bank_to_spare, crossed_art, large_boss, pinned_hero, shelved_song }
 import ./sight
@@ -92,4 +95,75 @@ test "a plan is at least as good as every suggestion" (sketch: Sketch, seed: u64
     expect offer is some(best)
       and (figures(best.after.cart), best.moves.size) <= (figures(moved), suggestion.names.size)
   }
+}
+
+test "the example gets the fewest switches that it can have with nothing wrong" {
+  after = found(example()).after.cart
+  expect figures(after) == (0, 0, 10)
+  expect after.entries["main"].lane == :bank(0) and after.entries["vblank"].lane == :bank(0)
+}
+
+test "no piece that a plan moves could as well have stayed" (sketch: Sketch, seed: u64) {
+  cart = any_cartridge(sketch, seed)
+  offer = planned(cart) else return
+  hidden = sight.report(cart).out_of_sight
+  for move in offer.moves {
+    var stayed = copy offer.after.cart
+    stayed.move(Set.of([move.name]), move.from) catch :no_room(_, _) { continue }
+    if sight.report(stayed).out_of_sight.all(use => hidden.has(use)) {
+      expect figures(stayed) > figures(offer.after.cart)
+    }
+  }
+}
+
+// Tries every lane for each piece from `next` on, and returns the best figures and count of moves.
+fn best_of_all(
+  cart: Cartridge,
+  tried: Cartridge,
+  next: Size = 0,
+  moved: Size = 0,
+) -> ((Size, Size, Int), Size)? {
+  hidden = sight.report(cart).out_of_sight
+  if not sight.report(tried).out_of_sight.all(use => hidden.has(use)) { return none }
+  if next == cart.entries.size { return (figures(tried), moved) }
+
+  name = cart.entries.key_at(next)
+  was = cart.entries[name]
+  lanes = List.filled_by(tried.banks.size, number => Lane.bank(BankNumber(number))) + [Lane.shelf]
+  results = lanes.filter_map(lane => {
+    if lane != was.lane and (was.is_pinned or lane is :shelf) { return none }
+    var placed = copy tried
+    placed.move(Set.of([name]), lane) catch :no_room(_, _) { return none }
+    best_of_all(cart, placed, next + 1, if lane == was.lane { moved } else { moved + 1 })
+  })
+
+  results.min()
+}
+
+// Six large pieces in three or four banks, so that they're often in each other's way.
+fn tight_puzzle(seed: Int) -> Cartridge {
+  var rng = random.new(seed), cart = Cartridge.new()
+  for _ in 0..rng.between(1, 2) { cart.add_bank() }
+  for at in 0..6 {
+    (kind, alignment) = (drawn.one_of(edit rng, Kind.all), drawn.one_of(edit rng, [1, 1, 1, 4096]))
+    name: Name = "p{at}"
+    cart.add(Piece { name, kind, size: 1000 * rng.between(2, 13), alignment })
+    cart.move(Set.of([name]), :bank(rng.below(cart.banks.size))) catch :no_room(_, _) {}
+    cart.set_pinned(name, rng.below(8) == 0)
+  }
+
+  for _ in 0..10 {
+    use = Use { user: "p{rng.below(6)}", target: "p{rng.below(6)}" }
+    cart.set_use(use, drawn.one_of(edit rng, [0, 1, 8])) catch :data_cant_use(_) {}
+  }
+
+  cart
+}
+
+test "a small puzzle gets its best layout, with the fewest moves" {
+  cart = tight_puzzle(each(0..100))
+  var emptied = copy cart
+  emptied.move(Set.of(cart.entries.keys()), :shelf)
+  reached = planned(cart).map(offer => (figures(offer.after.cart), offer.moves.size))
+  expect (reached else (figures(cart), 0)) == best_of_all(cart, emptied)
 }
