@@ -1,6 +1,7 @@
 // The state of the interface, and what the user can do to it. There are no ports here.
 import ./cartridge { Cartridge, Lane, Rate, Refusal, Use }
 import ./piece { Name, Piece }
+import ./plan { Plan }
 import ./sight { Report }
 import ./version { Version }
 
@@ -164,17 +165,26 @@ pub fn App.remove_last_bank(edit self) {
   }
 }
 
-// Every change to the cartridge goes through here. One that's refused partway leaves nothing
-// behind.
+pub fn App.take_plan(edit self, offer: Plan) {
+  @record(offer.after, "Took the plan for {offer.after.cart.banks.size} banks.")
+}
+
+// A change that's refused partway leaves nothing behind.
 fn App.change<E>(edit self, summary: Str, apply: fn(edit Cartridge) fails E) {
   claim if fails { identical(self, old self) }
 
   var cart = copy @version.cart
   apply(edit cart)
+  @record(Frozen.of(Version.new(cart)), summary)
+}
+
+// Every change to the cartridge goes through here.
+fn App.record(edit self, take next: Frozen<Version>, summary: Str) {
+  items = next.cart.entries.size + next.cart.uses.size
   @past.push(Step { version: @version, summary })
-  @past.remove_range(0, max(@past.size - undo_steps(cart.entries.size + cart.uses.size), 0))
+  @past.remove_range(0, max(@past.size - undo_steps(items), 0))
   @future.clear()
-  @show(Frozen.of(Version.new(cart)), summary)
+  @show(next, summary)
 }
 
 fn undo_steps(items: Int) -> Int { (max_undo_items / max(items, 1)).clamp(1, max_undo_steps) }

@@ -26,7 +26,8 @@ pub fn find(before: Frozen<Version>, bank_count: Size) -> Plan? uses nothing {
 // `orders` lists the pieces of each bank that there would be, in an order that fits. Returns none
 // if that's no better, unless it has fewer banks.
 fn Plan.of(before: Frozen<Version>, orders: [List<Piece>]) -> Plan? {
-  after = Frozen.of(Version.new(rearranged(before.cart, orders)))
+  cart = rearranged(before.cart, orders) catch _ { panic("the search's orders fit") }
+  after = Frozen.of(Version.new(cart))
   if not keeps_the_rules(before, after) { panic("the search keeps a plan's rules") }
 
   has_fewer_banks = after.cart.banks.size < before.cart.banks.size

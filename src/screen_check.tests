@@ -160,3 +160,29 @@ fn check_panel(lines: [Str], columns: Size, piece: Piece, facts: Facts) {
     }
   )
 }
+
+// Returns the rows that a preview should have, if taking its plan turns one cartridge into the
+// other.
+pub fn preview_of(before: Cartridge, after: Cartridge) -> List<Text> {
+  (was, now) = (Facts.of(before), Facts.of(after))
+  moved = now.places.keys().filter(name => was.places.get(name)?.bank != now.places[name].bank)
+  figures: List<Text> = [
+    "Banks: {before.banks.size} → {after.banks.size}",
+    "Reads out of sight: {was.unseen.size} → {now.unseen.size}",
+    "Pieces on the shelf: {was.shelf.size} → {now.shelf.size}",
+    "Switches: {was.switches.with_commas()} → {now.switches.with_commas()}",
+    "{moved.size} {if moved.size == 1 { "piece" } else { "pieces" }} would move",
+  ]
+
+  figures
+    + now.shelf.map(piece => "{piece.name} stays on the shelf")
+    + now.unseen.map(use => "{use.user} reads {use.target}, still out of sight")
+    + moved
+      .sorted_by(name => (now.places[name].bank, name[..]))
+      .map(name => "{name}: {was.lane_title(name)} → {now.lane_title(name)}")
+}
+
+fn Facts.lane_title(self, name: Name) -> Text {
+  place = @places.get(name) else return "Shelf"
+  if place.bank == 0 { "Fixed" } else { "Bank {place.bank}" }
+}

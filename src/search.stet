@@ -56,7 +56,7 @@ pub fn best_orders(cart: Cartridge, bank_count: Size) -> List<List<Piece>>? uses
 fn starting_layout(cart: Cartridge, bank_count: Size) -> Cartridge {
   var start = copy cart
   if bank_count >= cart.banks.size and suggest.suggestions(cart, 1) is [best] {
-    start.move(best.names, :bank(best.bank))
+    start.move(best.names, :bank(best.bank)) catch _ { panic("a suggestion fits") }
   }
 
   start

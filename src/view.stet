@@ -7,6 +7,7 @@ import ./help_dialog
 import ./lanes_view
 import ./look
 import ./piece_form { PieceForm }
+import ./plan_dialog { PlanDialog }
 import ./sight
 import ./suggestions_dialog { SuggestionsDialog }
 import ./uses_form { UsesForm }
@@ -14,7 +15,12 @@ import ./uses_form { UsesForm }
 // What a key asks of main, which has the files.
 pub type Request = write_map
 
-type Dialog = piece(PieceForm) | uses(UsesForm) | suggestions(SuggestionsDialog) | help
+type Dialog =
+  | piece(PieceForm)
+  | uses(UsesForm)
+  | suggestions(SuggestionsDialog)
+  | plan(PlanDialog)
+  | help
 
 // A screen with fewer rows leaves out the rules and the panel's border, to make room for pieces.
 const min_rows_for_rules = 19
@@ -45,6 +51,7 @@ pub fn Screen.show(edit self) -> Request? {
     @dialog = :suggestions(SuggestionsDialog.new(@app.version.cart))
   }
 
+  if ui.is_pressed(:char('o')) { @dialog = :plan(PlanDialog.new(@app.version)) }
   wants_map = ui.is_pressed(:char('w'), help: "map")
   if ui.is_pressed(:char('q'), help: "quit") { ui.quit() }
 
@@ -58,6 +65,7 @@ fn Screen.show_dialog(edit self) {
     :piece(form) => form.show(edit @app)
     :uses(form) => form.show(edit @app)
     :suggestions(offer) => offer.show(edit @app)
+    :plan(preview) => preview.show(edit @app)
     :help => help_dialog.show()
   }
 

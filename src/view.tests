@@ -1,10 +1,12 @@
 // A Session runs the view with no terminal.
 import extra/tui { Frame }
+import ./address_map
 import ./cartridge { Cartridge, Lane, Rate, Use }
 import ./drawn
 import ./file_format
 import ./helpers { block, cartridge_with, example, names_in, routine }
 import ./piece { Name }
+import ./plan_cases { crossed_art, large_boss, pinned, shelved_song }
 import ./screen_check
 
 const up = "\x1b[A"
@@ -156,7 +158,7 @@ test "a screen of 60 by 14 lists three pieces in each lane, and follows the curs
 test "a screen of any size can be drawn" (columns: u8, rows: u8, steps: u8) {
   var player = Player.new(example(), (Int(columns), Int(rows)))
   _ = player.press("lj".repeat(Int(steps) % 6))
-  for dialog in ["a", "s", "?", "fu"] { _ = player.press(dialog) + player.press(escape) }
+  for dialog in ["a", "s", "?", "fu", "o"] { _ = player.press(dialog) + player.press(escape) }
 }
 
 test "f goes round the flagged pieces, and the panel says what each can't see" {
@@ -396,6 +398,94 @@ test "a pinned piece isn't suggested, even after it's renamed" {
   expect player.press("{escape}p").contains("Unpinned main2.")
 }
 
+test "a plan is shown first, and is taken as one change" {
+  var player = Player.new(crossed_art())
+  screen = player.press("o")
+  expect screen.contains("Reads out of sight: 2 → 0") and screen.contains("Switches: 16 → 0")
+  expect screen.contains("2 pieces would move")
+  expect not player.press(escape).contains("would move") and player.cart() == crossed_art()
+  expect not player.screen.app.has_unsaved_changes
+
+  expect player.press("o\r").contains(" 0 switches a frame   ✓ nothing out of sight")
+  planned_map = address_map.render(player.cart())
+  _ = player.press("z")
+  expect address_map.render(player.cart()) == address_map.render(crossed_art())
+  _ = player.press("y")
+  expect address_map.render(player.cart()) == planned_map
+}
+
+test "if no better layout is found, Enter closes the preview and leaves nothing to undo" {
+  var player = Player.new(Cartridge.new())
+  expect player.press("o").contains("No better layout was found for 2 banks.")
+  expect not player.press("\r").contains("No better layout")
+  expect player.press("z").contains("There's nothing to undo.")
+  expect not player.screen.app.has_unsaved_changes
+}
+
+// Returns the text inside the preview's border, above its line of keys and left of its scroll bar.
+fn preview_rows(screen: Str) -> List<Text> {
+  lines = screen.lines()
+  top = lines.find_where(line => line.contains("╭ Plan")) else panic("the preview is open")
+  keys = lines.find_where(line => line.contains("Esc close")) else panic("it has a line of keys")
+  first = lines[top].char_list().find_last_where(sign => sign == '╭') else panic("it has a corner")
+  lines[top + 1..keys].map(line => {
+    inside = line.char_list()[first + 1..].map(sign => "{sign}").join("")
+    "{inside.cut_text("│").0.trim().trim_suffix("┃").trim()}"
+  })
+}
+
+// Returns the preview's figures, and then every row that scrolling brings into view.
+fn Player.read_preview(edit self) -> List<Text> {
+  var shown = preview_rows(@press("")), rows = copy shown
+  loop {
+    scrolled = preview_rows(@press(down))
+    if scrolled == shown {
+      return rows.filter(row => not row.is_empty() and not row.starts_with("─"))
+    }
+
+    rows.push(scrolled[scrolled.size - 1])
+    shown = scrolled
+  }
+}
+
+test "the preview lists what stays on the shelf, whatever is marked" {
+  var player = Player.new(shelved_song(), (60, 14))
+  _ = player.press("l o")
+  expect player.read_preview() == [
+    "Banks: 3 → 3",
+    "Reads out of sight: 0 → 0",
+    "Pieces on the shelf: 2 → 1",
+    "Switches: 0 → 0",
+    "1 piece would move",
+    "spare stays on the shelf",
+    "song: Shelf → Bank 2",
+  ]
+}
+
+test "the example's plan can all be read at 60 by 14, and is what Enter gives" {
+  var player = Player.new(example(), (60, 14))
+  _ = player.press("o")
+  rows = player.read_preview()
+  expect rows[1..4]
+    == ["Reads out of sight: 3 → 0", "Pieces on the shelf: 2 → 0", "Switches: 82 → 10"]
+  player.press_and_check("\r")
+  expect rows == screen_check.preview_of(example(), player.cart())
+}
+
+test "the preview has all of a long name, and of a count of billions" {
+  (user, target) = (Name(List.filled_by(150, at => "u{at}").join("")), Name("t".repeat(70)))
+  cart = cartridge_with(
+    [(routine(user), :bank(1)), (block(target), :bank(2)), (block("song"), :shelf)],
+    [(user, target, 4_294_967_295)],
+  )
+  var player = Player.new(pinned(cart, [user, target]), (60, 14))
+  _ = player.press("o")
+  rows = player.read_preview()
+  _ = player.press("\r")
+  expect rows.join("").replace(" ", "")
+    == screen_check.preview_of(cart, player.cart()).join("").replace(" ", "")
+}
+
 test "the help fits on the screen, as does the line of common keys" {
   var player = Player.new(example())
   expect player.press("").contains("q quit")
@@ -426,6 +516,8 @@ table Keys      | typed: Str {
   add_use       | "uart\r3\r\x1b"
   delete        | "d"
   suggest       | "s"
+  plan          | "o"
+  take_plan     | "o\r"
   enter         | "\r"
   escape        | "\x1b"
   undo          | "z"
