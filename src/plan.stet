@@ -16,6 +16,13 @@ pub type Plan {
   pub readonly moves: List<Move>,
 }
 
+// A plan for this many banks is out of the question if this returns a piece.
+pub fn pinned_beyond(cart: Cartridge, bank_count: Size) -> Entry? {
+  cart.entries.values().first_where(entry => {
+    entry.is_pinned and entry.lane is :bank(number) and number >= bank_count
+  })
+}
+
 // Returns none if no better layout was found, or with fewer banks, none at all.
 pub fn find(before: Frozen<Version>, bank_count: Size) -> Plan? uses nothing {
   require min_banks <= bank_count <= max_banks

@@ -1,6 +1,8 @@
 // The dialog that shows a plan for the whole cartridge, before anything changes.
 import extra/term_ui as ui
 import ./app { App }
+import ./cartridge { Refusal, min_banks }
+import ./console { max_banks }
 import ./forms { Status }
 import ./look
 import ./plan { Plan }
@@ -8,10 +10,11 @@ import ./version { Version }
 
 // The cartridge can't change while this is open, so the plan stays true. The screen's state is
 // copied for every key, and a plan can have thousands of moves, so it's frozen.
-pub type PlanDialog { bank_count: Size, offer: Frozen<Plan>? }
+pub type PlanDialog { bank_count: Size, offer: Frozen<Plan>?, problem: Text? = none }
 
-pub fn PlanDialog.new(now: Frozen<Version>) -> PlanDialog {
-  bank_count = now.cart.banks.size
+pub fn PlanDialog.new(now: Frozen<Version>) -> PlanDialog { planned(now, now.cart.banks.size) }
+
+fn planned(now: Frozen<Version>, bank_count: Size) -> PlanDialog {
   PlanDialog { bank_count, offer: plan.find(now, bank_count).map(found => Frozen.of(found)) }
 }
 
@@ -23,23 +26,39 @@ pub fn PlanDialog.show(edit self, edit state: App) -> Status {
       figures(offer)
       details(offer)
     } else {
-      ui.text("No better layout was found for {@bank_count} banks.")
+      outcome = if @bank_count < state.version.cart.banks.size { "layout" } else { "better layout" }
+      ui.text("No {outcome} was found for {@bank_count} banks.")
       ui.text("The search doesn't try every layout.", style: look.faint)
     }
 
+    if @problem is some(problem) { ui.text(problem, style: look.wrong) }
+    plan_keys = if @offer is none { "" } else { "↑↓ scroll  Enter take it  " }
+    ui.label("{plan_keys}+ - banks  Esc close", style: look.faint)
+
+    if ui.is_pressed(:char('+')) { @plan_again(state.version, @bank_count + 1) }
+    if ui.is_pressed(:char('-')) { @plan_again(state.version, @bank_count - 1) }
+    if ui.is_pressed(:escape) { status = :closed }
     if ui.is_pressed(:enter) {
       if @offer is some(offer) { state.take_plan(offer) }
       status = :closed
     }
-
-    if ui.is_pressed(:escape) { status = :closed }
-    ui.label(
-      if @offer is none { "Esc close" } else { "↑↓ scroll  Enter take it  Esc close" },
-      style: look.faint,
-    )
   })
 
   status
+}
+
+// If that many banks are refused, the plan that's shown stays.
+fn PlanDialog.plan_again(edit self, now: Frozen<Version>, bank_count: Size) {
+  if bank_count > max_banks {
+    @problem = "{Refusal.too_many_banks}"
+  } else if bank_count < min_banks {
+    @problem = "{Refusal.too_few_banks}"
+  } else if plan.pinned_beyond(now.cart, bank_count) is some(entry) {
+    @problem = "{entry.lane.title()} can't go, since {entry.piece.name} is pinned there."
+  } else {
+    self = planned(now, bank_count)
+    ui.scroll_to("details", 0)
+  }
 }
 
 fn figures(offer: Plan) {

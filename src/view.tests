@@ -6,7 +6,7 @@ import ./drawn
 import ./file_format
 import ./helpers { block, cartridge_with, example, names_in, routine }
 import ./piece { Name }
-import ./plan_cases { crossed_art, large_boss, pinned, shelved_song }
+import ./plan_cases { bank_to_spare, crossed_art, large_boss, pinned, pinned_hero, shelved_song }
 import ./screen_check
 
 const up = "\x1b[A"
@@ -422,13 +422,15 @@ test "if no better layout is found, Enter closes the preview and leaves nothing 
   expect not player.screen.app.has_unsaved_changes
 }
 
-// Returns the text inside the preview's border, above its line of keys and left of its scroll bar.
+// Returns the text inside the preview's border, without its scroll bar, a refusal or its keys.
 fn preview_rows(screen: Str) -> List<Text> {
   lines = screen.lines()
   top = lines.find_where(line => line.contains("╭ Plan")) else panic("the preview is open")
-  keys = lines.find_where(line => line.contains("Esc close")) else panic("it has a line of keys")
+  bottom = lines.find_where(
+    line => ["Esc close", "can't", "at least"].any(words => line.contains(words))
+  ) else panic("it has a line of keys")
   first = lines[top].char_list().find_last_where(sign => sign == '╭') else panic("it has a corner")
-  lines[top + 1..keys].map(line => {
+  lines[top + 1..bottom].map(line => {
     inside = line.char_list()[first + 1..].map(sign => "{sign}").join("")
     "{inside.cut_text("│").0.trim().trim_suffix("┃").trim()}"
   })
@@ -486,6 +488,97 @@ test "the preview has all of a long name, and of a count of billions" {
     == screen_check.preview_of(cart, player.cart()).join("").replace(" ", "")
 }
 
+test "+ plans for another bank, which is added and undone with the plan" {
+  var player = Player.new(pinned_hero(), (60, 14))
+  expect player.press("o").contains("No better layout was found for 3 banks.")
+  _ = player.press("+")
+  expect player.cart() == pinned_hero()
+    and player.read_preview() == [
+      "Banks: 3 → 4",
+      "Reads out of sight: 2 → 1",
+      "Pieces on the shelf: 0 → 0",
+      "Switches: 16 → 10",
+      "2 pieces would move",
+      "hero reads hero_art, still out of sight",
+      "cave: Bank 2 → Bank 3",
+      "cave_art: Bank 1 → Bank 3",
+    ]
+
+  expect player.press("\r").contains("Took the plan for 4 banks.")
+  expect names_in(player.cart(), :bank(3)).words().list().sorted() == ["cave", "cave_art"]
+  _ = player.press("z")
+  expect player.cart() == pinned_hero()
+}
+
+test "no bank is added if it doesn't help" {
+  var player = Player.new(large_boss())
+  expect player.press("o").contains(" stays on the shelf")
+  expect player.press("\r").contains("✓ nothing out of sight   1 on the shelf")
+  expect player.press("o").contains("No better layout was found for 3 banks.")
+  expect player.press("+").contains("No better layout was found for 4 banks.")
+  _ = player.press("\r")
+  expect player.cart().banks.size == 3
+}
+
+test "- plans for one bank fewer, or says that it found no layout" {
+  var player = Player.new(bank_to_spare())
+  expect player.press("lllo").contains("No better layout was found for 4 banks.")
+  screen = player.press("-")
+  expect screen.contains("Banks: 4 → 3") and screen.contains("1 piece would move")
+  expect screen.contains("c: Bank 3 → Bank ")
+  expect player.press("-").contains("No layout was found for 2 banks.")
+  expect player.press("\rz").contains("There's nothing to undo.")
+
+  player.press_and_check("o-\r")
+  expect player.cart().banks.size == 3 and player.selected() == "c"
+  player.press_and_check("z")
+  expect player.cart() == bank_to_spare()
+}
+
+test "a bank that holds a pinned piece can't go" {
+  var player = Player.new(pinned(bank_to_spare(), ["c"]), (60, 14))
+  screen = player.press("o-")
+  expect screen.contains("Bank 3 can't go, since c is pinned there.")
+  expect screen.contains("No better layout was found for 4 banks.")
+  expect not player.press("+-").contains("pinned there")
+}
+
+test "a plan stays as it was after a refusal, and each new one is listed from its top" {
+  var player = Player.new(pinned(example(), ["play_music"]), (60, 14))
+  first = player.press("o")
+  expect player.press("{end}+-") == first
+  rows = player.read_preview()
+  expect player.press("-").contains("since play_music is pinned there.")
+  _ = player.press("\r")
+  expect rows == screen_check.preview_of(example(), player.cart())
+}
+
+test "a plan is for 2 to 256 banks" {
+  var cart = Cartridge.new(), player = Player.new(cart)
+  screen = player.press("o-")
+  expect screen.contains("found for 2 banks.") and screen.contains("needs at least 2 banks.")
+
+  while cart.banks.size < 256 { cart.add_bank() }
+  player = Player.new(cart)
+  expect player.press("o+").contains("found for 256 banks.")
+  expect player.press("-").contains("Banks: 256 → 255")
+}
+
+test "whatever the preview showed, Enter gives it, and z takes it back" (seed: u64) {
+  cart = each(drawn.from_seed(seed), drawn.padded_from_seed(seed))
+  var player = Player.new(cart, (60, 14))
+  has_plan = player.press(["o", "o+", "o-"][Int(seed % 3)]).contains("would move")
+  rows = player.read_preview()
+  player.press_and_check("\r")
+  if has_plan {
+    expect rows == screen_check.preview_of(cart, player.cart())
+    expect file_format.decode(file_format.encode(player.cart())) == player.cart()
+    player.press_and_check("z")
+  }
+
+  expect player.cart() == cart
+}
+
 test "the help fits on the screen, as does the line of common keys" {
   var player = Player.new(example())
   expect player.press("").contains("q quit")
@@ -518,6 +611,8 @@ table Keys      | typed: Str {
   suggest       | "s"
   plan          | "o"
   take_plan     | "o\r"
+  plan_more     | "o+\r"
+  plan_fewer    | "o-\r"
   enter         | "\r"
   escape        | "\x1b"
   undo          | "z"
