@@ -2,8 +2,8 @@
 import extra/term_ui as ui
 import ./look
 
-// What a dialog says of itself after each pass.
-pub type Status = open | closed
+// What a dialog says of itself after each pass. One may close so that a plan is shown in its place.
+pub type Status = open | closed | closed_for_plan
 
 // Reads a number in decimal, or in hex after $ or 0x.
 pub fn parse_number(typed: Str) -> Int? {

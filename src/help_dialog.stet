@@ -22,7 +22,8 @@ const moving_keys: List<(Text, Text)> = [
   ("0-9", "send to that bank"),
   ("x", "send to the shelf"),
   ("s", "suggest moves"),
-  ("p", "pin against suggestions"),
+  ("o", "plan the whole game"),
+  ("p", "pin against s and o"),
   ("+ -", "add or remove a bank"),
   ("q", "quit"),
 ]
@@ -38,6 +39,7 @@ pub fn show() -> Status {
     ui.separator()
     ui.text("The console sees the fixed bank and one other, so the rest are hidden.")
     ui.text("Using a piece in a switchable bank from outside it costs two switches.")
+    ui.text("o shows its plan first. There, + and - try more or fewer banks.")
     ui.separator()
     legend()
     if ui.is_pressed(:escape)

@@ -181,3 +181,18 @@ test "a piece goes back to a bank of 17, which has the same map the next time" {
   Stdin.after(1s, "wq")
   expect main() == 0 and Fs.files["addresses.map"] == first_map
 }
+
+test "a plan is saved when it's taken, and has the same map the next time" {
+  run_as_written()
+  Fs.files["game.json"] = copy example_file
+  Stdin.after(1s, "o\x1b")
+  Stdin.after(2s, "q")
+  expect main() == 0 and Fs.files["game.json"] == example_file
+
+  Stdin.after(1s, "o\rwq")
+  expect main() == 0 and saved().pieces_in(:shelf).is_empty()
+
+  first_map = Fs.files.swap_remove("addresses.map") else panic("w wrote a map")
+  Stdin.after(1s, "wq")
+  expect main() == 0 and Fs.files["addresses.map"] == first_map
+}

@@ -21,6 +21,11 @@ pub fn SuggestionsDialog.show(edit self, edit state: App) -> Status {
     if @offered.is_empty() {
       ui.text("No move was found that fits and helps.")
       ui.text("If something's still wrong, make room, or add a bank with +.", style: look.faint)
+      ui.text(
+        "Or press o to plan the whole game, which can move many pieces at once.",
+        style: look.faint,
+      )
+      if ui.is_pressed(:char('o'), help: "plan") { status = :closed_for_plan }
     } else {
       @selected = ui.list(
         "offered",

@@ -51,7 +51,7 @@ pub fn Screen.show(edit self) -> Request? {
     @dialog = :suggestions(SuggestionsDialog.new(@app.version.cart))
   }
 
-  if ui.is_pressed(:char('o')) { @dialog = :plan(PlanDialog.new(@app.version)) }
+  if ui.is_pressed(:char('o')) { @open_plan() }
   wants_map = ui.is_pressed(:char('w'), help: "map")
   if ui.is_pressed(:char('q'), help: "quit") { ui.quit() }
 
@@ -69,8 +69,14 @@ fn Screen.show_dialog(edit self) {
     :help => help_dialog.show()
   }
 
-  if status is :closed { @dialog = none }
+  match status {
+    :open => {}
+    :closed => @dialog = none
+    :closed_for_plan => @open_plan()
+  }
 }
+
+fn Screen.open_plan(edit self) { @dialog = :plan(PlanDialog.new(@app.version)) }
 
 fn overview(state: App, columns: Size, rows: Size, shows_keys: Bool) {
   links = state.selected().map(piece => sight.links_of(state.version.cart, piece.name)) else []

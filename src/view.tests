@@ -387,6 +387,13 @@ test "it says so if there's nothing to suggest" {
   expect not player.press(escape).contains("No move was found")
 }
 
+test "with nothing to suggest, it mentions o, which works at once" {
+  var player = Player.new(crossed_art(), (60, 14))
+  screen = player.press("s")
+  expect screen.contains("No move was found") and screen.contains("press o to plan")
+  expect player.press(each("o", "\x1bo")).contains("2 pieces would move")
+}
+
 test "a pinned piece isn't suggested, even after it's renamed" {
   placed = [(routine("main"), Lane.bank(0)), (routine("draw"), Lane.bank(1))]
   var player = Player.new(cartridge_with(placed, [("main", "draw", 1)]))
@@ -584,6 +591,7 @@ test "the help fits on the screen, as does the line of common keys" {
   expect player.press("").contains("q quit")
   screen = player.press("?")
   expect screen.contains("write the address map") and screen.contains("⚑ pinned")
+  expect has_words(screen, "o plan the whole game") and screen.contains("more or fewer banks")
   expect not player.press("q").contains("Keys and signs") and not player.session.has_quit()
 }
 
