@@ -169,3 +169,21 @@ play(
     seconds=5,
 )
 check_map({each["name"]: each for held in banks for each in held}, {})
+
+
+def take_plan(banks, uses, keys="", shown=""):
+    """Returns the map after o, any other keys that it's given, and Enter."""
+    write_file(banks, uses)
+    steps = [("", "a frame"), ("o", "would move"), (keys, shown), ("\r", "Took the plan")]
+    play(steps + [("w", "Wrote"), ("q", "\x1b[?1049l")], seconds=15)
+    check_map({each["name"]: each for held in banks for each in held}, uses)
+    with open("game.map") as file:
+        return file.read()
+
+
+# Two copies get the same plan, and + leaves it at 256 banks.
+first_map = take_plan(*every_bank())
+assert take_plan(*every_bank(), "+", "more than 256") == first_map
+
+for banks, uses in [one_byte_pieces(), crowded(14, 15, 1024), crowded(256, 64, 256)]:
+    take_plan(banks, uses)
