@@ -9,6 +9,10 @@ import ./draft { Draft }
 // How many pieces it asks to leave a crowded bank, before it gives up on a change.
 const max_evictions = 8
 
+// A group of this many takes on only the pieces that have to follow it. A larger one is slow to
+// try, and seldom helps.
+const max_chosen_pieces = 32
+
 // Sends the piece somewhere. The change may still be one that the draft can't keep.
 pub fn propose(edit draft: Draft, network: Network, edit rng: Rng, at: Size) {
   from = draft.lanes[at]
@@ -92,10 +96,11 @@ fn send_group(
     for edge in network.edges_at[at] {
       other = edge.other_end(at)
       if draft.trial_lanes[other] == to { continue }
+      is_chosen = edge.rate >= min_rate and draft.sent.size - start < max_chosen_pieces
       follows = match draft.trial_reach(edge) {
         :direct => false
-        :switched | :undecided => edge.rate >= min_rate and draft.lanes[other] == draft.lanes[at]
-        :out_of_sight => edge.rate >= min_rate or not draft.was_out_of_sight(edge)
+        :switched | :undecided => is_chosen and draft.lanes[other] == draft.lanes[at]
+        :out_of_sight => is_chosen or not draft.was_out_of_sight(edge)
       }
 
       if follows and draft.can_send(other) {

@@ -171,11 +171,11 @@ play(
 check_map({each["name"]: each for held in banks for each in held}, {})
 
 
-def take_plan(banks, uses, keys="", shown=""):
-    """Returns the map after o, any other keys that it's given, and Enter."""
+def take_plan(banks, uses, steps=(("o", "would move"),)):
+    """Returns the map after these steps and Enter."""
     write_file(banks, uses)
-    steps = [("", "a frame"), ("o", "would move"), (keys, shown), ("\r", "Took the plan")]
-    play(steps + [("w", "Wrote"), ("q", "\x1b[?1049l")], seconds=15)
+    ending = [("\r", "Took the plan"), ("w", "Wrote"), ("q", "\x1b[?1049l")]
+    play([("", "a frame"), *steps, *ending], seconds=15)
     check_map({each["name"]: each for held in banks for each in held}, uses)
     with open("game.map") as file:
         return file.read()
@@ -183,7 +183,10 @@ def take_plan(banks, uses, keys="", shown=""):
 
 # Two copies get the same plan, and + leaves it at 256 banks.
 first_map = take_plan(*every_bank())
-assert take_plan(*every_bank(), "+", "more than 256") == first_map
+assert take_plan(*every_bank(), [("o", "would move"), ("+", "more than 256")]) == first_map
 
-for banks, uses in [one_byte_pieces(), crowded(14, 15, 1024), crowded(256, 64, 256)]:
-    take_plan(banks, uses)
+# main and the end of the chain trade places.
+take_plan(*one_byte_pieces(), [("o", "2 pieces would move")])
+
+for shape in [(14, 15, 1024), (256, 64, 256)]:
+    take_plan(*crowded(*shape))
