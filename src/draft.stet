@@ -37,8 +37,8 @@ pub type Draft {
   // The work done so far. A search is limited by this and not by a clock, so that it gives the same
   // answer on any machine.
   pub steps: Int = 0,
-  // The packer's searches are slow, so each is followed by a spell without one.
-  next_search_step: Int = 0,
+  // The packer's searches are slow. Waiting for this step keeps them to a small share of the work.
+  pub readonly next_search_step: Int = 0,
 }
 
 // `start` is the network's cartridge, perhaps after a move. The pieces of any banks beyond
@@ -227,7 +227,6 @@ fn Draft.quick_order(edit self, order: [Size]) -> List<Size>? {
 }
 
 fn Draft.searched_order(edit self, order: [Size]) -> List<Size>? {
-  if @steps < @next_search_step { return none }
   shuffling = if order.size > packing.max_searched { packing.max_shuffle_steps } else { 0 }
   effort = packing.effort(order.size) + shuffling
   @next_search_step = @steps + effort

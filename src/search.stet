@@ -15,6 +15,9 @@ const max_rounds = 16
 const round_steps_per_piece = 12_000
 const max_steps = 120_000_000
 
+// Sending pieces home only takes this long if it often needs the packer's searches.
+const max_homing_steps = 15_000_000
+
 // Drawing a change takes about as long as this many of a draft's steps.
 const steps_per_try = 4
 
@@ -49,6 +52,7 @@ pub fn best_orders(cart: Cartridge, bank_count: Size) -> List<List<Piece>>? uses
   }
 
   if best.score.stranded_bytes > 0 { return none }
+  send_home(edit best, network)
   best.orders.map(order => best.pieces_of(order))
 }
 
@@ -83,7 +87,8 @@ fn improve(edit draft: Draft, network: Network, edit rng: Rng, aim: Aim, until_s
       at = (if turn % 2 == 1 { rng.choice(waiting) } else { none }) else rng.below(draft.lanes.size)
       changes.propose(edit draft, network, edit rng, at)
       if draft.trial_score() is some(score) and rank(score, aim) <= rank(draft.score, aim) {
-        _ = draft.keep(score, may_search: rank(score, aim) < rank(draft.score, aim))
+        is_better = rank(score, aim) < rank(draft.score, aim)
+        _ = draft.keep(score, may_search: is_better and draft.steps >= draft.next_search_step)
       } else {
         draft.take_back()
       }
@@ -96,5 +101,27 @@ fn shake(edit draft: Draft, network: Network, edit rng: Rng) {
     changes.shelve(edit draft, network, edit rng, rng.below(draft.lanes.size))
     score = draft.trial_score() else panic("the shelf has room, and hides no read")
     _ = draft.keep(score, may_search: false)
+  }
+}
+
+// Takes back each move that gains nothing, since random tries can miss one.
+fn send_home(edit draft: Draft, network: Network) {
+  end = draft.steps + max_homing_steps
+  loop {
+    moved = draft.score.moved
+    for at, entry in network.entries {
+      if draft.steps >= end { return }
+      draft.steps += steps_per_try
+      if draft.lanes[at] == entry.lane or not draft.has_lane(entry.lane) { continue }
+      draft.send(at, entry.lane)
+      if draft.trial_score() is some(score)
+          and rank(score, :best_layout) < rank(draft.score, :best_layout) {
+        _ = draft.keep(score, may_search: true)
+      } else {
+        draft.take_back()
+      }
+    }
+
+    if draft.score.moved == moved { return }
   }
 }

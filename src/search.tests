@@ -103,8 +103,7 @@ test "the example gets the fewest switches that it can have with nothing wrong" 
   expect after.entries["main"].lane == :bank(0) and after.entries["vblank"].lane == :bank(0)
 }
 
-test "no piece that a plan moves could as well have stayed" (sketch: Sketch, seed: u64) {
-  cart = any_cartridge(sketch, seed)
+fn check_moves_are_needed(cart: Cartridge) {
   offer = planned(cart) else return
   hidden = sight.report(cart).out_of_sight
   for move in offer.moves {
@@ -114,6 +113,14 @@ test "no piece that a plan moves could as well have stayed" (sketch: Sketch, see
       expect figures(stayed) > figures(offer.after.cart)
     }
   }
+}
+
+test "no piece that a plan moves could as well have stayed" (sketch: Sketch, seed: u64) {
+  check_moves_are_needed(any_cartridge(sketch, seed))
+}
+
+test "a needless move that the random tries miss is taken back" {
+  check_moves_are_needed(drawn.from_seed(255))
 }
 
 // Tries every lane for each piece from `next` on, and returns the best figures and count of moves.
