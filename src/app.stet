@@ -166,6 +166,10 @@ pub fn App.remove_last_bank(edit self) {
 }
 
 pub fn App.take_plan(edit self, offer: Plan) {
+  // The layout and the figures are those of the preview, and the next undo restores the old ones.
+  claim identical(@version, offer.after)
+  claim @past.last() is some(step) and identical(step.version, old @version)
+
   @record(offer.after, "Took the plan for {offer.after.cart.banks.size} banks.")
 }
 

@@ -15,6 +15,40 @@ pub type Plan {
   pub readonly after: Frozen<Version>,
   pub readonly moves: List<Move>,
 }
+  claim has_the_same_pieces(@before.cart, @after.cart)
+  // No pinned piece moves, and none is sent to the shelf.
+  claim every name, was in @before.cart.entries {
+    lane = @after.cart.entries[name].lane
+    if was.is_pinned or lane is :shelf { lane == was.lane }
+  }
+  // No read goes out of sight that isn't so now.
+  claim every use in @after.report.out_of_sight { @before.report.out_of_sight.has(use) }
+  claim @after.cart.banks.size < @before.cart.banks.size or is_better(@after, @before)
+  // The list has every piece that changes lanes, with both of them, and nothing else.
+  claim every move: Move {
+    @moves.has(move)
+      == (move.from != move.to
+        and @before.cart.entries.get(move.name)?.lane == move.from
+        and @after.cart.entries.get(move.name)?.lane == move.to)
+  }
+
+// No piece or use is lost, added or altered. Only their lanes may differ.
+spec fn has_the_same_pieces(before: Cartridge, after: Cartridge) -> Bool {
+  identical(after.uses, before.uses)
+    and every name: Name { after.entries.has(name) == before.entries.has(name) }
+    and every name, was in before.entries {
+      after.entries.get(name) is some(now)
+        and now.piece == was.piece
+        and now.is_pinned == was.is_pinned
+    }
+}
+
+spec fn is_better(this: Version, that: Version) -> Bool {
+  reads = this.report.out_of_sight.size - that.report.out_of_sight.size
+  shelved = this.cart.pieces_in(:shelf).size - that.cart.pieces_in(:shelf).size
+  if reads != 0 { return reads < 0 }
+  if shelved != 0 { shelved < 0 } else { this.report.switches < that.report.switches }
+}
 
 // A plan for this many banks is out of the question if this returns a piece.
 pub fn pinned_beyond(cart: Cartridge, bank_count: Size) -> Entry? {
@@ -26,6 +60,9 @@ pub fn pinned_beyond(cart: Cartridge, bank_count: Size) -> Entry? {
 // Returns none if no better layout was found, or with fewer banks, none at all.
 pub fn find(before: Frozen<Version>, bank_count: Size) -> Plan? uses nothing {
   require min_banks <= bank_count <= max_banks
+  claim if result is some(plan) {
+    identical(plan.before, before) and plan.after.cart.banks.size == bank_count
+  }
 
   Plan.of(before, try search.best_orders(before.cart, bank_count))
 }
@@ -33,6 +70,10 @@ pub fn find(before: Frozen<Version>, bank_count: Size) -> Plan? uses nothing {
 // `orders` lists the pieces of each bank that there would be, in an order that fits. Returns none
 // if that's no better, unless it has fewer banks.
 fn Plan.of(before: Frozen<Version>, orders: [List<Piece>]) -> Plan? {
+  claim if result is some(plan) {
+    identical(plan.before, before) and plan.after.cart.banks.size == orders.size
+  }
+
   cart = rearranged(before.cart, orders) catch _ { panic("the search's orders fit") }
   after = Frozen.of(Version.new(cart))
   if not keeps_the_rules(before, after) { panic("the search keeps a plan's rules") }
@@ -67,6 +108,10 @@ fn moves_between(before: Cartridge, after: Cartridge) -> List<Move> {
 
 // Pieces may be trading places, so every bank that changes is emptied before any is filled.
 fn rearranged(cart: Cartridge, orders: [List<Piece>]) -> Cartridge {
+  claim if succeeds {
+    has_the_same_pieces(cart, result) and result.banks.size == orders.size
+  }
+
   var next = copy cart, leaving = Set<Name>(), refills = List<(BankNumber, Set<Name>)>()
   while next.banks.size < orders.size { next.add_bank() }
   for number, layout in next.banks {

@@ -31,6 +31,8 @@ type Aim = best_layout | room
 // Returns each bank's pieces in an order that fits, or none if it found no home for some piece of a
 // bank that's to go.
 pub fn best_orders(cart: Cartridge, bank_count: Size) -> List<List<Piece>>? uses nothing {
+  claim if result is some(orders) { orders.size == bank_count }
+
   network = Frozen.of(Network.of(cart))
   var best = Draft.new(network, starting_layout(cart, bank_count), bank_count), rng = random.new(0)
   round_steps = min(cart.entries.size * round_steps_per_piece, max_steps)
