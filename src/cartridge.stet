@@ -118,6 +118,31 @@ pub fn Cartridge.pieces_in(self, lane: Lane) -> List<Piece> {
   }
 }
 
+// Returns an equal cartridge that lists its pieces and uses by name, and not as they were added.
+pub fn Cartridge.sorted_by_name(self) -> Cartridge {
+  claim result == self
+
+  names = @entries.keys().sorted()
+  uses = @uses.keys().sorted_by(use => (use.user[..], use.target[..]))
+  Cartridge { entries: reordered(@entries, names), banks: @banks, uses: reordered(@uses, uses) }
+}
+
+fn reordered<K: Key + Copy, V: Copy>(map: Map<K, V>, keys: [K]) -> Map<K, V> {
+  proved require every key: K { keys.has(key) == map.has(key) }
+  claim every key: K { identical(result.get(key), map.get(key)) }
+
+  var ordered = Map<K, V>()
+  for at, key in keys {
+    invariant every other: K {
+      identical(ordered.get(other), if keys[..at].has(other) { map.get(other) } else { none })
+    }
+
+    ordered[key] = map[key]
+  }
+
+  ordered
+}
+
 // A new piece starts on the shelf.
 pub fn Cartridge.add(edit self, piece: Piece) {
   claim fails == (old @entries).has(piece.name)

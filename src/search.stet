@@ -33,24 +33,22 @@ type Aim = best_layout | room
 pub fn best_orders(cart: Cartridge, bank_count: Size) -> List<List<Piece>>? uses nothing {
   claim if result is some(orders) { orders.size == bank_count }
 
-  network = Frozen.of(Network.of(cart))
-  var best = Draft.new(network, starting_layout(cart, bank_count), bank_count), rng = random.new(0)
-  round_steps = min(cart.entries.size * round_steps_per_piece, max_steps)
-  improve(edit best, network, edit rng, :best_layout, until_step: round_steps)
+  // Opening a file again can change the order of a cartridge's pieces, which mustn't change its
+  // plan.
+  sorted = cart.sorted_by_name()
+  network = Frozen.of(Network.of(sorted))
+  var rng = random.new(0)
+  var best = best_of_rounds(Draft.new(network, sorted, bank_count), network, edit rng)
 
-  for round in 1..max_rounds {
-    end = best.steps + round_steps
-    if cart.entries.is_empty() or end > max_steps { break }
-    var next = copy best
-    if round % 2 == 1 and rank(best.score, :room) != rank(Score {}, :room) {
-      improve(edit next, network, edit rng, :room, until_step: end - round_steps / 2)
-    } else {
-      shake(edit next, network, edit rng)
+  // The suggestions are thorough where random tries aren't, so the first can beat the whole search.
+  // They break ties by the pieces' order, so the sorted cartridge's is used if it's as good.
+  if bank_count >= cart.banks.size {
+    shown = Draft.new(network, after_suggestion(cart), bank_count)
+    if is_better(shown.score, best.score) {
+      best = Draft.new(network, after_suggestion(sorted), bank_count)
+      if is_better(shown.score, best.score) { best = shown }
+      improve(edit best, network, edit rng, :best_layout, until_step: round_steps(best) / 4)
     }
-
-    improve(edit next, network, edit rng, :best_layout, until_step: end)
-    best.steps = next.steps
-    if rank(next.score, :best_layout) <= rank(best.score, :best_layout) { best = next }
   }
 
   if best.score.stranded_bytes > 0 { return none }
@@ -58,14 +56,40 @@ pub fn best_orders(cart: Cartridge, bank_count: Size) -> List<List<Piece>>? uses
   best.orders.map(order => best.pieces_of(order))
 }
 
-// The search never ends worse than it starts, so this makes it as good as any suggestion.
-fn starting_layout(cart: Cartridge, bank_count: Size) -> Cartridge {
-  var start = copy cart
-  if bank_count >= cart.banks.size and suggest.suggestions(cart, 1) is [best] {
-    start.move(best.names, :bank(best.bank)) catch _ { panic("a suggestion fits") }
+fn round_steps(draft: Draft) -> Int { min(draft.lanes.size * round_steps_per_piece, max_steps) }
+
+fn best_of_rounds(take start: Draft, network: Network, edit rng: Rng) -> Draft {
+  steps = round_steps(start)
+  var best = start
+  improve(edit best, network, edit rng, :best_layout, until_step: steps)
+  for round in 1..max_rounds {
+    end = best.steps + steps
+    if best.lanes.is_empty() or end > max_steps { break }
+    var next = copy best
+    if round % 2 == 1 and rank(best.score, :room) != rank(Score {}, :room) {
+      improve(edit next, network, edit rng, :room, until_step: end - steps / 2)
+    } else {
+      shake(edit next, network, edit rng)
+    }
+
+    improve(edit next, network, edit rng, :best_layout, until_step: end)
+    if is_better(best.score, next.score) { best.steps = next.steps } else { best = next }
   }
 
-  start
+  best
+}
+
+fn after_suggestion(cart: Cartridge) -> Cartridge {
+  var moved = copy cart
+  if suggest.suggestions(cart, 1) is [best] {
+    moved.move(best.names, :bank(best.bank)) catch _ { panic("a suggestion fits") }
+  }
+
+  moved
+}
+
+fn is_better(this: Score, that: Score) -> Bool {
+  rank(this, :best_layout) < rank(that, :best_layout)
 }
 
 // Lower is better. While any piece is stranded, aiming for room leaves the shelf's pieces there.
@@ -89,8 +113,8 @@ fn improve(edit draft: Draft, network: Network, edit rng: Rng, aim: Aim, until_s
       at = (if turn % 2 == 1 { rng.choice(waiting) } else { none }) else rng.below(draft.lanes.size)
       changes.propose(edit draft, network, edit rng, at)
       if draft.trial_score() is some(score) and rank(score, aim) <= rank(draft.score, aim) {
-        is_better = rank(score, aim) < rank(draft.score, aim)
-        _ = draft.keep(score, may_search: is_better and draft.steps >= draft.next_search_step)
+        is_gain = rank(score, aim) < rank(draft.score, aim)
+        _ = draft.keep(score, may_search: is_gain and draft.steps >= draft.next_search_step)
       } else {
         draft.take_back()
       }
@@ -116,8 +140,7 @@ fn send_home(edit draft: Draft, network: Network) {
       draft.steps += steps_per_try
       if draft.lanes[at] == entry.lane or not draft.has_lane(entry.lane) { continue }
       draft.send(at, entry.lane)
-      if draft.trial_score() is some(score)
-          and rank(score, :best_layout) < rank(draft.score, :best_layout) {
+      if draft.trial_score() is some(score) and is_better(score, draft.score) {
         _ = draft.keep(score, may_search: true)
       } else {
         draft.take_back()

@@ -1,6 +1,7 @@
 import ./cartridge { Lane, Use }
 import ./console { BankNumber }
 import ./drawn
+import ./file_format
 import ./helpers { Sketch, example, names_in }
 import ./piece { Kind, Name }
 import ./plan { Plan }
@@ -95,6 +96,21 @@ test "a plan is at least as good as every suggestion" (sketch: Sketch, seed: u64
     expect offer is some(best)
       and (figures(best.after.cart), best.moves.size) <= (figures(moved), suggestion.names.size)
   }
+}
+
+// Opening a file lists the pieces by bank, and not as they were added.
+fn reopened_with_uses_reversed(cart: Cartridge) -> Cartridge {
+  var other = file_format.decode(file_format.encode(cart))
+  for use, _ in cart.uses { other.remove_use(use) }
+  for use in cart.uses.keys().reversed() { other.set_use(use, cart.uses[use]) }
+  other
+}
+
+test "a plan doesn't depend on the order in which the pieces and uses were added" {
+  seed = u64(each(0..40))
+  cart = each(drawn.from_seed(seed), drawn.padded_from_seed(seed))
+  other = reopened_with_uses_reversed(cart)
+  expect other == cart and planned(other)?.after.cart == planned(cart)?.after.cart
 }
 
 test "the example gets the fewest switches that it can have with nothing wrong" {

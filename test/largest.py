@@ -188,5 +188,6 @@ assert take_plan(*every_bank(), [("o", "would move"), ("+", "more than 256")]) =
 # main and the end of the chain trade places.
 take_plan(*one_byte_pieces(), [("o", "2 pieces would move")])
 
-for shape in [(14, 15, 1024), (256, 64, 256)]:
+# In the last of these, the search misses the one move that helps, but the suggestions have it.
+for shape in [(14, 15, 1024), (256, 64, 256), (5, 4096, 4)]:
     take_plan(*crowded(*shape))
