@@ -1,7 +1,11 @@
 # Notes
 
 ## Open questions
-None.
+- Two rules for plans can clash. The suggestions break ties by the order in which pieces and uses were
+  added, which reopening a file can change. If the first suggestion beats the whole search in one
+  such order only, the plan can't both match it and be the same in every order. It then matches the
+  suggestion. No test has met this. Should `s` ignore that order too, though some of its ties would
+  then go the other way?
 
 ## Rules that must always hold
 1. My pieces never overlap, break their alignment or run past a bank's end.
@@ -60,7 +64,9 @@ None.
 - A plan for more banks is offered only if its layout is better, and then it adds them all, even any
   that it leaves empty. One for fewer is offered even if it's no better.
 - In the preview, a `+` or `-` that's refused leaves the plan as it was. If there's no plan, Enter
-  closes the preview and leaves nothing to undo. All of the preview can be read at 60 by 14.
+  closes the preview and leaves nothing to undo. All of the preview can be read at 60 by 14. Its
+  moves are listed by the bank that they go to, and then by name.
+- When `s` finds no move, `o` works without closing it first.
 - At 60 by 14 and larger, each lane in view lists at least three of its pieces, and the selected one
   is listed. The totals, each bank's byte counts and the latest message stay in view. The panel
   shrinks to allow that, and under 19 rows the rules and the panel's border are left out.

@@ -3,8 +3,8 @@
 A full-screen terminal program for fitting a homemade game into a cartridge. The console sees one
 fixed bank and one switchable bank at a time, of 16 KiB each. You list your routines and data, say
 how often they use each other, and move them among the banks. The program lays out each bank, counts
-the switches in a frame, flags reads that would be out of sight, suggests clusters to move together
-and writes an address map.
+the switches in a frame, flags reads that would be out of sight, suggests clusters to move together,
+plans a layout for the whole game and writes an address map.
 
      82 switches a frame   ✗ 3 reads out of sight   2 on the shelf, not counted
     ────────────────────────────────────────────────────────────────────────────────
@@ -30,10 +30,11 @@ and writes an address map.
     cp examples/moon_miner.json tmp/game.json
     tmp/main tmp/game.json --map tmp/game.map
 
-Press `f` to see a flagged routine, `s` and Enter to take the best suggestion, `w` to write the map
-and `q` to quit. The file is saved after every change, and one that doesn't exist yet starts as an
-empty cartridge. Without `--map`, the map goes to addresses.map. If the file can't be saved, as when
-a build script has rewritten it, your work goes in the folder unsaved when you quit.
+Press `f` to see a flagged routine, `s` and Enter to take the best suggestion, `o` and Enter to lay
+out the whole game, `w` to write the map and `q` to quit. The file is saved after every change, and
+one that doesn't exist yet starts as an empty cartridge. Without `--map`, the map goes to
+addresses.map. If the file can't be saved, as when a build script has rewritten it, your work goes
+in the folder unsaved when you quit.
 
 | Key | What it does |
 |-|-|
@@ -45,7 +46,8 @@ a build script has rewritten it, your work goes in the folder unsaved when you q
 | Space, Esc, `m` | Mark a piece, unmark all, and move the marked ones to the cursor's lane |
 | `0` to `9`, `x` | Send the marked pieces, or else the selected one, to that bank or to the shelf |
 | `s` | Suggest moves |
-| `p` | Pin a piece, so that no suggestion moves it. Do that for your main loop and interrupts |
+| `o` | Plan a layout for the whole game, and preview it |
+| `p` | Pin a piece, so that no suggestion or plan moves it. Do that for your main loop and interrupts |
 | `+`, `-` | Add a bank, or remove the last one |
 | `z`, `y` | Undo and redo |
 | `w`, `?`, `q` | Write the map, list the keys and signs, and quit |
@@ -56,6 +58,38 @@ if they're pinned. So write the map again afterward.
 The terminal should be at least 60 columns by 14 rows.
 
 The file is JSON, like the example, so a build script can write it.
+
+## Planning the whole game
+`o` looks for a better layout of all the pieces, in banks and on the shelf. Better means fewer reads
+out of sight, then fewer pieces on the shelf, and then fewer switches. Among equals it prefers to
+move fewer pieces. It never moves a pinned piece, shelves a piece or puts a new read out of sight,
+and a bank that gains and loses nothing keeps its addresses.
+
+The preview has each figure as it is and as it would be. Its list has what would stay on the shelf,
+what would stay out of sight, and every move.
+
+| Key | What it does in the preview |
+|-|-|
+| Up, Down, Page Up, Page Down, Home, End | Scroll the list |
+| `+`, `-` | Plan again from the cartridge as it is, with one bank more or fewer at the end |
+| Enter | Take the plan, with its number of banks, as one change that `z` undoes |
+| Esc | Close it, and change nothing |
+
+A plan for fewer banks rehouses every piece of those that go, and may cost switches. A bank that
+holds a pinned piece can't go.
+
+The search has limits:
+
+- It tries moves and swaps of groups of pieces at random, and not every layout. So its plan may not be
+  the best, and if it finds none, one may still exist. After you take a plan, `o` may find another.
+- It's at least as good as the first suggestion, unless it's for fewer banks.
+- It has a fixed seed and counts steps, not seconds, so any machine gives the same plan. It takes 16
+  rounds of 12,000 steps for each piece, up to 120 million in all. So over 625 pieces get fewer
+  rounds, over 5,000 get one, and over 10,000 get a shorter one.
+- It's weakest when nearly every byte is needed. Drawn games of about 170 pieces were all placed with
+  2 bytes in 100 to spare. With 1 in 100, a quarter to a half of them left a piece on the shelf.
+- It mostly packs a bank in the order given or the quick one, and has time for few of the searches
+  below. So it can miss a layout whose padding needs one.
 
 ## How a bank is packed
 The program tries the order given, and a quick one with the strictest alignments first. If neither
@@ -99,6 +133,11 @@ A refusal names the bank and gives one of three reasons, each with a number of b
 - If the text that was saved opens, every piece has the bank, the address and the pin that it had,
   and the uses are the same. That it does open, with nothing extra on the shelf, is only tested.
 - Taking a suggestion puts no read out of sight that wasn't so before.
+- A plan loses, adds and alters no piece, pin or use, and has the number of banks that was asked for.
+  Unless that's fewer than there are, its layout is better. Its figures are those of its layout, and
+  its moves are just the pieces that change lanes. Taking it gives that layout and those figures, and
+  keeps the old ones as the next step to undo. Drawing the preview is only tested, as is that the
+  search finds anything.
 - Every change, undo and redo marks the work as unsaved, and only a save that succeeded clears that
   mark. However the screen ends, short of a kill, unsaved work is then saved, or else put in a new
   file, or if that fails too, printed. What reaches the disk is only tested.
@@ -107,6 +146,8 @@ These don't rule out a panic. If a key caused one, the screen would say so and t
 
 ## What's checked as it runs
 - Names, sizes, alignments and rates, as they're typed, and a whole file whenever it's opened.
+- Before a plan is shown, that it moves no pinned piece, shelves none and puts no new read out of
+  sight. It's proved that no plan can skip this check.
 - Before each save, that nothing else has changed the file.
 
 ## What's only tested
@@ -116,6 +157,10 @@ Many of these tests draw cartridges of up to 60 pieces of any size, in 2 to 256 
   accepted. That a move, an addition, an edit and a file each give the packer's answer.
 - That suggestions fit, do what they say and leave pinned pieces alone, and that no move of one
   piece does better than the first.
+- How good a plan is. It's as good as every suggestion, moves no piece that could as well have
+  stayed, and is the best there is for 100 puzzles of six pieces. At least 95 in 100 drawn games come
+  out as well as by hand, whether they start on the shelf or scattered. A plan keeps the addresses
+  of the banks that it leaves alone, and is the same when its file is opened again.
 - The keys, the forms, undo and the screen. The totals, each bank's byte counts, the ✗ signs and the
   addresses on it are set against the cartridge after random keys, on screens from 60 by 14 up.
 - The text of the address map, and that a file's unknown key is named and safe to print.
@@ -124,4 +169,6 @@ Many of these tests draw cartridges of up to 60 pieces of any size, in 2 to 256 
 - Speed. With 256 nearly full banks, 16,384 pieces and about 50,000 uses, opening the file and
   making suggestions each take about 0.2 seconds. If padding rules out nearly every move,
   suggestions take up to a second. A search that gives up on a bank takes about 10 ms, and a file of
-  256 banks with under 200 bytes to spare in each opens in about 0.1 seconds.
+  256 banks with under 200 bytes to spare in each opens in about 0.1 seconds. Planning takes about
+  0.3 seconds for 200 pieces and 1.5 for the largest cartridge, or up to 0.8 and 2.1 if padding rules
+  out nearly every move.

@@ -50,7 +50,8 @@ fn likely_lane(draft: Draft, network: Network, edit rng: Rng, at: Size) -> Lane 
   }
 }
 
-// Two switchable banks that trade all their pieces lose nothing, and may have fewer away from home.
+// If two switchable banks trade all their pieces, the switches stay the same, and fewer pieces may
+// be away from home.
 fn trade_banks(edit draft: Draft, first: BankNumber, second: BankNumber) {
   for (from, to) in [(first, second), (second, first)] {
     for at in copy draft.orders[from] {
