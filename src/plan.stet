@@ -24,7 +24,8 @@ pub type Plan {
   // No read goes out of sight that isn't so now.
   claim every use in @after.report.out_of_sight { @before.report.out_of_sight.has(use) }
   claim @after.cart.banks.size < @before.cart.banks.size or is_better(@after, @before)
-  // The list has every piece that changes lanes, with both of them, and nothing else.
+  // The list has every piece that changes lanes once, with both of them, and nothing else.
+  claim @moves.all_distinct(move => move.name)
   claim every move: Move {
     @moves.has(move)
       == (move.from != move.to
