@@ -1,12 +1,5 @@
 # Notes
 
-## Open questions
-- Two rules for plans can clash. The suggestions break ties by the order in which pieces and uses were
-  added, which reopening a file can change. If the first suggestion beats the whole search in one
-  such order only, the plan can't both match it and be the same in every order. It then matches the
-  suggestion. No test has met this. Should `s` ignore that order too, though some of its ties would
-  then go the other way?
-
 ## Rules that must always hold
 1. My pieces never overlap, break their alignment or run past a bank's end.
 2. A switchable routine that reads data from another switchable bank is always flagged, however
@@ -22,6 +15,9 @@
 10. A plan never loses or alters a piece, moves a pinned one, shelves one, or puts a new read out of
     sight.
 11. Unless I ask for fewer banks, any plan that I'm offered is better than what I have.
+12. Opening a file never loses or alters a piece or a use, and never takes a pinned piece from its
+    bank.
+13. If I open a file and quit without a change, it's byte for byte as it was.
 
 ## Other rules
 - Every bank holds 16 KiB. Bank 0 is always seen at $0000, and one of banks 1 to 255 is seen at $4000.
@@ -60,7 +56,9 @@
   gains and loses no piece. A read with an end on the shelf isn't out of sight, so a plan can't make
   it so.
 - The same cartridge and number of banks give the same plan on any machine. Unless it's for fewer
-  banks, it's at least as good as the best suggestion.
+  banks, it's at least as good as the best suggestion. Where those two rules clash, matching the
+  suggestion wins. They can, since `s` breaks ties by the order in which pieces and uses were added,
+  and reopening a file can change that.
 - A plan for more banks is offered only if its layout is better, and then it adds them all, even any
   that it leaves empty. One for fewer is offered even if it's no better.
 - In the preview, a `+` or `-` that's refused leaves the plan as it was. If there's no plan, Enter
@@ -76,9 +74,16 @@
 - Undo goes back 200 changes in one run, or fewer if there are over 10,000 pieces and uses.
 - A change is saved within a quarter of a second, and at the end of the run. If Ctrl-Z suspends the
   program before that, the save waits until it resumes or ends.
-- A file that isn't a valid cartridge, or that has an overfull bank, isn't opened or changed. Nor is
-  one with an unknown key. The first such key is named with its place, as in `banks[1][0].align`.
-  That's cut to 80 bytes, and control characters are replaced.
+- When a file is opened, a bank that's too full, by sizes or by padding, sends the last unpinned piece
+  in its list to the shelf until the rest fit. The result is that of a file whose shelf ends with
+  those pieces, in the order that they went. That isn't a change, so it isn't saved or undone.
+- Until the first key, a message says how many pieces went, and it's wrapped as a refusal is. The
+  cursor starts on the first that left the lowest such bank. By rule 7, the message only says that a
+  bank "can't hold" its pieces if that's certain, and otherwise that no order was found.
+- A file that isn't a valid cartridge isn't opened or changed. Nor is one with a bank that can't take
+  its pinned pieces alone, and the figure given is for all that the bank lists. Nor is one with an
+  unknown key. The first such key is named with its place, as in `banks[1][0].align`. That's cut to
+  80 bytes, and control characters are replaced.
 - A file that something else has changed since it was read isn't overwritten. While a save fails,
   the screen says so. If it still fails at the end, the program says where the work went instead.
   The exit code is then 1, unless a signal ended the run, in which case it exits by that signal.
