@@ -4,7 +4,7 @@ import extra/tui
 import server/scenarios {
   HostProcess, becomes_true, main_host, read_file, start_command, write_file,
 }
-import ./file_format
+import ./helpers { intact }
 import ./main
 
 fn shows(process: HostProcess, expected: Str) -> Bool {
@@ -16,7 +16,7 @@ fn shows(process: HostProcess, expected: Str) -> Bool {
 }
 
 fn saved_banks(name: Str = "game.json") -> Int? {
-  read_file(name).map(text => file_format.decode(text).banks.size)
+  read_file(name).map(text => intact(text).banks.size)
 }
 
 test "a change is saved without quitting, so a kill doesn't lose it" with scenarios {

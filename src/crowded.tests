@@ -4,7 +4,7 @@ import ./app { App }
 import ./cartridge { Cartridge }
 import ./drawn
 import ./file_format
-import ./helpers { block, file_with }
+import ./helpers { block, file_with, intact }
 import ./piece { Alignment, Piece, PieceSize }
 
 type Way = move | addition | edit_form | file
@@ -37,8 +37,9 @@ fn offer(pieces: [Piece], way: Way) -> Cartridge {
   state.version.cart
 }
 
+// The pieces are pinned, so that the file is refused if they don't all fit.
 fn open(pieces: [Piece]) -> Cartridge {
-  file_format.decode(file_with(pieces)) catch e { fail Refused { message: e.reason } }
+  intact(file_with(pieces, are_pinned: true)) catch e { fail Refused { message: e.reason } }
 }
 
 // From 17 to 40 pieces, whose sizes leave from 84 to 184 bytes for padding. Nearly all such banks
@@ -62,7 +63,7 @@ test "at least 95 in 100 nearly full banks are accepted, and keep their addresse
     pieces = nearly_full(edit rng)
     cart = offer(pieces, way) catch Refused(_) { continue }
     expect cart.banks[1].pieces.size == pieces.size
-    expect file_format.decode(file_format.encode(cart)) == cart
+    expect intact(file_format.encode(cart)) == cart
     accepted += 1
   }
 

@@ -5,6 +5,7 @@ import printf
 import ./bank { is_settled, order_decides_layout }
 import ./cartridge { Cartridge, Entry, Lane, Rate, Use }
 import ./console { BankNumber }
+import ./overflow { Overflow }
 import ./piece { Alignment, Kind, Name, Piece, PieceSize }
 
 // How much of an unknown key's path is shown. The longest place in a file takes under 20 bytes.
@@ -29,6 +30,9 @@ data SavedUse { user: Name, target: Name, per_frame: Rate }
 SavedCartridge is Json { is_saved = true }
 
 pub data Invalid { reason: Text }
+
+// `overflows` has each bank that the file listed too much for, from the lowest up.
+pub data Opened { cart: Cartridge, overflows: List<Overflow> = [] }
 
 pub fn encode(cart: Cartridge) -> Text {
   claim json.means_as_saved(json.unmarked(result), saved_form(cart))
@@ -90,7 +94,7 @@ fn SavedPiece.piece(self) -> Piece {
 
 fn SavedUse.use(self) -> Use { Use { user: @user, target: @target } }
 
-spec fn SavedPiece.entry(self, lane: Lane) -> Entry {
+fn SavedPiece.entry(self, lane: Lane) -> Entry {
   Entry { piece: @piece(), lane, is_pinned: @pinned }
 }
 
@@ -103,12 +107,12 @@ spec fn SavedCartridge.listed_in(self, lane: Lane) -> [SavedPiece] {
 
 spec fn pieces_of(listed: [SavedPiece]) -> [Piece] { listed.map(each => each.piece()) }
 
-pub fn decode(contents: [u8]) -> Cartridge {
+pub fn decode(contents: [u8]) -> Opened {
   saved = json.decode_saved<SavedCartridge>(contents) catch e {
     fail Invalid { reason: explain(e) }
   }
 
-  rebuild(saved) catch cartridge.Refusal(refusal) { fail Invalid { reason: "{refusal}" } }
+  open(saved) catch cartridge.Refusal(refusal) { fail Invalid { reason: "{refusal}" } }
 }
 
 // The library's own text is for a log, so it has * in place of a key that it doesn't know. The path
@@ -119,6 +123,34 @@ fn explain(error: json.Error) -> Text {
   start = error.path.first_bytes(max_path_bytes)
   ellipsis = if start.size < error.path.size { "…" } else { "" }
   "\"{printf.replace_control_chars(start)}{ellipsis}\": {error.reason}"
+}
+
+// Trying the file as it stands comes first, so that one that fits has its banks packed only once.
+fn open(saved: SavedCartridge) -> Opened {
+  cart = rebuild(saved) catch cartridge.Refusal.no_room(_, _) {
+    (trimmed, overflows) = with_overflow_shelved(saved)
+    return Opened { cart: rebuild(trimmed), overflows }
+  }
+
+  Opened { cart }
+}
+
+// A bank that this can't help is left whole, so that it's refused with the figure for its full
+// list.
+fn with_overflow_shelved(saved: SavedCartridge) -> (SavedCartridge, List<Overflow>) {
+  var trimmed = copy saved, overflows = List<Overflow>()
+  for number, listed in saved.banks {
+    bank = BankNumber(number)
+    at = overflow.cutoff(listed.map(each => each.entry(:bank(bank)))) else continue
+    sent = listed[at..].filter(each => not each.pinned).reversed()
+    if sent.is_empty() { continue }
+
+    trimmed.banks[number] = listed[..at] + listed[at..].filter(each => each.pinned)
+    trimmed.shelf.extend(sent)
+    overflows.push(Overflow { bank, sent: sent.map(each => each.name) })
+  }
+
+  (trimmed, overflows)
 }
 
 // A file goes through the same steps as a person's edits, so it's held to the same rules.
@@ -223,7 +255,7 @@ fn add_all(edit cart: Cartridge, pieces: [SavedPiece], lane: Lane) {
 pub fn reopens_unchanged(cart: Cartridge) -> Bool {
   claim if succeeds { result }
 
-  reopened = decode(encode(cart))
+  reopened = decode(encode(cart)).cart
 
   // The file has no addresses, but each bank comes back in the same order, and that decides them.
   prove every number, layout in cart.banks { reopened.banks[number] == layout } by {

@@ -1,6 +1,6 @@
 import ./address_map
 import ./drawn
-import ./helpers { Pick, Sketch, block, example_file, file_with, names_in, routines }
+import ./helpers { Pick, Sketch, block, example_file, file_with, intact, names_in, routines }
 
 fn why_invalid(contents: Str) -> Text {
   _ = decode(contents) catch e { return e.reason }
@@ -16,12 +16,12 @@ fn with_uses(uses: Str) -> Text {
 test "a cartridge reads back with the same addresses" (sketch: Sketch, removed: Pick) {
   var cart = sketch.build()
   cart.remove("p{removed}")
-  expect decode(encode(cart)) == cart
+  expect intact(encode(cart)) == cart
 }
 
 test "a cartridge of any shape reads back with the same addresses and the same map" (seed: u64) {
   cart = drawn.from_seed(seed)
-  reopened = decode(encode(cart))
+  reopened = intact(encode(cart))
   expect reopened == cart
   expect address_map.render(reopened) == address_map.render(cart)
 }
@@ -29,27 +29,27 @@ test "a cartridge of any shape reads back with the same addresses and the same m
 test "a short file written by hand is laid out" {
   small = `{"name": "b", "kind": "data", "size": 9}`
   aligned = `{"name": "a", "kind": "data", "size": 256, "alignment": 256}`
-  cart = decode("\{\"banks\": [[], [{small}, {aligned}], []]}")
+  cart = intact("\{\"banks\": [[], [{small}, {aligned}], []]}")
   expect cart.banks.size == 3 and names_in(cart, :bank(1)) == "a b"
 }
 
 test "a file opens if its 17 pieces only fit in an order that it doesn't give" {
   pieces = routines(0, 15) + [block("tiles", 1600, 256), block("sprites", 2700, 256)]
-  expect decode(file_with(pieces)).banks[1].pieces.size == 17
+  expect intact(file_with(pieces)).banks[1].pieces.size == 17
 }
 
 // A file that a script wrote is searched each time that it's opened, until a change is saved.
 test "the searches give a file the addresses that they always have" {
   few = [block("a", 2100, 4096), block("b", 2100, 4096), block("c", 5000), block("d", 5500)]
-  expect names_in(decode(file_with(few)), :bank(1)) == "a d b c"
+  expect names_in(intact(file_with(few)), :bank(1)) == "a d b c"
 
   many = routines(0, 15) + [block("tiles", 1600, 256), block("sprites", 2700, 256)]
-  expect names_in(decode(file_with(many)), :bank(1))
+  expect names_in(intact(file_with(many)), :bank(1))
     == "sprites r4 r0 r1 r10 r11 r12 r14 r2 r13 r5 tiles r9 r6 r8 r7 r3"
 }
 
-test "a file with an overfull bank says by how much" {
-  expect why_invalid(file_with([block("cave", 9000), block("mine", 8000)]))
+test "a file whose pinned pieces overfill a bank says by how much" {
+  expect why_invalid(file_with([block("cave", 9000), block("mine", 8000)], are_pinned: true))
     == "The sizes alone come to 616 bytes more than bank 1 holds."
 }
 
@@ -65,8 +65,9 @@ test "a file that breaks a rule is refused, with the reason" {
   expect why_invalid(with_piece(`"name": "a", "size": 1, "align": 4`)).contains("isn't known")
   expect why_invalid(with_piece(`"name": "a", "size": 1}, {"kind": "data", "name": "a", "size": 2`))
     == "There's already a piece named a."
+  whole_bank = `"name": "a", "size": 16384, "pinned": true`
   expect why_invalid(
-    with_piece(`"name": "a", "size": 16384}, {"kind": "data", "name": "b", "size": 1`)
+    with_piece(whole_bank + `}, {"kind": "data", "name": "b", "size": 1, "pinned": true`)
   ) == "The sizes alone come to 1 byte more than bank 0 holds."
   expect why_invalid(`{"banks": [` + "[], ".repeat(256) + "[]]}")
     == "A cartridge can't have more than 256 banks."

@@ -1,12 +1,20 @@
 // Short ways for tests to build a cartridge.
 import json
-import ./cartridge { Cartridge, Lane, Rate, Use }
+import ./cartridge { Cartridge, Entry, Lane, Rate, Use }
+import ./console { BankNumber }
 import ./file_format
 import ./piece { Alignment, Kind, Name, Piece, PieceSize }
 
 pub const example_file: [u8] = embed "../examples/moon_miner.json"
 
-pub fn example() -> Cartridge { file_format.decode(example_file) }
+// Opens a file whose banks should all fit as they're listed.
+pub fn intact(contents: [u8]) -> Cartridge {
+  opened = file_format.decode(contents)
+  expect opened.overflows.is_empty()
+  opened.cart
+}
+
+pub fn example() -> Cartridge { intact(example_file) }
 
 pub fn routine(name: Name, size: PieceSize = 100) -> Piece { Piece { name, kind: :routine, size } }
 
@@ -32,19 +40,38 @@ pub fn routines(first: Int, count: Size) -> List<Piece> {
   List.filled_by(count, at => routine("r{first + at}", 800))
 }
 
+pub fn in_bank(number: BankNumber, piece: Piece, is_pinned: Bool = false) -> Entry {
+  Entry { piece, lane: :bank(number), is_pinned }
+}
+
 // Returns a file that lists these pieces in bank 1, whether or not they fit there.
-pub fn file_with(pieces: [Piece]) -> Text {
-  listed = pieces.map(piece => {
-    json.object()
-      .put("name", piece.name)
-      .put("kind", piece.kind.name)
-      .put("size", piece.size)
-      .put("alignment", piece.alignment)
+pub fn file_with(pieces: [Piece], are_pinned: Bool = false) -> Text {
+  file_of(2, pieces.map(piece => in_bank(1, piece, are_pinned)))
+}
+
+// Returns a file that lists each piece in its lane, whether or not it fits there.
+pub fn file_of(bank_count: Size, entries: [Entry], uses: [(Name, Name, Rate)] = []) -> Text {
+  var banks = List.filled(bank_count, List<Text>()), shelf = List<Text>()
+  for entry in entries {
+    listed = json.object()
+      .put("name", entry.piece.name)
+      .put("kind", entry.piece.kind.name)
+      .put("size", entry.piece.size)
+      .put("alignment", entry.piece.alignment)
+      .put("pinned", entry.is_pinned)
       .finish()
+    if entry.lane is :bank(number) { banks[number].push(listed) } else { shelf.push(listed) }
+  }
+
+  rates = uses.map(((user, target, rate)) => {
+    json.object().put("user", user).put("target", target).put("per_frame", rate).finish()
   })
 
-  `{"banks": [[], [` + listed.join(", ") + "]]}"
+  lanes = `"banks": ` + array(banks.map(bank => array(bank))) + `, "shelf": ` + array(shelf)
+  "\{{lanes}, \"uses\": {array(rates)}}"
 }
+
+fn array(items: [Text]) -> Text { "[{items.join(", ")}]" }
 
 pub fn names_in(cart: Cartridge, lane: Lane) -> Text {
   cart.pieces_in(lane).map(piece => "{piece.name}").join(" ")

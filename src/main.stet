@@ -96,11 +96,11 @@ fn run(path: Path, map_path: Path) -> ui.Ending {
   claim after run_on_screen(_, _, _) returned _ { keep_work called }
   claim after run_on_screen(_, _, _) failed _ { keep_work called }
 
-  (cart, file) = storage.open(path) catch e {
+  (opened, file) = storage.open(path) catch e {
     fail Failure { message: "can't open the file: {e.message}" }
   }
 
-  var state = State { screen: Screen.new(App.new(cart)), file }
+  var state = State { screen: Screen.new(App.new(opened.cart)), file }
   ending = run_on_screen(path, map_path, edit state) catch e {
     keep_work(path, edit state)
     fail Failure { message: "can't use the terminal: {e}" }

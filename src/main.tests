@@ -4,7 +4,7 @@ import system { FakeDisk, FakeEnv, FakeLog, FakeStdin, FakeStdout }
 import unix { FakeTerminal }
 import ./address_map
 import ./cartridge { Cartridge }
-import ./helpers { block, example, example_file, file_with, routines }
+import ./helpers { block, example, example_file, file_with, intact, routines }
 
 with Env = FakeEnv { vars: Map(), arguments: ["game.json"] },
   Fs, Disk, FileInfo = FakeDisk.new(),
@@ -14,7 +14,7 @@ with Env = FakeEnv { vars: Map(), arguments: ["game.json"] },
   Stdout, Console = FakeStdout.new(),
   Terminal = FakeTerminal.new()
 
-fn saved() -> Cartridge { file_format.decode(Fs.files["game.json"]) }
+fn saved() -> Cartridge { intact(Fs.files["game.json"]) }
 
 test "q quits, and the terminal is put back" {
   // If the q were lost, the program would rightly keep running.

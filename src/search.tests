@@ -2,7 +2,7 @@ import ./cartridge { Lane, Use }
 import ./console { BankNumber }
 import ./drawn
 import ./file_format
-import ./helpers { Sketch, example, names_in }
+import ./helpers { Sketch, example, intact, names_in }
 import ./piece { Kind, Name }
 import ./plan { Plan }
 import ./plan_cases { bank_to_spare, crossed_art, large_boss, pinned_hero, shelved_song }
@@ -100,7 +100,7 @@ test "a plan is at least as good as every suggestion" (sketch: Sketch, seed: u64
 
 // Opening a file lists the pieces by bank, and not as they were added.
 fn reopened_with_uses_reversed(cart: Cartridge) -> Cartridge {
-  var other = file_format.decode(file_format.encode(cart))
+  var other = intact(file_format.encode(cart))
   for use, _ in cart.uses { other.remove_use(use) }
   for use in cart.uses.keys().reversed() { other.set_use(use, cart.uses[use]) }
   other

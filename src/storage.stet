@@ -3,7 +3,7 @@
 import io
 import ./address_map
 import ./cartridge { Cartridge }
-import ./file_format
+import ./file_format { Opened }
 
 // The screen freezes while a save waits for another copy's to finish.
 const time_to_wait = 2s
@@ -15,20 +15,20 @@ pub data Error { message: Text }
 pub type CartridgeFile { expected: Frozen<List<List<u8>?>> }
 
 // A missing file is an empty cartridge, and isn't created until it's saved.
-pub fn open(path: Path) -> (Cartridge, CartridgeFile) {
+pub fn open(path: Path) -> (Opened, CartridgeFile) {
   contents = io.read(path) catch e {
     if e.reason is :missing {
-      return (Cartridge.new(), CartridgeFile { expected: Frozen.of([none]) })
+      return (Opened { cart: Cartridge.new() }, CartridgeFile { expected: Frozen.of([none]) })
     }
 
     fail Error { message: "{e}" }
   }
 
-  cart = file_format.decode(contents) catch e {
+  opened = file_format.decode(contents) catch e {
     fail Error { message: "it isn't a valid cartridge: {e.reason}" }
   }
 
-  (cart, CartridgeFile { expected: Frozen.of([contents]) })
+  (opened, CartridgeFile { expected: Frozen.of([contents]) })
 }
 
 pub fn CartridgeFile.save(edit self, path: Path, cart: Cartridge) {

@@ -21,10 +21,10 @@ test "a save that failed can be tried again, whether or not it reached the disk"
   var file = open("game.json").1
   file.save("game.json", example())
   simulate(() => file.save("game.json", with_banks(5)) catch _ {})
-  expect [example(), with_banks(5)].has(open("game.json").0)
+  expect [example(), with_banks(5)].has(open("game.json").0.cart)
 
   file.save("game.json", with_banks(6))
-  expect open("game.json").0 == with_banks(6)
+  expect open("game.json").0.cart == with_banks(6)
 }
 
 test "a power cut in a save leaves the old cartridge or the new, and keeps one that was finished" {
@@ -39,7 +39,7 @@ test "a power cut in a save leaves the old cartridge or the new, and keeps one t
   }
 
   Disk.restart(each(0..4))
-  found = open("game.json").0
+  found = open("game.json").0.cart
   if is_saved {
     expect found == with_banks(5)
   } else {

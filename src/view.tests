@@ -4,7 +4,7 @@ import ./address_map
 import ./cartridge { Cartridge, Lane, Rate, Use }
 import ./drawn
 import ./file_format
-import ./helpers { block, cartridge_with, example, names_in, routine }
+import ./helpers { block, cartridge_with, example, intact, names_in, routine }
 import ./piece { Name }
 import ./plan_cases { bank_to_spare, crossed_art, large_boss, pinned, pinned_hero, shelved_song }
 import ./screen_check
@@ -579,7 +579,7 @@ test "whatever the preview showed, Enter gives it, and z takes it back" (seed: u
   player.press_and_check("\r")
   if has_plan {
     expect rows == screen_check.preview_of(cart, player.cart())
-    expect file_format.decode(file_format.encode(player.cart())) == player.cart()
+    expect intact(file_format.encode(player.cart())) == player.cart()
     player.press_and_check("z")
   }
 
@@ -638,7 +638,7 @@ test "whatever is typed, the cursor is on a piece, and the work can be saved and
     expect state.marked.all(name => state.version.cart.entries.has(name))
   }
 
-  expect file_format.decode(file_format.encode(player.cart())) == player.cart()
+  expect intact(file_format.encode(player.cart())) == player.cart()
   for _ in 0..200 { player.screen.app.undo() }
   expect player.cart() == example()
 }
@@ -689,5 +689,5 @@ test "every lane on the screen agrees with the cartridge" (seed: u64) {
 test "whatever is typed, the screen agrees with the cartridge" (seed: u64, steps: List<Keys>) {
   var player = drawn_player(seed)
   for step in steps.first_items(20) { player.press_and_check(step.typed) }
-  expect file_format.decode(file_format.encode(player.cart())) == player.cart()
+  expect intact(file_format.encode(player.cart())) == player.cart()
 }
