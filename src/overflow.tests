@@ -122,3 +122,21 @@ test "any file opens as if it had been mended by hand, or is refused if it can't
   expect opened.cart == expected and opened.cart.entries.keys() == expected.entries.keys()
   expect intact(file_format.encode(opened.cart)) == opened.cart
 }
+
+// Trying each shorter list in turn would take minutes for these.
+test "thousands of pieces leave one bank, and the first ones stay" {
+  (size, alignment, kept) = each((200, 1, 81), (1, 2, 8192), (260, 256, 32))
+  pieces = List.filled_by(16_384, at => {
+    block("p{at}", piece.PieceSize(size), piece.Alignment(alignment))
+  })
+
+  opened = file_format.decode(file_with(pieces))
+  expect Set.of(opened.cart.banks[1].pieces) == Set.of(pieces[..kept])
+  expect opened.overflows[0].sent == pieces[kept..].reversed().map(piece => piece.name)
+}
+
+test "thousands of small pieces leave, if they're listed after large ones that clash" {
+  large = List.filled_by(4, at => block("tiles{at}", 2100, 4096)) + [block("song", 2000)]
+  opened = file_format.decode(file_with(large + List.filled_by(6000, at => block("p{at}", 1))))
+  expect opened.cart.banks[1].pieces.size == 4 and opened.overflows[0].sent.size == 6001
+}

@@ -191,3 +191,38 @@ take_plan(*one_byte_pieces(), [("o", "2 pieces would move")])
 # In the last of these, the search misses the one move that helps, but the suggestions have it.
 for shape in [(14, 15, 1024), (256, 64, 256), (5, 4096, 4)]:
     take_plan(*crowded(*shape))
+
+
+def outgrown(shapes, bank_count=256):
+    """Banks that each list a routine for every size and alignment that `shapes` returns."""
+    return [
+        [piece(f"p{bank}_{at}", "routine", *shape) for at, shape in enumerate(shapes())]
+        for bank in range(bank_count)
+    ]
+
+
+def open_outgrown(banks, expected):
+    """Opens the file within five seconds, and quits with it as it was."""
+    write_file(banks, {})
+    with open("game.json", "rb") as file:
+        written = file.read()
+    play([("", expected), ("q", "\x1b[?1049l")], seconds=5)
+    with open("game.json", "rb") as file:
+        assert file.read() == written
+
+
+open_outgrown(outgrown(lambda: [(260, 1)] * 64), "256 on the shelf")
+open_outgrown([[]] + outgrown(lambda: [(200, 1)] * 16384, 1), "16303 on the shelf")
+
+# In these, padding keeps out many pieces whose sizes would fit.
+open_outgrown(outgrown(lambda: [(260, 256)] * 64), "8192 on the shelf")
+open_outgrown([[]] + outgrown(lambda: [(1, 2)] * 16384, 1), "8192 on the shelf")
+clash = [(2100, 4096)] * 4 + [(2000, 1)]
+open_outgrown(outgrown(lambda: clash + [(50, 1)] * 59), "15360 on the shelf")
+
+# Nearly full banks with padding, after every piece has grown by 2 in 100.
+banks = nearly_full_banks()
+for held in banks:
+    for each in held:
+        each["size"] += each["size"] // 50
+open_outgrown(banks, "on the shelf")
