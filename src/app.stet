@@ -1,5 +1,6 @@
 // The state of the interface, and what the user can do to it. There are no ports here.
 import ./cartridge { Cartridge, Lane, Rate, Refusal, Use }
+import ./overflow { Overflow }
 import ./piece { Name, Piece }
 import ./plan { Plan }
 import ./sight { Report }
@@ -32,7 +33,29 @@ pub type App {
   claim every method { @has_unsaved_changes or identical(@version, old @version) }
   claim every method except [mark_saved] { @has_unsaved_changes or not old @has_unsaved_changes }
 
-pub fn App.new(take cart: Cartridge) -> App { App { version: Frozen.of(Version.new(cart)) } }
+// Pieces that went to the shelf as the file was opened are reported, but they aren't a change.
+pub fn App.new(take cart: Cartridge, overflows: [Overflow] = []) -> App {
+  var state = App { version: Frozen.of(Version.new(cart)) }
+  if overflows.first() is some(lowest) {
+    state.select(lowest.sent[0])
+    state.notice = :refusal(overflow_message(overflows))
+  }
+
+  state
+}
+
+// The user is never told that pieces can't fit if some order of them might.
+fn overflow_message(overflows: [Overflow]) -> Text {
+  cause = match (overflows.size, overflows.all(each => each.is_certain)) {
+    (1, true) => "Bank {overflows[0].bank} can't hold all its pieces"
+    (1, false) => "No order was found for all the pieces in bank {overflows[0].bank}"
+    (count, true) => "{count} banks can't hold all their pieces"
+    (count, false) => "No order was found for all the pieces in {count} banks"
+  }
+
+  sent = overflows.sum(each => each.sent.size)
+  "{cause}, so {sent.with_commas()} went to the shelf. Press o for a plan."
+}
 
 pub fn App.selected(self) -> Piece? { @version.pieces_in(@lane).get(@row) }
 

@@ -4,7 +4,7 @@ import ./app { App }
 import ./cartridge { Cartridge }
 import ./drawn
 import ./file_format
-import ./helpers { block, file_with, intact }
+import ./helpers { block, file_of, file_with, in_bank, intact }
 import ./piece { Alignment, Piece, PieceSize }
 
 type Way = move | addition | edit_form | file
@@ -158,4 +158,33 @@ test "many pieces that fit in some order are never said not to" (seed: u64) {
   var given_end = 0
   for piece in pieces { given_end = end_after(given_end, piece) }
   expect 1 <= overrun <= given_end - 16_384
+}
+
+fn message_on_opening(contents: Str) -> Text? {
+  opened = file_format.decode(contents)
+  :refusal(message) = try App.new(opened.cart, opened.overflows).notice else return none
+  message
+}
+
+test "a bank isn't said to be unable to hold pieces that fit in some order" (seed: u64) {
+  var rng = random.new(seed)
+  pieces = jigsaw(edit rng)
+  alone = message_on_opening(file_with(pieces))
+  expect (alone is none) == (refusal(pieces, :file) is none)
+  expect (alone else return).starts_with("No order was found for all the pieces in bank 1, so ")
+
+  too_large = [in_bank(0, block("a", 9000)), in_bank(0, block("b", 9000))]
+  both = message_on_opening(file_of(2, too_large + pieces.map(piece => in_bank(1, piece))))
+  expect (both else "").starts_with("No order was found for all the pieces in 2 banks, so ")
+}
+
+test "a bank of many pieces is said to be unable to hold them, if that's certain" {
+  pieces = each(
+    List.filled_by(20, at => block("p{at}", 820)),
+    List.filled_by(33, at => block("p{at}", 257, 256)),
+    List.filled_by(20, at => if at < 4 { block("p{at}", 2100, 4096) } else { block("p{at}", 1) })
+      + [block("song", 2000)],
+  )
+  expect message_on_opening(file_with(pieces))
+    == "Bank 1 can't hold all its pieces, so 1 went to the shelf. Press o for a plan."
 }

@@ -147,7 +147,8 @@ fn with_overflow_shelved(saved: SavedCartridge) -> (SavedCartridge, List<Overflo
 
     trimmed.banks[number] = listed[..at] + listed[at..].filter(each => each.pinned)
     trimmed.shelf.extend(sent)
-    overflows.push(Overflow { bank, sent: sent.map(each => each.name) })
+    is_certain = overflow.cant_fit(listed.map(each => each.piece()))
+    overflows.push(Overflow { bank, sent: sent.map(each => each.name), is_certain })
   }
 
   (trimmed, overflows)

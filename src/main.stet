@@ -100,7 +100,7 @@ fn run(path: Path, map_path: Path) -> ui.Ending {
     fail Failure { message: "can't open the file: {e.message}" }
   }
 
-  var state = State { screen: Screen.new(App.new(opened.cart)), file }
+  var state = State { screen: Screen.new(App.new(opened.cart, opened.overflows)), file }
   ending = run_on_screen(path, map_path, edit state) catch e {
     keep_work(path, edit state)
     fail Failure { message: "can't use the terminal: {e}" }

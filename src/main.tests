@@ -3,8 +3,9 @@ import sockets { FakeSignals }
 import system { FakeDisk, FakeEnv, FakeLog, FakeStdin, FakeStdout }
 import unix { FakeTerminal }
 import ./address_map
-import ./cartridge { Cartridge }
-import ./helpers { block, example, example_file, file_with, intact, routines }
+import ./cartridge { Cartridge, Use }
+import ./helpers { block, example, example_file, file_with, intact, names_in, routines }
+import ./outgrown_cases { hero_game, second_song, too_much_pinned, two_banks_over }
 
 with Env = FakeEnv { vars: Map(), arguments: ["game.json"] },
   Fs, Disk, FileInfo = FakeDisk.new(),
@@ -195,4 +196,53 @@ test "a plan is saved when it's taken, and has the same map the next time" {
   first_map = Fs.files.swap_remove("addresses.map") else panic("w wrote a map")
   Stdin.after(1s, "wq")
   expect main() == 0 and Fs.files["addresses.map"] == first_map
+}
+
+test "an outgrown file that's only looked at isn't rewritten, and its map lists what went" {
+  run_as_written()
+  Fs.files["game.json"] = hero_game().into_bytes()
+  Stdin.after(1s, "zywo\x1b")
+  Stdin.after(2s, "q")
+  expect main() == 0 and Fs.files["game.json"] == hero_game()
+  expect Stdout.out.contains("Bank 1 can't hold all its pieces, so 1 went to the shelf.")
+  expect Fs.files["addresses.map"].contains("; NOT PLACED: song\n")
+}
+
+test "an outgrown file isn't rewritten when a signal ends the run" {
+  run_as_written()
+  Fs.files["game.json"] = hero_game().into_bytes()
+  Signals.after(1s, each(unix.SignalKind.hup, :int, :term))
+  expect main() == 130 and Fs.files["game.json"] == hero_game()
+}
+
+test "once its plan is taken, an outgrown file opens with no message" {
+  run_as_written()
+  Fs.files["game.json"] = hero_game().into_bytes()
+  Stdin.after(1s, "o\rzyq")
+  expect main() == 0 and names_in(saved(), :bank(2)) == "song"
+
+  drawn_before = Stdout.out.size
+  Stdin.after(1s, "q")
+  expect main() == 0 and not Stdout.out[drawn_before..].contains("shelf")
+}
+
+test "any change to an outgrown file saves what went on the shelf, with its uses" {
+  run_as_written()
+  Fs.files["game.json"] = two_banks_over().into_bytes()
+  Stdin.after(1s, "+q")
+  expect main() == 0 and names_in(saved(), :shelf) == "lib song spare"
+  expect saved().uses == Map.of_pairs([
+    (Use { user: "hero", target: "hero_art" }, 5),
+    (Use { user: "hero", target: "lib" }, 3),
+  ])
+}
+
+test "an outgrown file is left alone if too much is pinned, or it has another fault" {
+  (contents, reason) = each(
+    (too_much_pinned(), "The sizes alone come to 716 bytes more than bank 1 holds."),
+    (second_song(), "There's already a piece named song."),
+  )
+  Fs.files["game.json"] = copy contents.bytes
+  expect main() == 1 and Fs.files["game.json"] == contents
+  expect Log.lines.any(line => line.contains(reason))
 }

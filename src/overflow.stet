@@ -5,8 +5,9 @@ import ./console { BankNumber, bank_size }
 import ./packing
 import ./piece { Alignment, Name, Piece }
 
-// `sent` has the pieces that went from this bank to the shelf, in the order that they went.
-pub data Overflow { bank: BankNumber, sent: List<Name> }
+// `sent` has the pieces that went from this bank to the shelf, in the order that they went. Unless
+// `is_certain`, the packer's search gave up, and some order of all the bank's pieces may fit.
+pub data Overflow { bank: BankNumber, sent: List<Name>, is_certain: Bool }
 
 // Unpinned pieces leave from the end of the list until the rest fit. Returns the position from
 // which they all leave, or none if the pinned pieces don't fit alone.
@@ -33,7 +34,7 @@ fn is_accepted(pieces: [Piece]) -> Bool {
 }
 
 // Returns true only if no order fits. With too many pieces to try every order, it may not notice.
-fn cant_fit(pieces: [Piece]) -> Bool {
+pub fn cant_fit(pieces: [Piece]) -> Bool {
   var step = 1
   while step <= bank_size {
     if pieces.sum(piece => multiples_covered(piece, step)) > bank_size / step { return true }

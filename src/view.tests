@@ -2,9 +2,11 @@
 import extra/tui { Frame }
 import ./address_map
 import ./cartridge { Cartridge, Lane, Rate, Use }
+import ./console
 import ./drawn
 import ./file_format
-import ./helpers { block, cartridge_with, example, intact, names_in, routine }
+import ./helpers { block, cartridge_with, example, file_of, in_bank, intact, names_in, routine }
+import ./outgrown_cases { game_with, hero_game, pinned_last, two_banks_over }
 import ./piece { Name }
 import ./plan_cases { bank_to_spare, crossed_art, large_boss, pinned, pinned_hero, shelved_song }
 import ./screen_check
@@ -593,6 +595,85 @@ test "the help fits on the screen, as does the line of common keys" {
   expect screen.contains("write the address map") and screen.contains("⚑ pinned")
   expect has_words(screen, "o plan the whole game") and screen.contains("more or fewer banks")
   expect not player.press("q").contains("Keys and signs") and not player.session.has_quit()
+}
+
+fn Player.opening(contents: Str, size: (Int, Int) = (80, 24)) -> Player {
+  opened = file_format.decode(contents)
+  Player {
+    screen: Screen.new(App.new(opened.cart, opened.overflows)),
+    session: ui.Session.new(size),
+  }
+}
+
+// Returns true if the screen has all of these words in a row, however they're wrapped.
+fn says(screen: Str, words: Str) -> Bool { screen.words().list().join(" ").contains(words) }
+
+test "an outgrown file opens on the piece that went, and says so until the first key" {
+  var player = Player.opening(hero_game())
+  var screen = player.press("")
+  expect says(
+    screen,
+    "Bank 1 can't hold all its pieces, so 1 went to the shelf. Press o for a plan.",
+  )
+  expect player.selected() == "song" and player.screen.app.lane is :shelf
+  expect player.press("") == screen
+
+  screen = player.press("hh")
+  expect has_words(screen, "16000 0 384 │ 16000 0 384 │") and not screen.contains("can't hold")
+  expect player.press("z").contains("There's nothing to undo.")
+  expect not player.screen.app.has_unsaved_changes
+}
+
+test "a plan finds a bank for the piece that went, and z puts it back on the shelf" {
+  var player = Player.opening(hero_game())
+  _ = player.press("o")
+  expect player.read_preview()[4..] == ["1 piece would move", "song: Shelf → Bank 2"]
+  player.press_and_check("\rz")
+  expect names_in(player.cart(), :shelf) == "song"
+  player.press_and_check("y")
+  expect names_in(player.cart(), :bank(2)) == "song"
+}
+
+test "a file with an exactly full bank opens as usual" {
+  var player = Player.opening(hero_game(384))
+  screen = player.press("")
+  expect has_words(screen, "16384 0 0") and not screen.contains("shelf")
+  expect player.screen.app.notice is none and player.selected() == "main"
+}
+
+test "the cursor starts on the first piece that left the lowest bank" {
+  var player = Player.opening(pinned_last())
+  expect player.press("").contains("so 2 went") and player.selected() == "c"
+  expect player.press("hhk").contains("in bank 1 at $4000-")
+  expect player.press("j").contains("in bank 1 at $6328-")
+
+  player = Player.opening(two_banks_over())
+  expect player.selected() == "lib" and names_in(player.cart(), :shelf) == "lib song spare"
+}
+
+test "the fixed bank is Bank 0 in the message" {
+  var player = Player.opening(game_with([in_bank(0, routine("lib", 500))]))
+  expect player.press("").contains("Bank 0 can't hold all its pieces, so 1 went")
+}
+
+test "all of the message can be read on a screen of 60 by 14 or more" {
+  var player = Player.opening(two_banks_over(), (each(60, 79, 80, 81, 120), each(14, 19, 24)))
+  player.press_and_check("")
+  expect says(
+    player.press(""),
+    "2 banks can't hold all their pieces, so 2 went to the shelf. Press o for a plan.",
+  )
+}
+
+test "the message counts 256 banks that each lose their last piece" {
+  entries = List.filled_by(16_384, at => {
+    in_bank(console.BankNumber(at / 64), routine("r{at / 64}_{at % 64}", 260))
+  })
+
+  var player = Player.opening(file_of(256, entries), (60, 14))
+  expect says(player.press(""), "256 banks can't hold all their pieces, so 256 went to the shelf.")
+  expect player.selected() == "r0_63"
+  expect player.cart().pieces_in(:shelf).all(piece => piece.name.ends_with("_63"))
 }
 
 // Single keys, and runs of them that get through a form.

@@ -211,18 +211,18 @@ def open_outgrown(banks, expected):
         assert file.read() == written
 
 
-open_outgrown(outgrown(lambda: [(260, 1)] * 64), "256 on the shelf")
-open_outgrown([[]] + outgrown(lambda: [(200, 1)] * 16384, 1), "16303 on the shelf")
+open_outgrown(outgrown(lambda: [(260, 1)] * 64), "256 banks can't hold all their pieces, so 256")
+open_outgrown([[]] + outgrown(lambda: [(200, 1)] * 16384, 1), "so 16,303 went")
 
 # In these, padding keeps out many pieces whose sizes would fit.
-open_outgrown(outgrown(lambda: [(260, 256)] * 64), "8192 on the shelf")
-open_outgrown([[]] + outgrown(lambda: [(1, 2)] * 16384, 1), "8192 on the shelf")
+open_outgrown(outgrown(lambda: [(260, 256)] * 64), "so 8,192 went")
+open_outgrown([[]] + outgrown(lambda: [(1, 2)] * 16384, 1), "so 8,192 went")
 clash = [(2100, 4096)] * 4 + [(2000, 1)]
-open_outgrown(outgrown(lambda: clash + [(50, 1)] * 59), "15360 on the shelf")
+open_outgrown(outgrown(lambda: clash + [(50, 1)] * 59), "so 15,360 went")
 
 # Nearly full banks with padding, after every piece has grown by 2 in 100.
 banks = nearly_full_banks()
 for held in banks:
     for each in held:
         each["size"] += each["size"] // 50
-open_outgrown(banks, "on the shelf")
+open_outgrown(banks, "went to the shelf")
