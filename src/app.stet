@@ -35,6 +35,9 @@ pub type App {
 
 // Pieces that went to the shelf as the file was opened are reported, but they aren't a change.
 pub fn App.new(take cart: Cartridge, overflows: [Overflow] = []) -> App {
+  claim identical(result.version.cart, old cart)
+  claim not result.has_unsaved_changes and result.past.is_empty()
+
   var state = App { version: Frozen.of(Version.new(cart)) }
   if overflows.first() is some(lowest) {
     state.select(lowest.sent[0])

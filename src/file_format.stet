@@ -2,9 +2,9 @@
 // those follow from the order of each bank's pieces.
 import json { Json }
 import printf
-import ./bank { is_settled, order_decides_layout }
+import ./bank { is_settled, none_ends_before, order_decides_layout }
 import ./cartridge { Cartridge, Entry, Lane, Rate, Use }
-import ./console { BankNumber }
+import ./console { BankNumber, bank_size }
 import ./overflow { Overflow }
 import ./piece { Alignment, Kind, Name, Piece, PieceSize }
 
@@ -105,6 +105,25 @@ spec fn SavedCartridge.listed_in(self, lane: Lane) -> [SavedPiece] {
   }
 }
 
+spec fn SavedCartridge.is_settled(self) -> Bool {
+  every listed in @banks { is_settled(pieces_of(listed)) }
+}
+
+spec fn SavedCartridge.is_laid_out_in(self, cart: Cartridge) -> Bool {
+  cart.banks.size == max(@banks.size, 2)
+    and (every number, listed in @banks { cart.banks[number].pieces == pieces_of(listed) })
+    and every lane: Lane {
+      every each in @listed_in(lane) { cart.entries.get(each.name) == each.entry(lane) }
+    }
+}
+
+spec fn has_just_these_uses(cart: Cartridge, listed: [SavedUse]) -> Bool {
+  (every each in listed { cart.uses.get(each.use()) == each.per_frame })
+    and every use, _ in cart.uses {
+      any each in listed { each.use() == use }
+    }
+}
+
 spec fn pieces_of(listed: [SavedPiece]) -> [Piece] { listed.map(each => each.piece()) }
 
 pub fn decode(contents: [u8]) -> Opened {
@@ -127,9 +146,31 @@ fn explain(error: json.Error) -> Text {
 
 // Trying the file as it stands comes first, so that one that fits has its banks packed only once.
 fn open(saved: SavedCartridge) -> Opened {
+  // Every piece is as it's listed. Only one that isn't pinned may be on the shelf instead.
+  claim if succeeds {
+    every lane: Lane {
+      every each in saved.listed_in(lane) {
+        result.cart.entries.get(each.name) == each.entry(lane)
+          or (not each.pinned and result.cart.entries.get(each.name) == each.entry(:shelf))
+      }
+    }
+  }
+
+  claim if succeeds { has_just_these_uses(result.cart, saved.uses) }
+
+  // Nothing leaves a file whose banks are as the program saves them.
+  claim if succeeds and saved.is_settled() {
+    result.overflows.is_empty() and saved.is_laid_out_in(result.cart)
+  }
+
   cart = rebuild(saved) catch cartridge.Refusal.no_room(_, _) {
     (trimmed, overflows) = with_overflow_shelved(saved)
-    return Opened { cart: rebuild(trimmed), overflows }
+    mended = rebuild(trimmed)
+    prove every each in trimmed.listed_in(:shelf) {
+      mended.entries.get(each.name) == each.entry(:shelf)
+    }
+
+    return Opened { cart: mended, overflows }
   }
 
   Opened { cart }
@@ -138,17 +179,33 @@ fn open(saved: SavedCartridge) -> Opened {
 // A bank that this can't help is left whole, so that it's refused with the figure for its full
 // list.
 fn with_overflow_shelved(saved: SavedCartridge) -> (SavedCartridge, List<Overflow>) {
+  claim result.0.uses == saved.uses and result.0.banks.size == saved.banks.size
+  claim every each in saved.shelf { result.0.shelf.has(each) }
+  claim every number, listed in saved.banks {
+    every each in listed {
+      result.0.banks[number].has(each) or (not each.pinned and result.0.shelf.has(each))
+    }
+  }
+
+  claim every each in result.1 {
+    if each.is_certain {
+      none_ends_before(pieces_of(saved.listed_in(:bank(each.bank))), bank_size + 1)
+    }
+  }
+
+  claim if saved.is_settled() { result.0 == saved and result.1.is_empty() }
+
   var trimmed = copy saved, overflows = List<Overflow>()
   for number, listed in saved.banks {
-    bank = BankNumber(number)
-    at = overflow.cutoff(listed.map(each => each.entry(:bank(bank)))) else continue
+    own = BankNumber(number)
+    at = overflow.cutoff(listed.map(each => each.entry(:bank(own)))) else continue
     sent = listed[at..].filter(each => not each.pinned).reversed()
     if sent.is_empty() { continue }
 
     trimmed.banks[number] = listed[..at] + listed[at..].filter(each => each.pinned)
     trimmed.shelf.extend(sent)
     is_certain = overflow.cant_fit(listed.map(each => each.piece()))
-    overflows.push(Overflow { bank, sent: sent.map(each => each.name), is_certain })
+    overflows.push(Overflow { bank: own, sent: sent.map(each => each.name), is_certain })
   }
 
   (trimmed, overflows)
@@ -256,7 +313,7 @@ fn add_all(edit cart: Cartridge, pieces: [SavedPiece], lane: Lane) {
 pub fn reopens_unchanged(cart: Cartridge) -> Bool {
   claim if succeeds { result }
 
-  reopened = decode(encode(cart)).cart
+  Opened { cart: reopened, overflows } = decode(encode(cart))
 
   // The file has no addresses, but each bank comes back in the same order, and that decides them.
   prove every number, layout in cart.banks { reopened.banks[number] == layout } by {
@@ -265,7 +322,8 @@ pub fn reopens_unchanged(cart: Cartridge) -> Bool {
 
   prove reopened.uses == cart.uses
   prove every name, entry in cart.entries { reopened.entries.get(name) == entry }
-  reopened.banks == cart.banks
+  overflows.is_empty()
+    and reopened.banks == cart.banks
     and reopened.uses == cart.uses
     and cart.entries.all((name, entry) => reopened.entries.get(name) == entry)
 }

@@ -34,6 +34,9 @@ type State { screen: Screen, file: CartridgeFile }
 claim before App.mark_saved(_) inside save { CartridgeFile.save returned _ }
 
 fn save(path: Path, edit state: State) {
+  // Saving at any other time would rewrite a file that was only looked at.
+  proved require state.screen.app.has_unsaved_changes
+
   state.file.save(path, state.screen.app.version.cart)
   state.screen.app.mark_saved()
 }

@@ -1,5 +1,7 @@
 // Decides which pieces leave a bank whose list in a file has outgrown it.
-import ./bank { Bank }
+part proofs/overflow
+
+import ./bank { Bank, end_in_order, next_aligned, none_ends_before }
 import ./cartridge { Entry }
 import ./console { BankNumber, bank_size }
 import ./packing
@@ -12,10 +14,31 @@ pub data Overflow { bank: BankNumber, sent: List<Name>, is_certain: Bool }
 // Unpinned pieces leave from the end of the list until the rest fit. Returns the position from
 // which they all leave, or none if the pinned pieces don't fit alone.
 pub fn cutoff(listed: [Entry]) -> Size? {
+  // What stays is accepted, and the packer refuses each list on the way there.
+  claim if result is some(at) { at <= listed.size and is_accepted(staying(listed, at)) }
+  claim every at in 0..=listed.size {
+    if at > (result else -1) and (at == listed.size or not listed[at].is_pinned) {
+      if is_accepted(staying(listed, at)) returns accepted { not accepted }
+    }
+  }
+
+  // Nothing leaves a list that fits in the order given.
+  claim if end_in_order(listed.map(entry => entry.piece)) <= bank_size { result == listed.size }
+
   // A search that gives up takes 10 ms, so the lists that can't fit are skipped. The others are
   // tried in turn, since the search can miss an order for one list and find one for a longer list.
+  prove kept(listed, listed.size) == listed.map(entry => entry.piece)
   cutoffs = List.filled_by(listed.size + 1, at => Size(at))
   first_hopeless = cutoffs.partition_point(at => not cant_fit(staying(listed, at)))
+  prove first_hopeless > listed.size
+    or none_ends_before(kept(listed, first_hopeless), bank_size + 1)
+  prove every at in first_hopeless..=listed.size {
+    none_ends_before(kept(listed, at), bank_size + 1)
+  } by {
+    later_cutoff_keeps_more(listed, first_hopeless, at)
+    more_pieces_dont_help(kept(listed, first_hopeless), kept(listed, at))
+  }
+
   for at in reverse 0..first_hopeless {
     if at < listed.size and listed[at].is_pinned { continue }
     if is_accepted(staying(listed, at)) { return at }
@@ -25,24 +48,35 @@ pub fn cutoff(listed: [Entry]) -> Size? {
 }
 
 fn staying(listed: [Entry], at: Size) -> List<Piece> {
+  require at <= listed.size
+  claim result == kept(listed, at)
+
   (listed[..at] + listed[at..].filter(entry => entry.is_pinned)).map(entry => entry.piece)
 }
 
 fn is_accepted(pieces: [Piece]) -> Bool {
+  claim if end_in_order(pieces) <= bank_size { result }
+  claim if result { not none_ends_before(pieces, bank_size + 1) }
+  claim if pieces.size <= 16 and not result { none_ends_before(pieces, bank_size + 1) }
+
   _ = Bank.packed(pieces) catch _ { return false }
   true
 }
 
 // Returns true only if no order fits. With too many pieces to try every order, it may not notice.
 pub fn cant_fit(pieces: [Piece]) -> Bool {
-  var step = 1
-  while step <= bank_size {
+  claim if result { none_ends_before(pieces, bank_size + 1) }
+
+  for power in 0..=bank_size.trailing_zeros() {
+    step = Alignment(1 << power)
+    proof too_few_multiples(pieces, step)
     if pieces.sum(piece => multiples_covered(piece, step)) > bank_size / step { return true }
-    step *= 2
   }
 
-  bulkiest_first = pieces.sorted_by(piece => -(piece.size + piece.alignment))
-  not is_accepted(bulkiest_first.first_items(packing.max_searched))
+  sorted = pieces.sorted_by(piece => -(piece.size + piece.alignment))
+  bulkiest = sorted.first_items(packing.max_searched)
+  proof more_pieces_dont_help(bulkiest, pieces)
+  not is_accepted(bulkiest)
 }
 
 // Wherever it goes, the piece covers at least this many of the offsets that `step` divides.

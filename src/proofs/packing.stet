@@ -127,6 +127,15 @@ proof fn no_order_of_all_ends_sooner(pieces: [Piece], ends: [Int]) {
   }
 }
 
+pub proof fn looser_alignment_holds(offset: Int, strict: Alignment, loose: Alignment) {
+  require offset % strict == 0, loose <= strict
+  claim offset % loose == 0
+
+  factor_is_power_of_two(strict, bank_size / strict, 14)
+  factor_is_power_of_two(loose, bank_size / loose, 14)
+  prove strict % loose == 0
+}
+
 proof fn factor_is_power_of_two(factor: Int, other: Int, power: Int) {
   require factor >= 1, other >= 1, 0 <= power <= 14, factor * other == 1 << power
   claim any own in 0..=power { factor == 1 << own }
