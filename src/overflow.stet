@@ -30,8 +30,6 @@ pub fn cutoff(listed: [Entry]) -> Size? {
   prove kept(listed, listed.size) == listed.map(entry => entry.piece)
   cutoffs = List.filled_by(listed.size + 1, at => Size(at))
   first_hopeless = cutoffs.partition_point(at => not cant_fit(staying(listed, at)))
-  prove first_hopeless > listed.size
-    or none_ends_before(kept(listed, first_hopeless), bank_size + 1)
   prove every at in first_hopeless..=listed.size {
     none_ends_before(kept(listed, at), bank_size + 1)
   } by {

@@ -13,7 +13,6 @@ proof fn too_few_multiples(pieces: [Piece], step: Alignment) {
     }
   } by {
     order_covers_its_multiples(order, step)
-    permutation_sum(order, pieces, piece => multiples_covered(piece, step))
   }
 }
 
@@ -33,14 +32,7 @@ proof fn piece_covers_its_multiples(piece: Piece, after: Int, step: Alignment) {
     <= (next_aligned(after, piece.alignment) + piece.size).ceil_div(step)
 
   spec start = next_aligned(after, piece.alignment)
-  prove after.ceil_div(step) <= start.ceil_div(step)
-  if piece.alignment >= step {
-    packing.looser_alignment_holds(start, piece.alignment, step)
-    prove start % step == 0
-    prove (start + piece.size).ceil_div(step) == start.ceil_div(step) + piece.size.ceil_div(step)
-  } else {
-    prove (start + piece.size).ceil_div(step) >= start.ceil_div(step) + piece.size / step
-  }
+  if piece.alignment >= step { packing.looser_alignment_holds(start, piece.alignment, step) }
 }
 
 // Every piece before the cutoff, and the pinned ones after it.
@@ -57,11 +49,7 @@ proof fn later_cutoff_keeps_more(listed: [Entry], early: Int, late: Int) {
 
   decreases late - early
 
-  if early < late {
-    prove listed[early..] == [listed[early]] + listed[early + 1..]
-    prove listed[..early + 1] == listed[..early] + [listed[early]]
-    later_cutoff_keeps_more(listed, early + 1, late)
-  }
+  if early < late { later_cutoff_keeps_more(listed, early + 1, late) }
 }
 
 // Any order of all the pieces has an order of the few in it, which ends no later.
