@@ -1,5 +1,10 @@
 # Notes
 
+## Open questions
+- The ticket's message says that a bank "can't hold all its pieces". If the search gave up on a bank
+  of over 16 pieces, that may be false, which rule 7 forbids. The message then starts "No order was
+  found for all the pieces in bank 1" instead. Is that the wording that you want?
+
 ## Rules that must always hold
 1. My pieces never overlap, break their alignment or run past a bank's end.
 2. A switchable routine that reads data from another switchable bank is always flagged, however
@@ -37,9 +42,10 @@
 - A bank's pieces change order only if that ends the bank sooner. Up to 16 pieces are accepted in a
   bank if any order of them fits. With more, at least 95 in 100 nearly full banks are accepted, and
   the same pieces in the same order always get the same answer.
-- A file of 256 nearly full banks opens within five seconds. Planning takes about a second at most
-  for 200 pieces, and five for 256 banks, 16,384 pieces and 50,000 uses. No other key takes more than
-  about a second.
+- A file of 256 nearly full banks opens within five seconds. So does one that has outgrown them,
+  unless the packer's search gives up hundreds of times as the pieces leave. Planning takes about a
+  second at most for 200 pieces, and five for 256 banks, 16,384 pieces and 50,000 uses. No other key
+  takes more than about a second.
 - The shelf holds pieces that have no bank. Their uses aren't counted or flagged until they get one.
 - A new piece that doesn't fit in the cursor's bank goes on the shelf. An edit that doesn't fit is
   refused.

@@ -59,6 +59,26 @@ The terminal should be at least 60 columns by 14 rows.
 
 The file is JSON, like the example, so a build script can write it.
 
+## Opening a game that has outgrown a bank
+If a file lists too much for a bank, by sizes or by padding, the last unpinned piece in that list goes
+to the shelf, and then the next, until the rest fit. None is brought back, even if it would now fit.
+You get what you'd get from a file that listed those pieces on the shelf. The cursor starts on the
+first piece that left the lowest such bank, and until your first key the message line says one of:
+
+    Bank 1 can't hold all its pieces, so 2 went to the shelf. Press o for a plan.
+    3 banks can't hold all their pieces, so 5 went to the shelf. Press o for a plan.
+
+The fixed bank is Bank 0 there. With over 16 pieces in a bank, the [search](#how-a-bank-is-packed)
+may give up though some order fits. If that may have happened in any of the banks, the message starts
+"No order was found for all the pieces in bank 1", or "in 3 banks", instead.
+
+Opening isn't a change. There's nothing to undo, and the file isn't saved until you change something.
+That save lists the pieces on the shelf.
+
+If a bank's pinned pieces alone are too much for it, the file is refused, with the figure for all
+that the bank lists. A file with any other fault is refused too. The exit code is then 1, and the file
+is left as it was.
+
 ## Planning the whole game
 `o` looks for a better layout of all the pieces, in banks and on the shelf. Better means fewer reads
 out of sight, then fewer pieces on the shelf, and then fewer switches. Among equals it prefers to
@@ -82,7 +102,8 @@ The search has limits:
 
 - It tries moves and swaps of groups of pieces at random, and not every layout. So its plan may not be
   the best, and if it finds none, one may still exist. After you take a plan, `o` may find another.
-- It's at least as good as the first suggestion, unless it's for fewer banks.
+- It's at least as good as the first suggestion, unless it's for fewer banks. Reopening a file can
+  change how `s` breaks a tie. If that suggestion beats the search, the plan can change with it.
 - It has a fixed seed and counts steps, not seconds, so any machine gives the same plan. It takes 16
   rounds of 12,000 steps for each piece, up to 120 million in all. So over 625 pieces get fewer
   rounds, over 5,000 get one, and over 10,000 get a shorter one.
@@ -132,6 +153,12 @@ A refusal names the bank and gives one of three reasons, each with a number of b
   a piece to the shelf, and adding one to a bank is that and then a move.
 - If the text that was saved opens, every piece has the bank, the address and the pin that it had,
   and the uses are the same. That it does open, with nothing extra on the shelf, is only tested.
+- Once a file's JSON is read, opening it loses or alters no piece, pin or use. Each piece is in the
+  lane that lists it, or on the shelf if it isn't pinned. It leaves nothing to undo and nothing marked
+  as unsaved, and a save needs that mark. That the file's bytes stay as they were is only tested.
+- Trimming a bank's list stops at the first list that the packer accepts, and the check behind "can't
+  hold" passes only if no order fits. Shelving just the pieces that were trimmed, in order, and the
+  message and the cursor are only tested.
 - Taking a suggestion puts no read out of sight that wasn't so before.
 - A plan loses, adds and alters no piece, pin or use, and has the number of banks that was asked for.
   Unless that's fewer than there are, its layout is better. Its figures are those of its layout, and
@@ -163,6 +190,7 @@ Many of these tests draw cartridges of up to 60 pieces of any size, in 2 to 256 
   of the banks that it leaves alone, and is the same when its file is opened again.
 - The keys, the forms, undo and the screen. The totals, each bank's byte counts, the ✗ signs and the
   addresses on it are set against the cartridge after random keys, on screens from 60 by 14 up.
+- That an outgrown file opens just as if it had been mended by hand, and is refused if it can't be.
 - The text of the address map, and that a file's unknown key is named and safe to print.
 - Saving, including after a signal, a hangup or a failure of the terminal, with a failing disk or a
   power cut, and with two copies on one file.
@@ -172,3 +200,7 @@ Many of these tests draw cartridges of up to 60 pieces of any size, in 2 to 256 
   256 banks with under 200 bytes to spare in each opens in about 0.1 seconds. Planning takes about
   0.3 seconds for 200 pieces and 1.5 for the largest cartridge, or up to 0.8 and 2.1 if padding rules
   out nearly every move.
+- The speed of opening an outgrown file. With 16,384 pieces and no padding it takes under 0.1
+  seconds, and drawn files of 256 padded banks took up to 3. Lists that plainly can't fit are skipped,
+  but any other that's refused costs a search of up to 10 ms. A bank that was made to need 55 of
+  those took 0.35 seconds, so a file with 256 of them would take about 90.
