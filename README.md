@@ -129,47 +129,62 @@ A refusal names the bank and gives one of three reasons, each with a number of b
 - No order was found, and the best one tried runs that far past the end. Another order may fit.
 
 ## What's proved
-- In every bank's layout, no two pieces overlap, each is aligned, and none runs past the end.
-- Used bytes, padding and free bytes add up to 16,384, and the used bytes are the pieces' sizes.
-- A switchable routine that reads data in another switchable bank is flagged, and no other use is.
-- The switch count is two for each use of a piece in a switchable bank from outside that bank.
-- The count, the flags and the shelf that are kept for the screen are those of the cartridge kept
-  with them. Both ends of a read that's out of sight are flagged, and no other piece is. Drawing
-  them is only tested.
-- Each piece is laid out once, in its own bank. A move loses or alters no piece and no use, only the
-  pieces that were asked for change banks, and no address changes in a bank that it has nothing to
-  do with. A move that's refused changes nothing.
-- A move to the shelf is never refused. Nor is a move of pieces into another bank, if they fit in
-  the order given after those that are there.
-- The packer's reasons and figures are true. If it says that the sizes are too large or that no order
-  fits, then none does. Its figure for "no order fits" is the best order's, and for "no order was
-  found" it's a real order's, no worse than the one given. Up to 16 pieces are accepted if any order
-  of them fits. Putting a reason into words on the screen is only tested.
-- An edit keeps the piece's bank, its pin and every use at its rate, even with a new name. It adds
-  no use and alters no other piece, and one that's refused changes nothing. That a fair edit is
-  accepted is only tested.
-- A deletion takes away that piece and the uses to and from it, and no others. Pinning a piece,
-  setting or removing a use, and adding or removing a bank each change nothing else. Nor does adding
-  a piece to the shelf, and adding one to a bank is that and then a move.
-- If the text that was saved opens, every piece has the bank, the address and the pin that it had,
-  and the uses are the same. That it does open, with nothing extra on the shelf, is only tested.
-- Once a file's JSON is read, opening it loses or alters no piece, pin or use. Each piece is in the
-  lane that lists it, or on the shelf if it isn't pinned. It leaves nothing to undo and nothing marked
-  as unsaved, and a save needs that mark. That the file's bytes stay as they were is only tested.
-- Trimming a bank's list stops at the first list that the packer accepts, and the check behind "can't
-  hold" passes only if no order fits. Shelving just the pieces that were trimmed, in order, and the
-  message and the cursor are only tested.
-- Taking a suggestion puts no read out of sight that wasn't so before.
-- A plan loses, adds and alters no piece, pin or use, and has the number of banks that was asked for.
-  Unless that's fewer than there are, its layout is better. Its figures are those of its layout, and
-  its moves are just the pieces that change lanes. Taking it gives that layout and those figures, and
-  keeps the old ones as the next step to undo. Drawing the preview is only tested, as is that the
-  search finds anything.
-- Every change, undo and redo marks the work as unsaved, and only a save that succeeded clears that
-  mark. However the screen ends, short of a kill, unsaved work is then saved, or else put in a new
-  file, or if that fails too, printed. What reaches the disk is only tested.
+The proofs stop short of the keys, the screen and the disk. That a key asks for the right change, that
+the screen and the map show the results, and what reaches the disk are only tested. Nor do the proofs
+rule out a panic. If a key caused one, the screen would say so and take that key back.
 
-These don't rule out a panic. If a key caused one, the screen would say so and take that key back.
+Layouts:
+
+- Each piece in a bank is laid out once, there. No two overlap, each is aligned, and none runs past
+  the end.
+- Used bytes, padding and free bytes add up to 16,384, and the used bytes are the pieces' sizes.
+- A switchable routine that reads data in another switchable bank is flagged, and so is that data.
+  Nothing else is.
+- Each time that a piece in a switchable bank is used from another bank counts as two switches, and
+  nothing else counts. The count, the flags and the shelf are never those of an earlier layout.
+- Up to 16 pieces are accepted in a bank if any order of them fits.
+- A refusal's reason and figure are true. If it says that the sizes are too large or that no order
+  fits, then none does. The figure for "no order fits" is the best order's. For "no order was found"
+  it's a real order's, no worse than the one given.
+
+Changes:
+
+- A move loses or alters no piece or use, and only the pieces that you asked for change lanes. No
+  address changes in a bank that it has nothing to do with.
+- A move to the shelf is never refused. Nor is one to another bank, if the pieces fit in the order
+  given after those that are there.
+- An edit keeps the piece's bank, its pin and every use at its rate, even with a new name. It adds no
+  use and alters no other piece. That an edit that fits is accepted is only tested.
+- A move or an edit that's refused changes nothing.
+- A deletion takes away that piece and the uses to and from it, and no others.
+- Pinning a piece, setting or removing a use, adding or removing a bank, and adding a piece to the
+  shelf each change nothing else. Adding a piece to a bank puts it on the shelf and then moves it.
+
+Suggestions and plans:
+
+- Taking a suggestion puts no new read out of sight.
+- A plan loses, adds and alters no piece, pin or use, and has the number of banks that you asked for.
+  Its layout is better than yours, unless you asked for fewer banks. How often the search finds a
+  plan is only tested.
+- A plan's figures are those of its layout, and it lists just the pieces that change lanes. Taking it
+  gives that layout and those figures, and keeps the old layout as the next step to undo.
+
+Opening and saving:
+
+- If a saved file opens, every piece has the bank, the address and the pin that it had, and the uses
+  are the same. That it does open, and gains no piece, is only tested.
+- Opening a file loses or alters no piece, pin or use that was read from its JSON. A pinned piece is
+  where the file lists it, and any other is there or on the shelf.
+- For a bank that's too full, the program finds the fewest unpinned pieces to drop from the end of
+  its list so that the rest are accepted. That just those go to the shelf is only tested.
+- A bank is judged unable to hold all its pieces only if no order of them fits.
+- Opening leaves nothing to undo and no unsaved work, and only unsaved work is ever saved. That the
+  file is untouched if you look around and quit is only tested.
+- After any change, undo or redo, your work counts as unsaved until a save succeeds.
+- When the screen closes, unsaved work is saved, or else put in a new file, or if that fails too,
+  printed. That it closes in time isn't proved. After a signal or a closed terminal the program has
+  five seconds, and if it's still planning after those, as it can be if you held `+` in the preview,
+  unsaved work is lost. [REVIEWS.md](REVIEWS.md) has that bug.
 
 ## What's checked as it runs
 - Names, sizes, alignments and rates, as they're typed, and a whole file whenever it's opened.
