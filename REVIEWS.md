@@ -67,3 +67,52 @@ Both use this game of 640 routines. Their timings are from a machine that plans 
   6 drawn games with about 40 to 110 pieces in a bank, and alignments of 256 or 1,024.
 - **At 60 columns an address can be out of view.** The example opens with "font: Data, 3,000 bytes,
   aligned to 1024, in bank 0 at $0…", and the lanes are too narrow to give it. The map has it.
+
+## 2027-01-09, of 96deeb1
+I ran the built program on a pseudo-terminal, looking where the review above didn't, and found one
+rare bug. The code is the same, so its two bugs are still open.
+
+### What I tried
+- Rule 8's promise about old files. I built five earlier versions, back to b94ed87, and gave each
+  120 drawn files. Every file that one of them opened has the same map today.
+- The forms, in 60 runs of 80 drawn steps typed ahead, with hex numbers, renames, and names that are
+  long or differ only in case. Each saved file matched a separate model.
+- 317 suggestions, taken in drawn games. 287 did just what they said. In the other 30 the line was
+  cut off in a figure of billions, so they couldn't be compared.
+- Plans for games with a known answer, of 5 to 256 banks: dropping a bank, and placing one module or
+  all of them from the shelf. Each was solved. On 27 other games, with up to 16,128 pieces on the
+  shelf or routines that use everything, `s` took at most 1.3 seconds and `o` 1.9.
+- Ctrl-Z under a shell with unsaved work, and then `fg`, `bg`, `kill`, `exit` or a closed terminal.
+  Also a terminal that stops reading. The work was saved or rescued each time.
+- A folder or link that's replaced while it's open, odd file names, a map aimed at a pipe or a
+  folder, pasted text, other terminals' key codes, and keys pressed behind a dialog.
+
+### Bugs
+**1. A build's new sizes are lost without a warning if it writes them just as the program saves.**
+
+- Input: Open a copy of the example and press `+`. From 248 to 256 ms later, which is when the save
+  comes, have a script write the example to that file with `main` at 2,301 bytes in place of 2,200.
+  Press `w` and `q`. Repeat a few hundred times, with the delay drawn at random.
+- Right answer: The file has 2,301 however the two fall. NOTES.md says that "a file that something
+  else has changed since it was read isn't overwritten".
+- What it did: In 8 runs of 800 the file had the added bank and 2,200, and so the script's write was
+  gone. There was no "Not saved", the map had the old size, and the exit code was 0. Four were with
+  a script that writes in place, and four with one that renames a new file over the old.
+- I aimed at the save. That rate suggests about a tenth of a millisecond of risk in each one, so a
+  user would seldom meet it, and the next build writes the sizes again.
+
+### For the owner to decide
+- **A script that holds the file open loses its sizes far more easily.** Let it open the file with
+  Python's `"r+"` and read it. Press `+`, and half a second later let it write its sizes and close.
+  Both end without an error, and the file has the old sizes. Should README.md warn of that?
+- **A build stops all saving for the rest of the run, even if it changes only the spacing.** No key
+  reads the file again, so later work ends in unsaved/ with the old sizes, to be merged by hand. And
+  "Not saved" is hidden behind the preview at 80 by 24, and behind `u` and `s` too at 60 by 14.
+- **A piece that outgrows a whole bank still stops the file from opening,** as does one that a build
+  shrinks to 0 bytes. The message has `banks[1][3].size`, but not the piece's name.
+- **At 60 columns a suggestion's cost can be out of view.** One read "brings 1 read into sight, takes
+  1 off the shelf, co…", and Enter takes it at once. With six suggestions at 14 rows, the line that
+  gives the dialog's keys is out of view too.
+- **`+` in the preview can give a worse plan,** though the one before would do with an empty bank
+  added. It did for 1 of 36 planned games that I grew by 2%, with 46 switches for 44. In a game grown
+  by 8%, it left 3 pieces on the shelf with 10 banks, and 4 with 11.
