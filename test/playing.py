@@ -1,0 +1,117 @@
+"""Plays the built program, $PROGRAM, on a terminal of its own, for the scripts beside this."""
+import contextlib
+import fcntl
+import json
+import os
+import pathlib
+import pty
+import re
+import select
+import signal
+import struct
+import subprocess
+import tempfile
+import termios
+import time
+
+ROWS, COLUMNS = 24, 80
+FRAME_END = b"\x1b[?2026l"
+
+
+def big_game(bank_count=16, per_bank=40, size=200):
+    count = bank_count * per_bank
+    pieces = [{"name": f"p{at}", "kind": "routine", "size": size} for at in range(count)]
+    return json.dumps({
+        "banks": [pieces[at:at + per_bank] for at in range(0, count, per_bank)],
+        "uses": [
+            {"user": f"p{at}", "target": f"p{(7 * at + 1) % count}", "per_frame": 1}
+            for at in range(count)
+        ],
+    })
+
+
+def shelf_of(path):
+    return [piece["name"] for piece in json.loads(path.read_text()).get("shelf", [])]
+
+
+class Player:
+    def __init__(self, folder):
+        self.file, self.rescued = folder / "game.json", folder / "unsaved/1.json"
+        self.keyboard, terminal = pty.openpty()
+        fcntl.ioctl(terminal, termios.TIOCSWINSZ, struct.pack("4H", ROWS, COLUMNS, 0, 0))
+        self.program = subprocess.Popen(
+            [os.environ["PROGRAM"], "game.json"],
+            cwd=folder,
+            stdin=terminal,
+            stdout=terminal,
+            stderr=terminal,
+            start_new_session=True,
+            preexec_fn=lambda: fcntl.ioctl(0, termios.TIOCSCTTY, 0),
+        )
+        os.close(terminal)
+        self.cells = [[" "] * COLUMNS for _ in range(ROWS)]
+        self.row, self.column, self.undrawn = 0, 0, b""
+
+    def screen(self):
+        return "\n".join("".join(row) for row in self.cells)
+
+    def read(self, seconds):
+        """Takes the next output, if any comes in time, and draws each frame that's whole."""
+        if select.select([self.keyboard], [], [], max(seconds, 0))[0]:
+            self.undrawn += os.read(self.keyboard, 65536)
+        frames, _, self.undrawn = self.undrawn.rpartition(FRAME_END)
+        for numbers, command, text in re.findall(r"\x1b\[([0-?]*)(.)|([^\x1b]+)", frames.decode()):
+            if command == "H":
+                self.row, self.column = (int(number) - 1 for number in (numbers or "1;1").split(";"))
+            elif command == "K":
+                start = 0 if numbers == "2" else self.column
+                self.cells[self.row][start:] = " " * (COLUMNS - start)
+            self.cells[self.row][self.column:self.column + len(text)] = text
+            self.column += len(text)
+
+    def pause(self, seconds):
+        end = time.monotonic() + seconds
+        while time.monotonic() < end:
+            self.read(end - time.monotonic())
+
+    def press(self, keys, expected="", within=60):
+        """Sends the keys in one write, and waits for the screen to show the text."""
+        os.write(self.keyboard, keys.encode())
+        end = time.monotonic() + within
+        while expected not in self.screen():
+            assert time.monotonic() < end, f"{keys!r} didn't show {expected}, but\n{self.screen()}"
+            self.read(end - time.monotonic())
+
+    def hold(self, keys, count):
+        for turn in range(count):
+            self.pause(0.033 if turn > 0 else 0)
+            self.press(keys)
+
+    def close_terminal(self):
+        os.close(self.keyboard)
+        assert self.program.wait(60) == -signal.SIGHUP
+
+    def terminate(self):
+        self.program.terminate()
+        assert self.exit_code() == -signal.SIGTERM
+
+    def exit_code(self):
+        with contextlib.suppress(OSError):  # A read fails once the program has ended.
+            while select.select([self.keyboard], [], [], 60)[0]:
+                os.read(self.keyboard, 65536)
+        return self.program.wait(60)
+
+
+@contextlib.contextmanager
+def playing(game):
+    """Opens the game in a fresh folder."""
+    with tempfile.TemporaryDirectory(dir=".") as name:
+        folder = pathlib.Path(name)
+        (folder / "game.json").write_text(game)
+        player = Player(folder)
+        try:
+            player.press("", "a frame")
+            yield player
+        finally:
+            player.program.kill()
+            player.program.wait()
