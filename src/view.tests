@@ -588,6 +588,53 @@ test "whatever the preview showed, Enter gives it, and z takes it back" (seed: u
   expect player.cart() == cart
 }
 
+table PreviewKey | typed: Str {
+  more           | "+"
+  fewer          | "-"
+  line_up        | "\x1b[A"
+  line_down      | "\x1b[B"
+  previous_page  | "\x1b[5~"
+  next_page      | "\x1b[6~"
+  top            | "\x1b[H"
+  bottom         | "\x1b[F"
+  take_and_plan  | "\ro"
+  close_and_plan | "\x1bo"
+}
+
+fn check_typing_ahead(keys: [PreviewKey], size: (Int, Int)) {
+  // The list is several pages long, some of its rows are wrapped, and a second - is refused.
+  shelved = List.filled_by(14, at => (block("d{at}_{"x".repeat(at % 3 * 40)}"), Lane.shelf))
+  cart = cartridge_with(shelved + [(routine("a"), Lane.bank(2)), (block("b"), Lane.shelf)])
+  start = pinned(cart, ["a"] + shelved[..11].map(each => each.0.name))
+
+  var slow = Player.new(start, size)
+  _ = slow.press("o")
+  for key in keys { _ = slow.press(key.typed) }
+
+  var ahead = Player.new(start, size)
+  expect ahead.press("o{keys.map(key => key.typed).join("")}") == slow.press("")
+  expect ahead.cart() == slow.cart()
+}
+
+test "keys that are typed ahead in the preview do what they do when typed slowly" (
+  keys: List<PreviewKey>,
+) {
+  check_typing_ahead(keys.first_items(8), each((60, 14), (80, 19)))
+}
+
+test "a list that's scrolled ahead of its plan stops at its ends, and at a refusal" {
+  keys: List<PreviewKey> = each(
+    [:next_page, :next_page, :line_down, :previous_page],
+    [:line_up, :previous_page, :line_down],
+    [:bottom, :line_down, :next_page, :line_up],
+    [:bottom, :previous_page, :more, :next_page],
+    [:fewer, :bottom, :fewer],
+    [:fewer, :fewer, :next_page, :next_page, :top, :next_page],
+    List.filled(200, PreviewKey.line_down) + [PreviewKey.line_up],
+  )
+  check_typing_ahead(keys, each((60, 14), (80, 19)))
+}
+
 test "the help fits on the screen, as does the line of common keys" {
   var player = Player.new(example())
   expect player.press("").contains("q quit")

@@ -1,6 +1,7 @@
 #!/usr/bin/env python3
 """Presses keys in the preview faster than plans can be found."""
 import json
+import random
 
 from playing import Player, big_game, playing, shelf_of
 
@@ -9,7 +10,7 @@ def hold_plus_with_unsaved_work(player):
     player.file.write_text(big_game(size=201))
     player.press("x", "Not saved")
     player.press("o", "would move")
-    player.hold("+", 30)
+    player.type("+" * 30, gap=0.033)
 
 
 for end_run in [Player.close_terminal, Player.terminate]:
@@ -37,3 +38,12 @@ with playing(big_game()) as slow, playing(big_game()) as ahead:
         player.press("q")
         assert player.exit_code() == 0
     assert ahead.file.read_bytes() == slow.file.read_bytes()
+
+# The preview catches up as quickly whatever other keys come between, and however fast they come.
+rng = random.Random(1)
+scroll_keys = ["\x1b[A", "\x1b[B", "\x1b[5~", "\x1b[6~", "\x1b[H", "\x1b[F"]
+for gap in [0, 0.033, 0.15]:
+    with playing(big_game()) as player:
+        keys = ["o"] + rng.choices(["+"] * 6 + ["-"] + scroll_keys, k=30) + ["+"] * 3 + ["\x1b[B"]
+        player.type(keys, gap)
+        player.press("", f"Banks: 16 → {16 + keys.count('+') - keys.count('-')}", within=3)

@@ -30,6 +30,11 @@ def big_game(bank_count=16, per_bank=40, size=200):
     })
 
 
+def names_in(path):
+    saved = json.loads(path.read_text())
+    return {piece["name"] for lane in saved["banks"] + [saved["shelf"]] for piece in lane}
+
+
 def shelf_of(path):
     return [piece["name"] for piece in json.loads(path.read_text()).get("shelf", [])]
 
@@ -82,10 +87,10 @@ class Player:
             assert time.monotonic() < end, f"{keys!r} didn't show {expected}, but\n{self.screen()}"
             self.read(end - time.monotonic())
 
-    def hold(self, keys, count):
-        for turn in range(count):
-            self.pause(0.033 if turn > 0 else 0)
-            self.press(keys)
+    def type(self, keys, gap):
+        for at, key in enumerate(keys):
+            self.pause(gap if at > 0 else 0)
+            self.press(key)
 
     def close_terminal(self):
         os.close(self.keyboard)
@@ -100,6 +105,16 @@ class Player:
             while select.select([self.keyboard], [], [], 60)[0]:
                 os.read(self.keyboard, 65536)
         return self.program.wait(60)
+
+
+def bursts(rng):
+    """Runs of keys that each take many seconds on a large game. None undoes an earlier change."""
+    actions = ["o\r", "o+\r", "o--\r", "s\r", "xs\r", "pp", "+zy-", "w", "j ", "e\t\x15199\rj"]
+    for action in actions:
+        yield action * (4000 // len(action))
+    yield "o" + "+-" * 1000
+    for _ in range(4):
+        yield "".join(rng.choices(actions, k=500))
 
 
 @contextlib.contextmanager

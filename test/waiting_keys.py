@@ -1,0 +1,44 @@
+#!/usr/bin/env python3
+"""Checks that work on the screen is kept, whatever keys are waiting when the run ends."""
+import random
+import signal
+import time
+
+from playing import Player, big_game, bursts, names_in, playing
+
+rng = random.Random(1)
+game, rebuilt = big_game(255, 64), big_game(255, 64, size=201)
+all_but_p0 = {f"p{at}" for at in range(1, 255 * 64)}
+
+
+def delete_without_saving(player):
+    player.file.write_text(rebuilt)
+    player.press("d", "Not saved")
+
+
+def check_kept(player, how):
+    assert player.rescued.exists(), f"the work was lost after {how}"
+    assert names_in(player.rescued) == all_but_p0 and player.file.read_text() == rebuilt, how
+
+
+for keys in bursts(rng):
+    with playing(game) as player:
+        delete_without_saving(player)
+        player.press(keys)
+        player.pause(rng.uniform(0, 0.5))
+        end_run = rng.choice([Player.close_terminal, Player.terminate])
+        end_run(player)
+        check_kept(player, f"{keys[:20]!r}… and {end_run.__name__}")
+
+# Once the screen has closed, a second Ctrl-C arrives as a signal.
+for key in ["q", "\x03"]:
+    for late in [signal.SIGINT, signal.SIGHUP, signal.SIGTERM, signal.SIGQUIT]:
+        with playing(game) as player:
+            delete_without_saving(player)
+            player.press(key)
+            while b"\x1b[?1049l" not in player.undrawn:
+                player.read(1)
+            time.sleep(0.002)
+            player.program.send_signal(late)
+            player.exit_code()
+            check_kept(player, f"{key!r} and {late.name}")
