@@ -4,7 +4,9 @@
 import cli
 import io
 import screen_io { ScreenIo }
+import sockets
 import system
+import tasks
 import terminal
 import extra/term_ui as ui
 import ./app { App }
@@ -56,10 +58,21 @@ fn write_map(path: Path, map_path: Path, edit state: App) {
   state.report_map_written(map_path.display())
 }
 
+// The screen would go through all the keys that it has read before it noticed a signal, and they
+// can take longer than `time_to_stop`.
+fn stop_if_signaled() {
+  ui.intercept_keys(_ => {
+    is_signaled = tasks.sleep(0s) is not :woke
+    if is_signaled { ui.quit() }
+    is_signaled
+  })
+}
+
 // Takes over the terminal, runs the view until it ends, and then puts the terminal back.
 fn run_on_screen(path: Path, map_path: Path, edit state: State) -> ui.Ending {
   (ending, received) = terminal.full_screen(time_to_stop, display => with ScreenIo = display.io() {
     ui.run(edit state, screen_options, (edit draft, edit provider) => with ui.View = edit provider {
+      stop_if_signaled()
       if draft.screen.show() is some(:write_map) {
         write_map(path, map_path, edit draft.screen.app)
       }
@@ -69,8 +82,9 @@ fn run_on_screen(path: Path, map_path: Path, edit state: State) -> ui.Ending {
   })
 
   // If a signal stopped the program, it exits by that signal once main has returned.
-  if received is some(signal) { Signals.exit_with_signal(signal) }
-  ending
+  signal = received else return ending
+  Signals.exit_with_signal(signal)
+  :interrupted
 }
 
 fn keep_work(path: Path, edit state: State) {
@@ -104,13 +118,17 @@ fn run(path: Path, map_path: Path) -> ui.Ending {
   }
 
   var state = State { screen: Screen.new(App.new(opened.cart, opened.overflows)), file }
-  ending = run_on_screen(path, map_path, edit state) catch e {
-    keep_work(path, edit state)
-    fail Failure { message: "can't use the terminal: {e}" }
-  }
 
-  keep_work(path, edit state)
-  ending
+  // These signals still close the screen, but one that comes after that can't stop `keep_work`.
+  sockets.ignore_signals([:term, :int, :hup, :quit], () => {
+    ending = run_on_screen(path, map_path, edit state) catch e {
+      keep_work(path, edit state)
+      fail Failure { message: "can't use the terminal: {e}" }
+    }
+
+    keep_work(path, edit state)
+    ending
+  })
 }
 
 fn main() -> u8 {
