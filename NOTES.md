@@ -14,8 +14,9 @@
 5. The switches that I'm shown are those of the layout that I'm looking at.
 6. A suggestion fits, does what it promises, and never puts data out of a routine's sight.
 7. I'm never told that pieces can't fit when some order of them does.
-8. My work is never silently lost, and it has the same addresses when I open it again. A file that
-   opened in an earlier version still opens, with the same addresses.
+8. My work is never silently lost, whatever keys are waiting and however the run ends, short of a
+   kill. It has the same addresses when I open it again. A file that opened in an earlier version
+   still opens, with the same addresses.
 9. Taking a plan gives exactly the layout and the figures that its preview showed.
 10. A plan never loses or alters a piece, moves a pinned one, shelves one, or puts a new read out of
     sight.
@@ -70,6 +71,11 @@
 - In the preview, a `+` or `-` that's refused leaves the plan as it was. If there's no plan, Enter
   closes the preview and leaves nothing to undo. All of the preview can be read at 60 by 14. Its
   moves are listed by the bank that they go to, and then by name.
+- The preview catches up within three seconds of the last key, since it only finishes the plan for
+  the latest number of banks. Keys that are typed ahead do what they do when typed slowly. So Enter
+  waits for its plan and takes it unseen, and the keys after it wait too.
+- A signal or a closed terminal drops the keys that are still waiting, including such an Enter. A
+  signal that comes once the screen has closed is ignored.
 - When `s` finds no move, `o` works without closing it first.
 - At 60 by 14 and larger, each lane in view lists at least three of its pieces, and the selected one
   is listed. The totals, each bank's byte counts and the latest message stay in view. The panel

@@ -11,6 +11,8 @@ import terminal
 import extra/term_ui as ui
 import ./app { App }
 import ./file_format
+import ./plan
+import ./planner { Planner }
 import ./storage { CartridgeFile }
 import ./view { Screen }
 
@@ -27,10 +29,13 @@ const time_to_stop = 5s
 const save_delay = 250ms
 
 // Without the mouse, the terminal lets the user select and copy an address.
-const screen_options = ui.Options { uses_mouse: false }
+const screen_options = ui.Options { uses_mouse: false, redraw_on: planner.answered }
 
 type Failure { message: Text }
 type State { screen: Screen, file: CartridgeFile }
+
+// A search that ran in a key's handler would hold up the other keys, the saves and a signal.
+claim never uses plan.find except [planner.search]
 
 // Work only counts as saved once a save has succeeded.
 claim before App.mark_saved(_) inside save { CartridgeFile.save returned _ }
@@ -68,17 +73,20 @@ fn stop_if_signaled() {
   })
 }
 
+fn run_pass(path: Path, map_path: Path, edit state: State) {
+  stop_if_signaled()
+  if state.screen.show() is some(:write_map) { write_map(path, map_path, edit state.screen.app) }
+  autosave(path, edit state)
+}
+
 // Takes over the terminal, runs the view until it ends, and then puts the terminal back.
 fn run_on_screen(path: Path, map_path: Path, edit state: State) -> ui.Ending {
   (ending, received) = terminal.full_screen(time_to_stop, display => with ScreenIo = display.io() {
-    ui.run(edit state, screen_options, (edit draft, edit provider) => with ui.View = edit provider {
-      stop_if_signaled()
-      if draft.screen.show() is some(:write_map) {
-        write_map(path, map_path, edit draft.screen.app)
-      }
-
-      autosave(path, edit draft)
-    })
+    with Planner = planner.Desk.new() {
+      planner.serve_during(() => ui.run(edit state, screen_options, (edit draft, edit provider) => {
+        with ui.View = edit provider { run_pass(path, map_path, edit draft) }
+      }))
+    }
   })
 
   // If a signal stopped the program, it exits by that signal once main has returned.

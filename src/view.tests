@@ -9,7 +9,10 @@ import ./helpers { block, cartridge_with, example, file_of, in_bank, intact, nam
 import ./outgrown_cases { game_with, hero_game, pinned_last, two_banks_over }
 import ./piece { Name }
 import ./plan_cases { bank_to_spare, crossed_art, large_boss, pinned, pinned_hero, shelved_song }
+import ./planner { Planner }
 import ./screen_check
+
+with Planner = planner.Desk.new()
 
 const up = "\x1b[A"
 const down = "\x1b[B"
@@ -26,7 +29,24 @@ fn Player.new(cart: Cartridge, size: (Int, Int) = (80, 24)) -> Player {
   Player { screen: Screen.new(App.new(cart)), session: ui.Session.new(size) }
 }
 
+// Returns the screen as it is once any plan has been found.
 fn Player.frame(edit self) -> Frame {
+  planner.serve_during(() => {
+    var frame = @render()
+    if @screen.dialog is some(:plan(_)) {
+      _ = planner.wait_for_outcome()
+      frame = @render()
+      while @session.next_timeout() is some(delay) {
+        @session.advance(delay)
+        frame = @render()
+      }
+    }
+
+    frame
+  })
+}
+
+fn Player.render(edit self) -> Frame {
   edit screen = @screen
   @session.render((edit provider) => with ui.View = edit provider { _ = screen.show() })
 }
@@ -586,6 +606,17 @@ test "whatever the preview showed, Enter gives it, and z takes it back" (seed: u
   }
 
   expect player.cart() == cart
+}
+
+test "the preview says what it's looking for, and keys work meanwhile" {
+  var player = Player.new(example(), (60, 14))
+  player.session.send_keys("o++-")
+  screen = player.render().text()
+  expect screen.contains("Looking for a layout of 5 banks…") and screen.contains("Esc close")
+  expect not screen.contains("would move") and not screen.contains("Enter")
+
+  player.session.send_keys(escape)
+  expect not player.render().text().contains("Looking") and player.cart() == example()
 }
 
 table PreviewKey | typed: Str {
