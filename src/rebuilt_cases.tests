@@ -1,0 +1,18 @@
+// The small game that a build rewrites while it's open.
+import ./cartridge { Entry, Rate }
+import ./helpers { block, file_of, in_bank, routine }
+import ./piece { Name, PieceSize }
+
+pub fn small_pieces(hero_size: PieceSize = 4000) -> List<Entry> {
+  [
+    in_bank(0, routine("main", 2000), is_pinned: true),
+    in_bank(1, routine("hero", hero_size)),
+    in_bank(1, block("hero_art", 12_000)),
+  ]
+}
+
+pub const small_uses: List<(Name, Name, Rate)> = [("hero", "hero_art", 5)]
+
+pub fn small_game(hero_size: PieceSize = 4000) -> Text {
+  file_of(2, small_pieces(hero_size), small_uses)
+}
