@@ -1,10 +1,13 @@
 // These tests run the program on a simulated machine, where a build rewrites its file.
+import json
 import extra/tui
 import server/scenarios {
   HostProcess, becomes_true, main_host, read_file, start_command, write_file,
 }
+import ./address_map
 import ./helpers { intact }
 import ./main
+import ./piece { PieceSize }
 import ./rebuilt_cases { small_game }
 
 const refusal = "Can't write the map: the cartridge's file has changed. Quit and open it again."
@@ -123,5 +126,64 @@ test "w is refused if the file can't be read" with scenarios {
     write_file("game.json/now_a_folder", "")
     press(process, "w", refusal)
     expect read_file("addresses.map") is none
+  })
+}
+
+// What the user or a build does while the game is open.
+type Step =
+  | add_bank
+  | type_size
+  | undo
+  | build(hero_size: PieceSize)
+  | rename
+  | respace
+  | split_number
+  | cut_off
+  | delete
+  | put_back
+
+fn take_step(process: HostProcess, step: Step) {
+  contents = read_file("game.json") else small_game()
+  match step {
+    :add_bank => process.type_text("+")
+    :type_size => process.type_text("e\t\x151999\r")
+    :undo => process.type_text("z")
+    :build(hero_size) => write_file("game.json", small_game(hero_size))
+    :rename => write_file("game.json", contents.replace("hero_art", "hero_map"))
+    :respace => write_file("game.json", contents.replace("\n", "").replace(":", " :\t"))
+    :split_number => write_file("game.json", contents.replace("12000", "12 000"))
+    :cut_off => write_file("game.json", contents.first_bytes(contents.size / 2))
+    :delete => remove_game_file()
+    :put_back => write_file("game.json", small_game())
+  }
+}
+
+test "whatever is done to the file, w writes a map just if it's missing or has only been respaced" (
+  steps: List<Step>,
+) with scenarios {
+  scenarios.run(main.main, autostart: false, () => {
+    write_file("game.json", small_game())
+    process = open_game()
+    var last_seen = small_game()
+    for step in steps.first_items(8) {
+      // Any change to the file after the step is the program's own save.
+      take_step(process, step)
+      left = read_file("game.json")
+      scenarios.wait(1s)
+      if read_file("game.json") != left { last_seen = game_file() }
+
+      earlier = "{address_map.first_line}, from earlier"
+      write_file("addresses.map", earlier)
+      if read_file("game.json") is some(now) and not json.equals(now, last_seen) {
+        press(process, "w", refusal)
+        expect read_file("addresses.map") == earlier
+      } else {
+        press(process, "w", "Wrote the address map")
+        expect map_line("hero").words().get(3) == "4000"
+      }
+
+      process.type_text("h")  // This clears the message.
+      scenarios.wait(1s)
+    }
   })
 }
