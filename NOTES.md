@@ -24,6 +24,7 @@
 12. Opening a file never loses or alters a piece or a use, and never takes a pinned piece from its
     bank.
 13. If I open a file and quit without a change, it's byte for byte as it was.
+14. I'm never given a map of sizes that the file had already replaced when I pressed `w`.
 
 ## Other rules
 - Every bank holds 16 KiB. Bank 0 is always seen at $0000, and one of banks 1 to 255 is seen at $4000.
@@ -105,3 +106,6 @@
 - Esc followed at once by a letter is read as Alt with that letter, and does nothing.
 - The map is written even if reads are flagged or pieces are on the shelf, and lists those at its
   top. It replaces only an earlier map or an empty file, and is refused the cartridge's name.
+- `w` is refused if the file has changed in more than spacing since it was last read or saved, even
+  if only in the order of its keys. The same message is given if the file can't be read, or has
+  appeared since the run began without one. A missing file doesn't stop `w`.

@@ -144,6 +144,17 @@ fn explain(error: json.Error) -> Text {
   "\"{printf.replace_control_chars(start)}{ellipsis}\": {error.reason}"
 }
 
+// No key or name in a valid file has a space, so if `now` is valid, all of its spaces are spacing.
+pub fn is_respaced(valid: [u8], now: [u8]) -> Bool {
+  without_spaces(now) == without_spaces(valid) and listing(now) is not none
+}
+
+fn without_spaces(contents: [u8]) -> List<u8> { contents.filter(byte => not byte.is_space()) }
+
+fn listing(contents: [u8]) -> SavedCartridge? {
+  json.decode_saved<SavedCartridge>(contents) catch _ { none }
+}
+
 // Trying the file as it stands comes first, so that one that fits has its banks packed only once.
 fn open(saved: SavedCartridge) -> Opened {
   // Every piece is as it's listed. Only one that isn't pinned may be on the shelf instead.

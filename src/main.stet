@@ -55,7 +55,16 @@ fn autosave(path: Path, edit state: State) {
   }
 }
 
-fn write_map(path: Path, map_path: Path, edit state: App) {
+// No map is written without a fresh look at the file, which may have newer sizes.
+claim before storage.save_map(_, _, _) inside write_map { CartridgeFile.has_changed returned false }
+
+fn write_map(path: Path, map_path: Path, file: CartridgeFile, edit state: App) {
+  if file.has_changed(path) {
+    return state.report_problem(
+      "Can't write the map: the cartridge's file has changed. Quit and open it again."
+    )
+  }
+
   storage.save_map(map_path, path, state.version.cart) catch e {
     return state.report_problem("Can't write the map: {e.message}.")
   }
@@ -75,7 +84,10 @@ fn stop_if_signaled() {
 
 fn run_pass(path: Path, map_path: Path, edit state: State) {
   stop_if_signaled()
-  if state.screen.show() is some(:write_map) { write_map(path, map_path, edit state.screen.app) }
+  if state.screen.show() is some(:write_map) {
+    write_map(path, map_path, state.file, edit state.screen.app)
+  }
+
   autosave(path, edit state)
 }
 

@@ -3,7 +3,7 @@
 import io
 import ./address_map
 import ./cartridge { Cartridge }
-import ./file_format { Opened }
+import ./file_format { Opened, is_respaced }
 
 // The screen freezes while a save waits for another copy's to finish.
 const time_to_wait = 2s
@@ -46,6 +46,13 @@ pub fn CartridgeFile.save(edit self, path: Path, cart: Cartridge) {
   }
 
   @expected = Frozen.of([contents])
+}
+
+// Returns true if the file differs in more than spacing from what was last read or saved, or can't
+// be read. A missing file has no newer sizes, so that doesn't count.
+pub fn CartridgeFile.has_changed(self, path: Path) -> Bool {
+  now = io.read(path) catch e { return e.reason is not :missing }
+  not @expected.value.any(known => known is some(was) and (was == now or is_respaced(was, now)))
 }
 
 // Saves work that can't go in its own file under a new name, which it returns.

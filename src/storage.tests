@@ -46,3 +46,30 @@ test "a power cut in a save leaves the old cartridge or the new, and keeps one t
     expect [example(), with_banks(5)].has(found)
   }
 }
+
+test "a file has changed if more than its spacing has" {
+  first = `{"banks": [[{"name": "ab", "kind": "data", "size": 10}]]}`
+  (now, has_changed) = each(
+    (first, false),
+    (first.replace(" ", ""), false),
+    ("\r\n{first.replace("[", "\t[\n")} ", false),
+    (first.replace("10", "11"), true),
+    (first.replace("10", "1 0"), true),
+    (first.replace("ab", "a b"), true),
+    (first.replace(`"kind": "data", "size": 10`, `"size": 10, "kind": "data"`), true),
+    ("", true),
+  )
+  Fs.files["game.json"] = copy first.bytes
+  file = open("game.json").1
+  Fs.files["game.json"] = copy now.bytes
+  expect file.has_changed("game.json") == has_changed
+}
+
+test "a file that appears has changed, unless it's from a save that seemed to fail" {
+  var file = open("game.json").1
+  simulate(() => file.save("game.json", with_banks(5)) catch _ {})
+  expect not file.has_changed("game.json")
+
+  Fs.files["game.json"] = file_format.encode(example()).into_bytes()
+  expect file.has_changed("game.json")
+}
