@@ -5,10 +5,11 @@ import server/scenarios {
   HostProcess, becomes_true, main_host, read_file, start_command, write_file,
 }
 import ./address_map
-import ./helpers { intact }
+import ./cartridge { Cartridge }
+import ./helpers { file_of, intact }
 import ./main
 import ./piece { PieceSize }
-import ./rebuilt_cases { small_game }
+import ./rebuilt_cases { big_game, small_game, small_pieces, small_uses }
 
 const refusal = "Can't write the map: the cartridge's file has changed. Quit and open it again."
 
@@ -126,6 +127,73 @@ test "w is refused if the file can't be read" with scenarios {
     write_file("game.json/now_a_folder", "")
     press(process, "w", refusal)
     expect read_file("addresses.map") is none
+  })
+}
+
+type WayOut = quit | ctrl_c | terminated | hung_up | input_closed
+
+fn end_run(process: HostProcess, way_out: WayOut) -> Int {
+  match way_out {
+    :quit => process.type_text("q")
+    :ctrl_c => process.type_text("\x03")
+    :terminated => process.signal(:term)
+    :hung_up => process.signal(:hup)
+    :input_closed => process.close_input()
+  }
+
+  process.wait_for_exit(10s) else panic("it ends")
+}
+
+fn rescued() -> Cartridge? { read_file("unsaved/1.json").map(text => intact(text)) }
+
+fn small_game_with_three_banks() -> Cartridge { intact(file_of(3, small_pieces(), small_uses)) }
+
+test "saved work that a build has overwritten is kept, however the run ends" with scenarios {
+  (event, way_out) = (each("put back", "deleted", "cut off"), each(WayOut.all))
+  scenarios.run(main.main, autostart: false, () => {
+    write_file("game.json", small_game())
+    process = open_game()
+    add_bank_and_save(process)
+    match event {
+      "put back" => write_file("game.json", small_game())
+      "deleted" => remove_game_file()
+      else => cut_game_file()
+    }
+
+    left = read_file("game.json")
+    exit_code = end_run(process, way_out)
+    expect rescued() == small_game_with_three_banks() and read_file("game.json") == left
+    expect way_out is :terminated | :hung_up or exit_code == 1
+    expect (process.terminal_output() + process.stderr()).contains("it's in unsaved/1.json instead")
+  })
+}
+
+test "a build may change the sizes, order and spacing, but not a use or a pin" with scenarios {
+  (keeps_use, keeps_pin) = (each(true, false), each(true, false))
+  var pieces = small_pieces(4500).reversed()
+  pieces[2].is_pinned = keeps_pin
+  rebuilt = file_of(3, pieces, if keeps_use { small_uses } else { [] })
+  scenarios.run(main.main, autostart: false, () => {
+    write_file("game.json", small_game())
+    process = open_game()
+    add_bank_and_save(process)
+    write_file("game.json", rebuilt)
+    if keeps_use and keeps_pin {
+      expect quit(process) == 0 and has_rescued_nothing()
+    } else {
+      expect quit(process) == 1 and rescued() == small_game_with_three_banks()
+    }
+
+    expect game_file() == rebuilt
+  })
+}
+
+test "nothing is kept from a run that changed nothing, whatever a build wrote" with scenarios {
+  scenarios.run(main.main, autostart: false, () => {
+    write_file("game.json", small_game())
+    process = open_game()
+    write_file("game.json", big_game())
+    expect quit(process) == 0 and has_rescued_nothing() and game_file() == big_game()
   })
 }
 

@@ -1,5 +1,6 @@
-// The small game that a build rewrites while it's open.
+// The games that a build rewrites while they're open.
 import ./cartridge { Entry, Rate }
+import ./console { BankNumber }
 import ./helpers { block, file_of, in_bank, routine }
 import ./piece { Name, PieceSize }
 
@@ -15,4 +16,12 @@ pub const small_uses: List<(Name, Name, Rate)> = [("hero", "hero_art", 5)]
 
 pub fn small_game(hero_size: PieceSize = 4000) -> Text {
   file_of(2, small_pieces(hero_size), small_uses)
+}
+
+pub fn big_game() -> Text {
+  file_of(
+    16,
+    List.filled_by(640, at => in_bank(BankNumber(at / 40), routine("p{at}", 200))),
+    List.filled_by(640, at => (Name("p{at}"), Name("p{(7 * at + 1) % 640}"), Rate(1))),
+  )
 }
