@@ -1,12 +1,14 @@
 // These tests run the program on a simulated machine, where a build rewrites its file.
 import json
+import random
 import extra/tui
 import server/scenarios {
   HostProcess, becomes_true, main_host, read_file, start_command, write_file,
 }
 import ./address_map
-import ./cartridge { Cartridge }
-import ./helpers { file_of, intact }
+import ./cartridge { Cartridge, Use }
+import ./file_format
+import ./helpers { Sketch, file_of, in_bank, intact, routine }
 import ./main
 import ./piece { PieceSize }
 import ./rebuilt_cases { big_game, small_game, small_pieces, small_uses }
@@ -172,19 +174,19 @@ test "a build may change the sizes, order and spacing, but not a use or a pin" w
   (keeps_use, keeps_pin) = (each(true, false), each(true, false))
   var pieces = small_pieces(4500).reversed()
   pieces[2].is_pinned = keeps_pin
-  rebuilt = file_of(3, pieces, if keeps_use { small_uses } else { [] })
+  built = file_of(3, pieces, if keeps_use { small_uses } else { [] })
   scenarios.run(main.main, autostart: false, () => {
     write_file("game.json", small_game())
     process = open_game()
     add_bank_and_save(process)
-    write_file("game.json", rebuilt)
+    write_file("game.json", built)
     if keeps_use and keeps_pin {
       expect quit(process) == 0 and has_rescued_nothing()
     } else {
       expect quit(process) == 1 and rescued() == small_game_with_three_banks()
     }
 
-    expect game_file() == rebuilt
+    expect game_file() == built
   })
 }
 
@@ -194,6 +196,94 @@ test "nothing is kept from a run that changed nothing, whatever a build wrote" w
     process = open_game()
     write_file("game.json", big_game())
     expect quit(process) == 0 and has_rescued_nothing() and game_file() == big_game()
+  })
+}
+
+// What a build may get wrong as it rewrites the file.
+type Slip =
+  | other_lane
+  | other_name
+  | other_kind
+  | other_alignment
+  | other_pin
+  | piece_dropped
+  | piece_added
+  | piece_doubled
+  | other_rate
+  | use_dropped
+  | use_added
+  | use_doubled
+  | bank_dropped
+  | bank_added
+
+// Returns the file with new sizes, which often overfill a bank, and with each list in a new order.
+fn rebuilt(cart: Cartridge, seed: u64, slip: Slip?) -> Text {
+  var rng = random.new(seed), bank_count = cart.banks.size
+  var entries = cart.entries.values()
+  var uses = cart.uses.map((use, rate) => (use.user, use.target, rate))
+  rng.shuffle(edit entries)
+  rng.shuffle(edit uses)
+  for edit entry in entries { entry.piece.size = PieceSize(1 + rng.below(16_384)) }
+
+  first = copy entries[0]
+  match slip {
+    none => {}
+    some(:other_lane) => entries[0].lane = if first.lane is :shelf { :bank(1) } else { :shelf }
+    some(:other_name) => entries[0].piece.name = "renamed"
+    some(:other_kind) => entries[0].piece.kind = if first.piece.kind is :data {
+      :routine
+    } else {
+      :data
+    }
+    some(:other_alignment) => entries[0].piece.alignment = if first.piece.alignment == 1 {
+      2
+    } else {
+      1
+    }
+    some(:other_pin) => entries[0].is_pinned = not first.is_pinned
+    some(:piece_dropped) => _ = entries.pop()
+    some(:piece_added) => entries.push(in_bank(1, routine("added")))
+    some(:piece_doubled) => entries.push(first)
+    some(:other_rate) => uses[0].2 += 1
+    some(:use_dropped) => _ = uses.pop()
+    some(:use_added) => uses.push(("caller", "caller", 0))
+    some(:use_doubled) => uses.push(copy uses[0])
+    some(:bank_dropped) => bank_count -= 1
+    some(:bank_added) => bank_count += 1
+  }
+
+  file_of(bank_count, entries, uses)
+}
+
+test "a run that changed something ends with its cartridge in the file, or else in unsaved/" (
+  sketch: Sketch,
+  seed: u64,
+  way_out: WayOut,
+  slip: Slip,
+) with scenarios {
+  (keys, has_slipped) = each(("+", false), ("+", true), ("+z", true), ("lw", true))
+  var cart = sketch.build()
+  cart.add(routine("caller"))
+  cart.set_use(Use { user: "caller", target: "p0" }, 1)
+  if slip is :bank_dropped { cart.add_bank() }
+  first = file_format.encode(cart)
+  if keys == "+" { cart.add_bank() }
+  last = rebuilt(cart, seed, if has_slipped { slip } else { none })
+
+  scenarios.run(main.main, autostart: false, () => {
+    write_file("game.json", first)
+    process = open_game()
+    process.type_text(keys)
+    scenarios.wait(1s)
+    write_file("game.json", last)
+    exit_code = end_run(process, way_out)
+
+    is_lost = has_slipped and keys != "lw"
+    expect game_file() == last
+    expect if is_lost { rescued() == cart } else { has_rescued_nothing() }
+    if way_out is :quit {
+      expect exit_code == if is_lost { 1 } else { 0 }
+    }
   })
 }
 
