@@ -23,7 +23,8 @@
 11. Unless I ask for fewer banks, any plan that I'm offered is better than what I have.
 12. Opening a file never loses or alters a piece or a use, and never takes a pinned piece from its
     bank.
-13. If I open a file and quit without a change, it's byte for byte as it was.
+13. If I open a file and quit without a change, it's byte for byte as it was or as a build left it,
+    and nothing goes in unsaved/.
 14. I'm never given a map of sizes that the file had already replaced when I pressed `w`.
 
 ## Other rules
@@ -100,6 +101,11 @@
 - A file that something else has changed since it was read isn't overwritten. While a save fails,
   the screen says so. If it still fails at the end, the program says where the work went instead.
   The exit code is then 1, unless a signal ended the run, in which case it exits by that signal.
+- If anything was changed in a run, even if it was undone, the file has to hold the screen's cartridge
+  at the end. If it doesn't, that's kept and reported as unsaved work is, and the file is left alone.
+  Sizes, order and spacing may differ, even if the sizes overfill a bank or its pinned pieces do.
+  Anything else counts, such as an added piece. So does a file that's missing, can't be read or is
+  invalid, as one with a size of 0 or over 16,384 is.
 - Work that can't be saved in its own file goes in a new one at the end of the run, such as
   unsaved/1.json below the working folder. If that fails too, as on a full disk, it's printed. It's
   then lost if the terminal has hung up, or has too little scrollback.

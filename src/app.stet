@@ -24,6 +24,7 @@ pub type App {
   pub readonly row: Size = 0,
   pub readonly marked: Set<Name> = Set(),
   pub notice: Notice? = none,
+  pub readonly has_been_changed: Bool = false,
   pub readonly has_unsaved_changes: Bool = false,
   pub save_problem: Text? = none,
   past: List<Step> = [],
@@ -32,11 +33,14 @@ pub type App {
   // No change to the cartridge, even by undo, can be overlooked when it's time to save.
   claim every method { @has_unsaved_changes or identical(@version, old @version) }
   claim every method except [mark_saved] { @has_unsaved_changes or not old @has_unsaved_changes }
+  // Nor at the end of the run, even if it was saved or undone.
+  claim @has_been_changed or not @has_unsaved_changes
+  claim every method { @has_been_changed or not old @has_been_changed }
 
 // Pieces that went to the shelf as the file was opened are reported, but they aren't a change.
 pub fn App.new(take cart: Cartridge, overflows: [Overflow] = []) -> App {
   claim identical(result.version.cart, old cart)
-  claim not result.has_unsaved_changes and result.past.is_empty()
+  claim not result.has_been_changed and not result.has_unsaved_changes and result.past.is_empty()
 
   var state = App { version: Frozen.of(Version.new(cart)) }
   if overflows.first() is some(lowest) {
@@ -258,6 +262,7 @@ fn App.show(edit self, take next: Frozen<Version>, summary: Str) {
   selected = @selected()
   @notice = :done("{summary}{difference(@version.report, next.report)}")
   @version = next
+  @has_been_changed = true
   @has_unsaved_changes = true
   @marked.retain(name => @version.cart.entries.has(name))
   if selected is some(piece) and @version.cart.entries.has(piece.name) {

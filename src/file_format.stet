@@ -3,7 +3,7 @@
 import json { Json }
 import printf
 import ./bank { is_settled, none_ends_before, order_decides_layout }
-import ./cartridge { Cartridge, Entry, Lane, Rate, Use }
+import ./cartridge { Cartridge, Entry, Lane, Rate, Use, min_banks }
 import ./console { BankNumber, bank_size }
 import ./overflow { Overflow }
 import ./piece { Alignment, Kind, Name, Piece, PieceSize }
@@ -150,6 +150,27 @@ pub fn is_respaced(valid: [u8], now: [u8]) -> Bool {
 }
 
 fn without_spaces(contents: [u8]) -> List<u8> { contents.filter(byte => not byte.is_space()) }
+
+// Returns true if the file lists this cartridge, apart from sizes and order. It isn't opened, since
+// that would send pieces to the shelf if the sizes overfill a bank.
+pub fn lists(contents: [u8], cart: Cartridge) -> Bool {
+  listing(contents) is some(saved) and saved.outline() == saved_form(cart).outline()
+}
+
+// Returns the same listing with every size set to 1, and each list sorted.
+fn SavedCartridge.outline(self) -> SavedCartridge {
+  var banks = @banks.map(listed => outline_of(listed))
+  banks.grow_to(min_banks, [])
+  SavedCartridge {
+    banks,
+    shelf: outline_of(@shelf),
+    uses: @uses.sorted_by(each => (each.user[..], each.target[..])),
+  }
+}
+
+fn outline_of(listed: [SavedPiece]) -> List<SavedPiece> {
+  listed.map(each => SavedPiece { ..each, size: 1 }).sorted_by(each => each.name[..])
+}
 
 fn listing(contents: [u8]) -> SavedCartridge? {
   json.decode_saved<SavedCartridge>(contents) catch _ { none }

@@ -107,15 +107,32 @@ fn run_on_screen(path: Path, map_path: Path, edit state: State) -> ui.Ending {
   :interrupted
 }
 
+fn save_or_confirm(path: Path, edit state: State) {
+  if state.screen.app.has_unsaved_changes {
+    save(path, edit state)
+  } else {
+    storage.confirm_saved(path, state.screen.app.version.cart)
+  }
+}
+
 fn keep_work(path: Path, edit state: State) {
   claim if succeeds { not state.screen.app.has_unsaved_changes }
   claim if fails { storage.rescue returned _ or Console.print called }
 
+  // An earlier save isn't enough, since something may have overwritten it.
+  claim if succeeds and old state.screen.app.has_been_changed {
+    CartridgeFile.save returned _ or storage.confirm_saved returned _
+  }
+
+  claim if not old state.screen.app.has_been_changed {
+    succeeds and CartridgeFile.save never called and storage.rescue never called
+  }
+
   // What's printed may scroll away, or go to a terminal that has hung up, so it's the last resort.
   claim before Console.print(_) { storage.rescue failed _ }
 
-  if not state.screen.app.has_unsaved_changes { return }
-  save(path, edit state) catch e {
+  if not state.screen.app.has_been_changed { return }
+  save_or_confirm(path, edit state) catch e {
     cart = state.screen.app.version.cart
     rescued = storage.rescue(cart) catch _ {
       Console.print(file_format.encode(cart))

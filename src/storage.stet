@@ -8,6 +8,8 @@ import ./file_format { Opened, is_respaced }
 // The screen freezes while a save waits for another copy's to finish.
 const time_to_wait = 2s
 
+const changed_message = "something else has changed the file"
+
 pub data Error { message: Text }
 
 // `expected` is what the file holds if nobody else has changed it, with none for a missing file. It
@@ -35,9 +37,7 @@ pub fn CartridgeFile.save(edit self, path: Path, cart: Cartridge) {
   contents = file_format.encode(cart).into_bytes()
   io.update(path, wait: time_to_wait, found => {
     current = found.map(bytes => copy bytes)
-    if not @expected.value.has(current) {
-      fail Error { message: "something else has changed the file" }
-    }
+    if not @expected.value.has(current) { fail Error { message: changed_message } }
 
     @expected = Frozen.of([current, contents])
     contents
@@ -53,6 +53,15 @@ pub fn CartridgeFile.save(edit self, path: Path, cart: Cartridge) {
 pub fn CartridgeFile.has_changed(self, path: Path) -> Bool {
   now = io.read(path) catch e { return e.reason is not :missing }
   not @expected.value.any(known => known is some(was) and (was == now or is_respaced(was, now)))
+}
+
+// Fails unless the file still holds a cartridge that was saved in it. A build may have given it new
+// sizes, or a new order.
+pub fn confirm_saved(path: Path, cart: Cartridge) {
+  claim if succeeds { file_format.lists returned true }
+
+  now = io.read(path) catch e { fail Error { message: "{e}" } }
+  if not file_format.lists(now, cart) { fail Error { message: changed_message } }
 }
 
 // Saves work that can't go in its own file under a new name, which it returns.
