@@ -32,7 +32,7 @@ def big_game(bank_count=16, per_bank=40, size=200):
 
 def names_in(path):
     saved = json.loads(path.read_text())
-    return {piece["name"] for lane in saved["banks"] + [saved["shelf"]] for piece in lane}
+    return {piece["name"] for lane in saved["banks"] + [saved.get("shelf", [])] for piece in lane}
 
 
 def shelf_of(path):
