@@ -86,8 +86,9 @@
   screen. A refusal for want of room is wrapped over the line of keys, to two rows, or three under 80
   columns. Other messages are wrapped only under 80 columns.
 - Undo goes back 200 changes in one run, or fewer if there are over 10,000 pieces and uses.
-- A change is saved within a quarter of a second, and at the end of the run. If Ctrl-Z suspends the
-  program before that, the save waits until it resumes or ends.
+- Once the screen shows a change, it's saved within a quarter of a second, whatever keys follow. If
+  Ctrl-Z suspends the program before that, the save waits until it resumes or ends. A save that fails
+  is tried again four times a second, and at the end of the run.
 - When a file is opened, a bank that's too full, by sizes or by padding, sends the last unpinned piece
   in its list to the shelf until the rest fit. The result is that of a file whose shelf ends with
   those pieces, in the order that they went. That isn't a change, so it isn't saved or undone.

@@ -37,7 +37,7 @@ test "a change is saved within a quarter of a second, even while keys keep comin
     for (key, banks) in [("+", 3), ("+", 4), ("z", 3), ("y", 4)] {
       process.type_text(key)
       for _ in 0..5 {
-        scenarios.wait(52ms)
+        scenarios.wait(50ms)
         process.type_text("j")
       }
 
@@ -46,10 +46,22 @@ test "a change is saved within a quarter of a second, even while keys keep comin
   })
 }
 
+test "a save that failed is tried again, with no key" with scenarios {
+  scenarios.run(main.main, autostart: false, () => {
+    process = start_command("game.json", has_terminal: true)
+    expect shows(process, "Fixed")
+    main_host().edit_disk(disk => disk.failing_syncs = 3)
+    process.type_text("+")
+    expect shows(process, "Not saved")
+    expect becomes_true(2s, () => saved_banks() == 3)
+  })
+}
+
 test "the work is saved if the terminal's input or output closes" with scenarios {
   scenarios.run(main.main, autostart: false, () => {
     process = start_command("game.json", has_terminal: true)
     expect shows(process, "Fixed")
+    main_host().edit_disk(disk => disk.failing_syncs = 1)  // This leaves the save to the end.
     process.type_text("+")
     scenarios.wait(100ms)
     expect shows(process, "Added bank 2") and saved_banks() is none

@@ -26,7 +26,11 @@ Options is cli.Cli { file as "FILE", map as "--map MAP" }
 
 // How long the program has to finish after a signal such as SIGTERM.
 const time_to_stop = 5s
-const save_delay = 250ms
+
+// The keys that arrive together are handled and drawn first, and so share one save. With any longer
+// delay, a slow key that came next could get ahead of it.
+const save_delay = 1us
+const retry_delay = 250ms
 
 // Without the mouse, the terminal lets the user select and copy an address.
 const screen_options = ui.Options { uses_mouse: false, redraw_on: planner.answered }
@@ -50,7 +54,8 @@ fn save(path: Path, edit state: State) {
 
 // The user can go on working after a failure, and the save is tried again.
 fn autosave(path: Path, edit state: State) {
-  if state.screen.app.has_unsaved_changes and ui.every("save", save_delay) {
+  if not state.screen.app.has_unsaved_changes { return }
+  if ui.after("save", save_delay) or ui.every("retry", retry_delay) {
     save(path, edit state) catch e { state.screen.app.save_problem = e.message }
   }
 }

@@ -31,23 +31,28 @@ test "Ctrl-C isn't a success, but the work is saved" {
   expect main() == 130 and saved().banks.size == 3
 }
 
+// The first save fails, and a run that ends after a second is too short for it to be tried again.
+fn add_bank_and_fail_to_save() {
+  Disk.failing_syncs = 1
+  Stdin.after(900ms, "+")
+}
+
 test "the terminal is put back after SIGTERM, and the work is saved" {
   run_as_written()  // If the signal were lost, the program would rightly keep running.
-  Stdin.after(900ms, "+")
+  add_bank_and_fail_to_save()
   Signals.after(1s, :term)
   _ = main()
   expect Terminal.mode is :normal and Signals.exit_signal == :term
   expect saved().banks.size == 3
 }
 
-// In these, the run ends 100 ms after the change, which is too soon for the timer to have saved it.
 test "the work is saved after a hangup, or another signal that ends the run" {
   run_as_written()
   signal = each(unix.SignalKind.hup, :int, :quit)
-  Stdin.after(900ms, "+")
+  add_bank_and_fail_to_save()
   Signals.after(1s, signal)
   expect main() == 130 and Signals.exit_signal == signal
-  expect saved().banks.size == 3
+  expect saved().banks.size == 3 and Stdout.out.contains("Not saved")
 }
 
 test "the work is saved if the terminal can no longer be read" {
@@ -62,7 +67,7 @@ test "the work is saved if the terminal can't be put back" {
   run_as_written()
   Terminal.set_input_mode.answer_next(:done(:normal))
   Terminal.set_input_mode.answer_next(:failed(:other))
-  Stdin.after(900ms, "+")
+  add_bank_and_fail_to_save()
   Stdin.after(1s, "q")
   expect main() == 0 and saved().banks.size == 3
 }
