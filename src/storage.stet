@@ -48,10 +48,16 @@ pub fn CartridgeFile.save(edit self, path: Path, cart: Cartridge) {
   @expected = Frozen.of([contents])
 }
 
+// A pipe that's read a second time would wait for ever.
+fn read_again(path: Path) -> List<u8> {
+  if io.stat(path) is some(found) and found.kind is not :file { fail io.error(path, :not_file) }
+  io.read(path)
+}
+
 // Returns true if the file differs in more than spacing from what was last read or saved, or can't
 // be read. A missing file has no newer sizes, so that doesn't count.
 pub fn CartridgeFile.has_changed(self, path: Path) -> Bool {
-  now = io.read(path) catch e { return e.reason is not :missing }
+  now = read_again(path) catch e { return e.reason is not :missing }
   not @expected.value.any(known => known is some(was) and (was == now or is_respaced(was, now)))
 }
 
@@ -60,7 +66,7 @@ pub fn CartridgeFile.has_changed(self, path: Path) -> Bool {
 pub fn confirm_saved(path: Path, cart: Cartridge) {
   claim if succeeds { file_format.lists returned true }
 
-  now = io.read(path) catch e { fail Error { message: "{e}" } }
+  now = read_again(path) catch e { fail Error { message: "{e}" } }
   if not file_format.lists(now, cart) { fail Error { message: changed_message } }
 }
 

@@ -1,5 +1,6 @@
 #!/usr/bin/env python3
 """Checks that work on the screen is kept, whatever keys are waiting when the run ends."""
+import os
 import random
 import signal
 import time
@@ -42,3 +43,13 @@ for key in ["q", "\x03"]:
             player.program.send_signal(late)
             player.exit_code()
             check_kept(player, f"{key!r} and {late.name}")
+
+# Reading the file again mustn't wait for a pipe that has taken its place.
+with playing(game) as player:
+    player.press("d", "Deleted p0")
+    player.press("w", "Wrote the address map")
+    player.file.unlink()
+    os.mkfifo(player.file)
+    player.press("w", "Can't write the map")
+    player.press("q")
+    assert player.exit_code() == 1 and names_in(player.rescued) == all_but_p0
