@@ -53,6 +53,7 @@ class Player:
             start_new_session=True,
             preexec_fn=lambda: fcntl.ioctl(0, termios.TIOCSCTTY, 0),
         )
+        self.terminal_name = os.ttyname(terminal)
         os.close(terminal)
         self.cells = [[" "] * COLUMNS for _ in range(ROWS)]
         self.row, self.column, self.undrawn = 0, 0, b""
@@ -91,6 +92,12 @@ class Player:
         for at, key in enumerate(keys):
             self.pause(gap if at > 0 else 0)
             self.press(key)
+
+    def stall_terminal(self):
+        """From now on it takes no output, as when a connection has frozen."""
+        terminal = os.open(self.terminal_name, os.O_RDWR | os.O_NOCTTY)
+        termios.tcflow(terminal, termios.TCOOFF)
+        os.close(terminal)
 
     def close_terminal(self):
         os.close(self.keyboard)

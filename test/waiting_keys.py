@@ -44,6 +44,19 @@ for key in ["q", "\x03"]:
             player.exit_code()
             check_kept(player, f"{key!r} and {late.name}")
 
+# The program can't put back a terminal that takes no output, and is ended while it tries to.
+for keys in ["", "j", "o+", "q", "\x03"]:
+    with playing(game) as player:
+        delete_without_saving(player)
+        player.stall_terminal()
+        player.press(keys)
+        player.pause(0.1)
+        player.program.terminate()
+        deadline = time.monotonic() + 5
+        while not player.rescued.exists() and time.monotonic() < deadline:
+            time.sleep(0.01)
+        check_kept(player, f"{keys!r} and SIGTERM on a stalled terminal")
+
 # Reading the file again mustn't wait for a pipe that has taken its place.
 with playing(game) as player:
     player.press("d", "Deleted p0")
