@@ -76,8 +76,8 @@
 - The preview catches up within three seconds of the last key, since it only finishes the plan for
   the latest number of banks. Keys that are typed ahead do what they do when typed slowly. So Enter
   waits for its plan and takes it unseen, and the keys after it wait too.
-- A signal or a closed terminal drops the keys that are still waiting, including such an Enter. A
-  signal that comes once the screen has closed is ignored.
+- A signal or a closed terminal drops the keys that are still waiting, including such an Enter. The
+  work is kept before the terminal is put back, and a signal that comes after that is ignored.
 - When `s` finds no move, `o` works without closing it first.
 - At 60 by 14 and larger, each lane in view lists at least three of its pieces, and the selected one
   is listed. The totals, each bank's byte counts and the latest message stay in view. The panel

@@ -10,9 +10,11 @@ import tasks
 import terminal
 import extra/term_ui as ui
 import ./app { App }
+import ./cartridge { Cartridge }
 import ./file_format
 import ./plan
 import ./planner { Planner }
+import ./screen_output { Outbox }
 import ./storage { CartridgeFile }
 import ./view { Screen }
 
@@ -36,6 +38,10 @@ const retry_delay = 250ms
 const screen_options = ui.Options { uses_mouse: false, redraw_on: planner.answered }
 
 type Failure { message: Text }
+
+// Why the work isn't in its own file at the end of the run, and the file that it's in, if any.
+type Unsaved { reason: Text, rescued: Text? }
+
 type State { screen: Screen, file: CartridgeFile }
 
 // A search that ran in a key's handler would hold up the other keys, the saves and a signal.
@@ -96,13 +102,32 @@ fn run_pass(path: Path, map_path: Path, edit state: State) {
   autosave(path, edit state)
 }
 
-// Takes over the terminal, runs the view until it ends, and then puts the terminal back.
-fn run_on_screen(path: Path, map_path: Path, edit state: State) -> ui.Ending {
-  (ending, received) = terminal.full_screen(time_to_stop, display => with ScreenIo = display.io() {
-    with Planner = planner.Desk.new() {
-      planner.serve_during(() => ui.run(edit state, screen_options, (edit draft, edit provider) => {
-        with ui.View = edit provider { run_pass(path, map_path, edit draft) }
-      }))
+fn run_view(path: Path, map_path: Path, edit state: State) -> ui.Ending {
+  with Planner = planner.Desk.new() {
+    planner.serve_during(() => ui.run(edit state, screen_options, (edit draft, edit provider) => {
+      with ui.View = edit provider { run_pass(path, map_path, edit draft) }
+    }))
+  }
+}
+
+// Takes over the terminal, runs the view until it ends, keeps the work, and only then puts the
+// terminal back, since that may never finish.
+fn run_on_screen(
+  path: Path,
+  map_path: Path,
+  edit state: State,
+  edit unsaved: Unsaved?,
+) -> ui.Ending {
+  (ending, received) = terminal.full_screen(time_to_stop, display => {
+    with ScreenIo = display.io(), Outbox = screen_output.Queue.new() {
+      screen_output.send_during(() => {
+        view_ending = with ScreenIo = screen_output.Queued {} {
+          run_view(path, map_path, edit state)
+        }
+
+        unsaved = as_cleanup(() => keep_work(path, edit state))
+        view_ending
+      })
     }
   })
 
@@ -120,55 +145,64 @@ fn save_or_confirm(path: Path, edit state: State) {
   }
 }
 
-fn keep_work(path: Path, edit state: State) {
-  claim if succeeds { not state.screen.app.has_unsaved_changes }
-  claim if fails { storage.rescue returned _ or Console.print called }
-
+fn keep_work(path: Path, edit state: State) -> Unsaved? {
   // An earlier save isn't enough, since something may have overwritten it.
-  claim if succeeds and old state.screen.app.has_been_changed {
+  claim if result is none and old state.screen.app.has_been_changed {
     CartridgeFile.save returned _ or storage.confirm_saved returned _
   }
 
+  claim if result is none { not state.screen.app.has_unsaved_changes }
+  claim if result is some(unsaved) {
+    if unsaved.rescued is none { storage.rescue failed _ } else { storage.rescue returned _ }
+  }
+
   claim if not old state.screen.app.has_been_changed {
-    succeeds and CartridgeFile.save never called and storage.rescue never called
+    CartridgeFile.save never called and storage.rescue never called
   }
 
-  // What's printed may scroll away, or go to a terminal that has hung up, so it's the last resort.
-  claim before Console.print(_) { storage.rescue failed _ }
-
-  if not state.screen.app.has_been_changed { return }
+  if not state.screen.app.has_been_changed { return none }
   save_or_confirm(path, edit state) catch e {
-    cart = state.screen.app.version.cart
-    rescued = storage.rescue(cart) catch _ {
-      Console.print(file_format.encode(cart))
-      fail Failure { message: "can't save the cartridge, so it's printed above: {e.message}" }
-    }
-
-    fail Failure {
-      message: "can't save the cartridge, so it's in {rescued.display()} instead: {e.message}",
-    }
+    rescued: Text? = storage.rescue(state.screen.app.version.cart).display() catch _ { none }
+    return Unsaved { reason: e.message, rescued }
   }
+
+  none
+}
+
+fn report_unsaved(unsaved: Unsaved?, cart: Cartridge) {
+  Unsaved { reason, rescued } = unsaved else return
+  if rescued is some(name) {
+    fail Failure { message: "can't save the cartridge, so it's in {name} instead: {reason}" }
+  }
+
+  Console.print(file_format.encode(cart))
+  fail Failure { message: "can't save the cartridge, so it's printed above: {reason}" }
 }
 
 fn run(path: Path, map_path: Path) -> ui.Ending {
   // However the screen ends, even by failing.
-  claim after run_on_screen(_, _, _) returned _ { keep_work called }
-  claim after run_on_screen(_, _, _) failed _ { keep_work called }
+  claim after run_view(_, _, _) returned _ { keep_work called }
+  claim if succeeds { storage.rescue never called }
+  claim after storage.rescue(_) failed _ { Console.print called }
+
+  // What's printed may scroll away, or go to a terminal that has hung up, so it's the last resort.
+  claim before Console.print(_) { storage.rescue failed _ }
 
   (opened, file) = storage.open(path) catch e {
     fail Failure { message: "can't open the file: {e.message}" }
   }
 
   var state = State { screen: Screen.new(App.new(opened.cart, opened.overflows)), file }
+  var unsaved: Unsaved? = none
 
-  // These signals still close the screen, but one that comes after that can't stop `keep_work`.
+  // These signals still close the screen, but one that comes after that can't cut the report short.
   sockets.ignore_signals([:term, :int, :hup, :quit], () => {
-    ending = run_on_screen(path, map_path, edit state) catch e {
-      keep_work(path, edit state)
+    ending = run_on_screen(path, map_path, edit state, edit unsaved) catch e {
+      report_unsaved(unsaved, state.screen.app.version.cart)
       fail Failure { message: "can't use the terminal: {e}" }
     }
 
-    keep_work(path, edit state)
+    report_unsaved(unsaved, state.screen.app.version.cart)
     ending
   })
 }

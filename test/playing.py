@@ -94,10 +94,16 @@ class Player:
             self.press(key)
 
     def stall_terminal(self):
-        """From now on it takes no output, as when a connection has frozen."""
+        """From now on it takes no output."""
         terminal = os.open(self.terminal_name, os.O_RDWR | os.O_NOCTTY)
         termios.tcflow(terminal, termios.TCOOFF)
         os.close(terminal)
+
+    def fill_terminal(self):
+        """Has the screen redrawn without reading it, so that it stalls partway through a frame."""
+        for _ in range(100):
+            os.write(self.keyboard, b"\x0c")
+            time.sleep(0.005)
 
     def close_terminal(self):
         os.close(self.keyboard)

@@ -45,17 +45,18 @@ for key in ["q", "\x03"]:
             check_kept(player, f"{key!r} and {late.name}")
 
 # The program can't put back a terminal that takes no output, and is ended while it tries to.
-for keys in ["", "j", "o+", "q", "\x03"]:
+stalls = [(Player.stall_terminal, keys) for keys in ["", "j", "o+", "q", "\x03", "\x1a"]]
+for stall, keys in stalls + [(Player.fill_terminal, "")]:
     with playing(game) as player:
         delete_without_saving(player)
-        player.stall_terminal()
+        stall(player)
         player.press(keys)
-        player.pause(0.1)
+        time.sleep(0.1)
         player.program.terminate()
         deadline = time.monotonic() + 5
         while not player.rescued.exists() and time.monotonic() < deadline:
             time.sleep(0.01)
-        check_kept(player, f"{keys!r} and SIGTERM on a stalled terminal")
+        check_kept(player, f"{stall.__name__}, {keys!r} and SIGTERM")
 
 # Reading the file again mustn't wait for a pipe that has taken its place.
 with playing(game) as player:
