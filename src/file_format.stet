@@ -154,11 +154,46 @@ fn without_spaces(contents: [u8]) -> List<u8> { contents.filter(byte => not byte
 // Returns true if the file lists this cartridge, apart from sizes and order. It isn't opened, since
 // that would send pieces to the shelf if the sizes overfill a bank.
 pub fn lists(contents: [u8], cart: Cartridge) -> Bool {
-  listing(contents) is some(saved) and saved.outline() == saved_form(cart).outline()
+  listing(contents) is some(saved) and saved.lists(cart)
+}
+
+fn SavedCartridge.lists(self, cart: Cartridge) -> Bool {
+  // No move, pin, use or added bank can be missing from a file that's taken to hold them.
+  claim if result { max(@banks.size, 2) == cart.banks.size }
+  claim if result { has_just_these_uses(cart, @uses) }
+  claim if result {
+    every name, entry in cart.entries {
+      any each in @listed_in(entry.lane) { each.name == name and each.pinned == entry.is_pinned }
+    }
+  }
+
+  own = saved_form(cart)
+  is_same = @outline() == own.outline()
+  prove if is_same {
+    every name, entry in cart.entries {
+      any each in @listed_in(entry.lane) { each.name == name and each.pinned == entry.is_pinned }
+    }
+  } by {
+    prove every name, entry in cart.entries {
+      any each in outline_of(own.listed_in(entry.lane)) {
+        each.name == name and each.pinned == entry.is_pinned
+      }
+    }
+
+    prove every lane: Lane {
+      outline_of(@listed_in(lane)) == outline_of(own.listed_in(lane))
+    }
+  }
+
+  is_same
 }
 
 // Returns the same listing with every size set to 1, and each list sorted.
 fn SavedCartridge.outline(self) -> SavedCartridge {
+  claim result.banks.size == max(@banks.size, 2)
+  claim every each: SavedUse { result.uses.has(each) == @uses.has(each) }
+  claim every lane: Lane { result.listed_in(lane) == outline_of(@listed_in(lane)) }
+
   var banks = @banks.map(listed => outline_of(listed))
   banks.grow_to(min_banks, [])
   SavedCartridge {
@@ -169,6 +204,12 @@ fn SavedCartridge.outline(self) -> SavedCartridge {
 }
 
 fn outline_of(listed: [SavedPiece]) -> List<SavedPiece> {
+  claim result.size == listed.size
+  claim every each in listed { result.has(SavedPiece { ..each, size: 1 }) }
+  claim every kept in result {
+    any each in listed { kept == SavedPiece { ..each, size: 1 } }
+  }
+
   listed.map(each => SavedPiece { ..each, size: 1 }).sorted_by(each => each.name[..])
 }
 

@@ -16,7 +16,9 @@ fn Queue.add(edit self, text: Str) {
   changed.wake_all()
 }
 
-fn Queue.next(self) -> Text? { if @unsent.is_empty() { none } else { @unsent } }
+fn Queue.next(self) -> Text? {
+  if @unsent.is_empty() { none } else { @unsent }
+}
 
 fn Queue.mark_sent(edit self, size: Size) {
   @unsent = copy @unsent[size..]
