@@ -69,10 +69,7 @@ fn saved_form(cart: Cartridge) -> SavedCartridge {
       each.name == name and each.entry(entry.lane) == entry
     }
   } by {
-    if entry.lane is :bank(number) {
-      prove cart.banks[number].pieces.count_of(entry.piece) == 1
-      prove saved.banks[number].has(saved_piece(cart, entry.piece))
-    }
+    if entry.lane is :bank(number) { prove cart.banks[number].pieces.count_of(entry.piece) == 1 }
   }
 
   saved
@@ -178,10 +175,6 @@ fn SavedCartridge.lists(self, cart: Cartridge) -> Bool {
       any each in outline_of(own.listed_in(entry.lane)) {
         each.name == name and each.pinned == entry.is_pinned
       }
-    }
-
-    prove every lane: Lane {
-      outline_of(@listed_in(lane)) == outline_of(own.listed_in(lane))
     }
   }
 

@@ -106,6 +106,8 @@ proof fn no_order_ends_sooner(pieces: [Piece], ends: [Int], subset: Int, order: 
 
   spec earlier = order[..order.size - 1]
   spec piece = order[order.size - 1]
+
+  // The induction takes the last piece off the order.
   prove order == earlier + [piece]
   prove members(pieces, subset, pieces.size).count_of(piece) > 0
   spec last = position_of(pieces, subset, piece, pieces.size)
