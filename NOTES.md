@@ -26,6 +26,7 @@
 13. If I open a file and quit without a change, it's byte for byte as it was or as a build left it,
     and nothing goes in unsaved/.
 14. I'm never given a map of sizes that the file had already replaced when I pressed `w`.
+15. A change that's in the file when a save checks it is never overwritten.
 
 ## Other rules
 - Every bank holds 16 KiB. Bank 0 is always seen at $0000, and one of banks 1 to 255 is seen at $4000.
@@ -99,9 +100,12 @@
   its pinned pieces alone, and the figure given is for all that the bank lists. Nor is one with an
   unknown key. The first such key is named with its place, as in `banks[1][0].align`. That's cut to
   80 bytes, and control characters are replaced.
-- A file that something else has changed since it was read isn't overwritten. While a save fails,
-  the screen says so. If it still fails at the end, the program says where the work went instead.
-  The exit code is then 1, unless a signal ended the run, in which case it exits by that signal.
+- A save fails if its check finds any change to the file, even of spacing alone. It can't see one
+  that's written between that check and the save, or through a handle that was opened before a save,
+  and those are lost without a warning.
+- While a save fails, the screen says so. If it still fails at the end, the program says where the
+  work went instead. The exit code is then 1, unless a signal ended the run, in which case it exits
+  by that signal.
 - If anything was changed in a run, even if it was undone, the file has to hold the screen's cartridge
   at the end. If it doesn't, that's kept and reported as unsaved work is, and the file is left alone.
   Sizes, order and spacing may differ, even if the sizes overfill a bank or its pinned pieces do.

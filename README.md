@@ -59,6 +59,34 @@ The terminal should be at least 60 columns by 14 rows.
 
 The file is JSON, like the example, so a build script can write it.
 
+## Building while the program is open
+The program only takes sizes from the file when it opens it. A change that's in the file when a save
+checks it is never overwritten. The screen says "Not saved" instead, and your work goes in unsaved/
+when the run ends. There are two limits to that, and in both a build's sizes are lost with no warning:
+
+- A write in the instant between a save's check and the save itself is overwritten.
+- A save puts a new file in place of the old one. So if a script opens the file before a save and
+  writes to it afterward, as Python's `"r+"` can, it writes to the old one.
+
+To build safely, keep the build and the saves apart:
+
+1. Stop changing the cartridge, and wait a second. A change is saved within a quarter of a second of
+   being shown, unless the screen says "Not saved" or you've pressed Ctrl-Z.
+2. Run the build. Have it open the file afresh, keep the layout that it finds, change just the sizes
+   and close it. Change nothing until it has finished.
+3. Quit and open the file again, before you change anything more or write the map.
+
+If the file has changed in more than spacing since the program last read or saved it, or can't be
+read, `w` leaves any earlier map alone, and says this. A missing file doesn't stop it.
+
+    Can't write the map: the cartridge's file has changed. Quit and open it again.
+
+If you changed anything in a run, the program reads the file again however the run ends. If that no
+longer holds the cartridge on your screen, or is missing or invalid, it's left as it is. Your
+cartridge goes in unsaved/, the program says so, and `q` exits with 1. Differences in sizes, order or
+spacing don't count, even if the sizes overfill a bank. So **a build's size replaces one that you
+typed,** with no warning.
+
 ## Opening a game that has outgrown a bank
 If a file lists too much for a bank, by sizes or by padding, the last unpinned piece in that list goes
 to the shelf, and then the next, until the rest fit. None is brought back, even if it would now fit.
@@ -190,7 +218,8 @@ Opening and saving:
 - Names, sizes, alignments and rates, as they're typed, and a whole file whenever it's opened.
 - Before a plan is shown, that it moves no pinned piece, shelves none and puts no new read out of
   sight. It's proved that no plan can skip this check.
-- Before each save, that nothing else has changed the file.
+- Before each save, that nothing else has changed the file, within the
+  [two limits](#building-while-the-program-is-open) above.
 
 ## What's only tested
 Many of these tests draw cartridges of up to 60 pieces of any size, in 2 to 256 banks.

@@ -328,7 +328,10 @@ test "whatever is done to the file, w writes a map just if it's missing or has o
       take_step(process, step)
       left = read_file("game.json")
       scenarios.wait(1s)
-      if read_file("game.json") != left { last_seen = game_file() }
+      if read_file("game.json") != left {
+        expect left == last_seen  // A build's change is never overwritten.
+        last_seen = game_file()
+      }
 
       earlier = "{address_map.first_line}, from earlier"
       write_file("addresses.map", earlier)

@@ -1,5 +1,5 @@
-// Reads and writes the user's files. It never replaces something that it didn't read or write
-// itself.
+// Reads and writes the user's files. A change that's in the cartridge's file when a save checks it
+// is never overwritten.
 import io
 import ./address_map
 import ./cartridge { Cartridge }
