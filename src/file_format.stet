@@ -151,6 +151,8 @@ fn without_spaces(contents: [u8]) -> List<u8> { contents.filter(byte => not byte
 // Returns true if the file lists this cartridge, apart from sizes and order. It isn't opened, since
 // that would send pieces to the shelf if the sizes overfill a bank.
 pub fn lists(contents: [u8], cart: Cartridge) -> Bool {
+  claim if result { SavedCartridge.lists returned true }
+
   listing(contents) is some(saved) and saved.lists(cart)
 }
 
