@@ -1,10 +1,5 @@
 # Notes
 
-## Open questions
-- The ticket's message says that a bank "can't hold all its pieces". If the search gave up on a bank
-  of over 16 pieces, that may be false, which rule 7 forbids. The message then starts "No order was
-  found for all the pieces in bank 1" instead. Is that the wording that you want?
-
 ## Rules that must always hold
 1. My pieces never overlap, break their alignment or run past a bank's end.
 2. A switchable routine that reads data from another switchable bank is always flagged, however

@@ -123,6 +123,10 @@ what would stay out of sight, and every move.
 | Enter | Take the plan, with its number of banks, as one change that `z` undoes |
 | Esc | Close it, and change nothing |
 
+While it looks for a plan the preview says so, and takes keys as usual. If you hold `+`, it only
+finishes the last plan. Keys that you type ahead do what they do when typed slowly, so Enter waits
+for its plan and takes it. A signal or a closed terminal drops any keys that are still waiting.
+
 A plan for fewer banks rehouses every piece of those that go, and may cost switches. A bank that
 holds a pinned piece can't go.
 
@@ -159,7 +163,8 @@ A refusal names the bank and gives one of three reasons, each with a number of b
 ## What's proved
 The proofs stop short of the keys, the screen and the disk. That a key asks for the right change, that
 the screen and the map show the results, and what reaches the disk are only tested. Nor do the proofs
-rule out a panic. If a key caused one, the screen would say so and take that key back.
+rule out a panic. If a key caused one, the screen would say so and take that key back, and if
+the search for a plan did, the preview would say so.
 
 Layouts:
 
@@ -207,12 +212,15 @@ Opening and saving:
   its list so that the rest are accepted. That just those go to the shelf is only tested.
 - A bank is judged unable to hold all its pieces only if no order of them fits.
 - Opening leaves nothing to undo and no unsaved work, and only unsaved work is ever saved. That the
-  file is untouched if you look around and quit is only tested.
+  file is untouched if you look around and quit, with nothing in unsaved/, is only tested.
 - After any change, undo or redo, your work counts as unsaved until a save succeeds.
-- When the screen closes, unsaved work is saved, or else put in a new file, or if that fails too,
-  printed. That it closes in time isn't proved. After a signal or a closed terminal the program has
-  five seconds, and if it's still planning after those, as it can be if you held `+` in the preview,
-  unsaved work is lost. [REVIEWS.md](REVIEWS.md) has that bug.
+- When the screen closes after any change, your work is saved or found in its file, or else put in a
+  new file, or if that fails too, printed. In those last two cases the run ends as a failure. That the
+  screen closes within the five seconds that the program has after a signal is only tested.
+- Your work is only found in a file that lists your number of banks, each piece in its lane with its
+  pin, and just your uses. That new sizes or a new order don't stop it being found is only tested.
+- No map is written without a check that the file hasn't changed. That the check is right is only
+  tested.
 
 ## What's checked as it runs
 - Names, sizes, alignments and rates, as they're typed, and a whole file whenever it's opened.
@@ -238,6 +246,11 @@ Many of these tests draw cartridges of up to 60 pieces of any size, in 2 to 256 
 - The text of the address map, and that a file's unknown key is named and safe to print.
 - Saving, including after a signal, a hangup or a failure of the terminal, with a failing disk or a
   power cut, and with two copies on one file.
+- On a real terminal, behind thousands of slow keys, that a change is saved within a quarter of a
+  second, and that a hangup or a signal keeps your work. A signal does on a stalled terminal too.
+- That the preview shows the plan for the latest number of banks within three seconds, and that keys
+  typed ahead there give the same screen and cartridge as slow ones.
+- When `w` is refused, and when work goes in unsaved/, after drawn rewrites of the file.
 - Speed. With 256 nearly full banks, 16,384 pieces and about 50,000 uses, opening the file and
   making suggestions each take about 0.2 seconds. If padding rules out nearly every move,
   suggestions take up to a second. A search that gives up on a bank takes about 10 ms, and a file of
