@@ -633,10 +633,11 @@ table PreviewKey | typed: Str {
 }
 
 fn check_typing_ahead(keys: [PreviewKey], size: (Int, Int)) {
-  // The list is several pages long, some of its rows are wrapped, and a second - is refused.
-  shelved = List.filled_by(14, at => (block("d{at}_{"x".repeat(at % 3 * 40)}"), Lane.shelf))
-  cart = cartridge_with(shelved + [(routine("a"), Lane.bank(2)), (block("b"), Lane.shelf)])
-  start = pinned(cart, ["a"] + shelved[..11].map(each => each.0.name))
+  // The names are wrapped, so that the list is several pages long. A second - is refused.
+  counted = List.filled_by(400, at => "n{at}").join("")
+  (long, longer) = (Name(counted.first_bytes(700)), Name(counted))
+  cart = cartridge_with([(block(long), :shelf), (block(longer), :shelf), (routine("a"), :bank(2))])
+  start = pinned(cart, ["a", long])
 
   var slow = Player.new(start, size)
   _ = slow.press("o")
