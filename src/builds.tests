@@ -1,10 +1,7 @@
 // These tests run the program on a simulated machine, where a build rewrites its file.
 import json
 import random
-import extra/tui
-import server/scenarios {
-  HostProcess, becomes_true, main_host, read_file, start_command, write_file,
-}
+import server/scenarios { read_file, write_file }
 import ./address_map
 import ./cartridge { Cartridge, Use }
 import ./file_format
@@ -12,75 +9,27 @@ import ./helpers { Sketch, file_of, in_bank, intact, routine }
 import ./main
 import ./piece { PieceSize }
 import ./rebuilt_cases { big_game, small_game, small_pieces, small_uses }
+import ./running {
+  Run, WayOut, cut_game_file, game_file, has_rescued_nothing, map_line, remove_game_file, saved_in,
+  smallest_screen,
+}
 
 const refusal = "Can't write the map: the cartridge's file has changed. Quit and open it again."
-
-// Returns true once a screen of 60 by 14 has all of these words in a row, however they're wrapped.
-fn says(process: HostProcess, words: Str) -> Bool {
-  becomes_true(5s, () => {
-    var pane = tui.Pane.new(60, 14, 0)
-    _ = pane.push(process.terminal_output().bytes)
-    pane.frame(0).text().words().list().join(" ").contains(words)
-  })
-}
-
-fn press(process: HostProcess, keys: Str, expected: Str) {
-  process.type_text(keys)
-  expect says(process, expected)
-}
-
-fn open_game() -> HostProcess {
-  process = start_command("game.json", has_terminal: true)
-  process.resize(60, 14)
-  expect says(process, "Fixed")
-  process
-}
-
-fn quit(process: HostProcess) -> Int? {
-  process.type_text("q")
-  process.wait_for_exit(10s)
-}
-
-fn game_file() -> Text { read_file("game.json") else panic("the game has a file") }
-
-fn remove_game_file() {
-  main_host().edit_disk(disk => _ = disk.files.swap_remove("game.json"))
-}
-
-fn cut_game_file() {
-  write_file("game.json", game_file().first_bytes(game_file().size / 2))
-}
-
-fn add_bank_and_save(process: HostProcess) {
-  press(process, "+", "Added bank 2")
-  expect becomes_true(1s, () => intact(game_file()).banks.size == 3)
-}
-
-fn has_rescued_nothing() -> Bool {
-  var has_folder = false
-  main_host().edit_disk(disk => has_folder = disk.is_folder("unsaved"))
-  not has_folder
-}
-
-fn map_line(name: Str) -> Text {
-  map = read_file("addresses.map") else panic("there's a map")
-  map.lines().first_where(line => line.ends_with(" {name}")) else panic("the map has {name}")
-}
 
 test "w is refused once a build has changed a size, until the file is opened again" with scenarios {
   scenarios.run(main.main, autostart: false, () => {
     write_file("game.json", small_game())
-    first = open_game()
-    press(first, "w", "Wrote the address map")
+    first = Run.open(size: smallest_screen)
+    first.press("w", "Wrote the address map")
     expect map_line("hero_art").starts_with("01:4FA0")
 
     earlier = read_file("addresses.map")
     write_file("game.json", small_game(4300))
-    press(first, "w", refusal)
+    first.press("w", refusal)
     expect read_file("addresses.map") == earlier
-    expect quit(first) == 0 and has_rescued_nothing()
+    expect first.end(:quit) == 0 and has_rescued_nothing()
 
-    press(open_game(), "w", "Wrote the address map")
+    Run.open(size: smallest_screen).press("w", "Wrote the address map")
     expect map_line("hero_art").starts_with("01:50CC")
   })
 }
@@ -89,14 +38,14 @@ test "w still works after a save, a change of spacing or the file's deletion" wi
   event = each("saved", "respaced", "deleted")
   scenarios.run(main.main, autostart: false, () => {
     write_file("game.json", small_game())
-    process = open_game()
+    run = Run.open(size: smallest_screen)
     match event {
-      "saved" => add_bank_and_save(process)
+      "saved" => run.add_bank_and_save()
       "respaced" => write_file("game.json", small_game().replace(",", "\t,\r\n "))
       else => remove_game_file()
     }
 
-    press(process, "w", "Wrote the address map")
+    run.press("w", "Wrote the address map")
     expect map_line("hero_art").starts_with("01:4FA0")
   })
 }
@@ -104,7 +53,7 @@ test "w still works after a save, a change of spacing or the file's deletion" wi
 test "w works on a file that had outgrown a bank from the start" with scenarios {
   scenarios.run(main.main, autostart: false, () => {
     write_file("game.json", small_game(4500))
-    press(open_game(), "w", "Wrote the address map")
+    Run.open(size: smallest_screen).press("w", "Wrote the address map")
     expect map_line("hero_art") == "; NOT PLACED: hero_art"
   })
 }
@@ -113,10 +62,10 @@ test "w is refused if the file is cut off, with or without unsaved work" with sc
   has_unsaved_work = each(false, true)
   scenarios.run(main.main, autostart: false, () => {
     write_file("game.json", small_game())
-    process = open_game()
+    run = Run.open(size: smallest_screen)
     cut_game_file()
-    if has_unsaved_work { press(process, "+", "Not saved") }
-    press(process, "w", refusal)
+    if has_unsaved_work { run.press("+", "Not saved") }
+    run.press("w", refusal)
     expect read_file("addresses.map") is none
   })
 }
@@ -124,29 +73,13 @@ test "w is refused if the file is cut off, with or without unsaved work" with sc
 test "w is refused if the file can't be read" with scenarios {
   scenarios.run(main.main, autostart: false, () => {
     write_file("game.json", small_game())
-    process = open_game()
+    run = Run.open(size: smallest_screen)
     remove_game_file()
     write_file("game.json/now_a_folder", "")
-    press(process, "w", refusal)
+    run.press("w", refusal)
     expect read_file("addresses.map") is none
   })
 }
-
-type WayOut = quit | ctrl_c | terminated | hung_up | input_closed
-
-fn end_run(process: HostProcess, way_out: WayOut) -> Int {
-  match way_out {
-    :quit => process.type_text("q")
-    :ctrl_c => process.type_text("\x03")
-    :terminated => process.signal(:term)
-    :hung_up => process.signal(:hup)
-    :input_closed => process.close_input()
-  }
-
-  process.wait_for_exit(10s) else panic("it ends")
-}
-
-fn rescued() -> Cartridge? { read_file("unsaved/1.json").map(text => intact(text)) }
 
 fn small_game_with_three_banks() -> Cartridge { intact(file_of(3, small_pieces(), small_uses)) }
 
@@ -154,8 +87,8 @@ test "saved work that a build has overwritten is kept, however the run ends" wit
   (event, way_out) = (each("put back", "deleted", "cut off"), each(WayOut.all))
   scenarios.run(main.main, autostart: false, () => {
     write_file("game.json", small_game())
-    process = open_game()
-    add_bank_and_save(process)
+    run = Run.open(size: smallest_screen)
+    run.add_bank_and_save()
     match event {
       "put back" => write_file("game.json", small_game())
       "deleted" => remove_game_file()
@@ -163,10 +96,13 @@ test "saved work that a build has overwritten is kept, however the run ends" wit
     }
 
     left = read_file("game.json")
-    exit_code = end_run(process, way_out)
-    expect rescued() == small_game_with_three_banks() and read_file("game.json") == left
+    exit_code = run.end(way_out)
+    expect saved_in("unsaved/1.json") == small_game_with_three_banks()
+      and read_file("game.json") == left
     expect way_out is :terminated | :hung_up or exit_code == 1
-    expect (process.terminal_output() + process.stderr()).contains("it's in unsaved/1.json instead")
+    expect (run.process.terminal_output() + run.process.stderr()).contains(
+      "it's in unsaved/1.json instead"
+    )
   })
 }
 
@@ -177,13 +113,13 @@ test "a build may change the sizes, order and spacing, but not a use or a pin" w
   built = file_of(3, pieces, if keeps_use { small_uses } else { [] })
   scenarios.run(main.main, autostart: false, () => {
     write_file("game.json", small_game())
-    process = open_game()
-    add_bank_and_save(process)
+    run = Run.open(size: smallest_screen)
+    run.add_bank_and_save()
     write_file("game.json", built)
     if keeps_use and keeps_pin {
-      expect quit(process) == 0 and has_rescued_nothing()
+      expect run.end(:quit) == 0 and has_rescued_nothing()
     } else {
-      expect quit(process) == 1 and rescued() == small_game_with_three_banks()
+      expect run.end(:quit) == 1 and saved_in("unsaved/1.json") == small_game_with_three_banks()
     }
 
     expect game_file() == built
@@ -193,9 +129,9 @@ test "a build may change the sizes, order and spacing, but not a use or a pin" w
 test "nothing is kept from a run that changed nothing, whatever a build wrote" with scenarios {
   scenarios.run(main.main, autostart: false, () => {
     write_file("game.json", small_game())
-    process = open_game()
+    run = Run.open(size: smallest_screen)
     write_file("game.json", big_game())
-    expect quit(process) == 0 and has_rescued_nothing() and game_file() == big_game()
+    expect run.end(:quit) == 0 and has_rescued_nothing() and game_file() == big_game()
   })
 }
 
@@ -272,15 +208,15 @@ test "a run that changed something ends with its cartridge in the file, or else 
 
   scenarios.run(main.main, autostart: false, () => {
     write_file("game.json", first)
-    process = open_game()
-    process.type_text(keys)
+    run = Run.open(size: smallest_screen)
+    run.press(keys)
     scenarios.wait(1s)
     write_file("game.json", last)
-    exit_code = end_run(process, way_out)
+    exit_code = run.end(way_out)
 
     is_lost = has_slipped and keys != "lw"
     expect game_file() == last
-    expect if is_lost { rescued() == cart } else { has_rescued_nothing() }
+    expect if is_lost { saved_in("unsaved/1.json") == cart } else { has_rescued_nothing() }
     if way_out is :quit {
       expect exit_code == if is_lost { 1 } else { 0 }
     }
@@ -300,12 +236,12 @@ type Step =
   | delete
   | put_back
 
-fn take_step(process: HostProcess, step: Step) {
+fn take_step(run: Run, step: Step) {
   contents = read_file("game.json") else small_game()
   match step {
-    :add_bank => process.type_text("+")
-    :type_size => process.type_text("e\t\x151999\r")
-    :undo => process.type_text("z")
+    :add_bank => run.press("+")
+    :type_size => run.press("e\t\x151999\r")
+    :undo => run.press("z")
     :build(hero_size) => write_file("game.json", small_game(hero_size))
     :rename => write_file("game.json", contents.replace("hero_art", "hero_map"))
     :respace => write_file("game.json", contents.replace("\n", "").replace(":", " :\t"))
@@ -321,11 +257,11 @@ test "whatever is done to the file, w writes a map just if it's missing or has o
 ) with scenarios {
   scenarios.run(main.main, autostart: false, () => {
     write_file("game.json", small_game())
-    process = open_game()
+    run = Run.open(size: smallest_screen)
     var last_seen = small_game()
     for step in steps.first_items(8) {
       // Any change to the file after the step is the program's own save.
-      take_step(process, step)
+      take_step(run, step)
       left = read_file("game.json")
       scenarios.wait(1s)
       if read_file("game.json") != left {
@@ -336,14 +272,14 @@ test "whatever is done to the file, w writes a map just if it's missing or has o
       earlier = "{address_map.first_line}, from earlier"
       write_file("addresses.map", earlier)
       if read_file("game.json") is some(now) and not json.equals(now, last_seen) {
-        press(process, "w", refusal)
+        run.press("w", refusal)
         expect read_file("addresses.map") == earlier
       } else {
-        press(process, "w", "Wrote the address map")
+        run.press("w", "Wrote the address map")
         expect map_line("hero").words().get(3) == "4000"
       }
 
-      process.type_text("h")  // This clears the message.
+      run.press("h")  // This clears the message.
       scenarios.wait(1s)
     }
   })

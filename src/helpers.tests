@@ -1,4 +1,4 @@
-// Short ways for tests to build a cartridge.
+// Short ways for tests to build a cartridge, and to look at one.
 import json
 import ./cartridge { Cartridge, Entry, Lane, Rate, Use }
 import ./console { BankNumber }
@@ -76,6 +76,9 @@ fn array(items: [Text]) -> Text { "[{items.join(", ")}]" }
 pub fn names_in(cart: Cartridge, lane: Lane) -> Text {
   cart.pieces_in(lane).map(piece => "{piece.name}").join(" ")
 }
+
+// Returns true if the screen has all of these words in a row, however they're wrapped.
+pub fn says(screen: Str, words: Str) -> Bool { screen.words().list().join(" ").contains(words) }
 
 // These types make generated cartridges whose pieces often use each other, and whose banks are
 // sometimes full.

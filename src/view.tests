@@ -5,7 +5,9 @@ import ./cartridge { Cartridge, Lane, Rate, Use }
 import ./console
 import ./drawn
 import ./file_format
-import ./helpers { block, cartridge_with, example, file_of, in_bank, intact, names_in, routine }
+import ./helpers {
+  block, cartridge_with, example, file_of, in_bank, intact, names_in, routine, says,
+}
 import ./outgrown_cases { game_with, hero_game, pinned_last, two_banks_over }
 import ./piece { Name }
 import ./plan_cases { bank_to_spare, crossed_art, large_boss, pinned, pinned_hero, shelved_song }
@@ -683,9 +685,6 @@ fn Player.opening(contents: Str, size: (Int, Int) = (80, 24)) -> Player {
     session: ui.Session.new(size),
   }
 }
-
-// Returns true if the screen has all of these words in a row, however they're wrapped.
-fn says(screen: Str, words: Str) -> Bool { screen.words().list().join(" ").contains(words) }
 
 test "an outgrown file opens on the piece that went, and says so until the first key" {
   var player = Player.opening(hero_game())
