@@ -1,7 +1,7 @@
 // These tests run the program on a simulated machine, where a build rewrites its file.
 import json
 import random
-import server/scenarios { read_file, write_file }
+import server/scenarios { becomes_true, read_file, write_file }
 import ./address_map
 import ./cartridge { Cartridge, Use }
 import ./file_format
@@ -10,8 +10,8 @@ import ./main
 import ./piece { PieceSize }
 import ./rebuilt_cases { big_game, small_game, small_pieces, small_uses }
 import ./running {
-  Run, WayOut, cut_game_file, game_file, has_rescued_nothing, map_line, remove_game_file, saved_in,
-  smallest_screen,
+  Run, WayOut, cut_game_file, game_file, has_rescued_nothing, map_line, remove_game_file,
+  saved_banks, saved_in, smallest_screen,
 }
 
 const refusal = "Can't write the map: the cartridge's file has changed. Quit and open it again."
@@ -100,9 +100,7 @@ test "saved work that a build has overwritten is kept, however the run ends" wit
     expect saved_in("unsaved/1.json") == small_game_with_three_banks()
       and read_file("game.json") == left
     expect way_out is :terminated | :hung_up or exit_code == 1
-    expect (run.process.terminal_output() + run.process.stderr()).contains(
-      "it's in unsaved/1.json instead"
-    )
+    expect run.printed().contains("it's in unsaved/1.json instead")
   })
 }
 
@@ -282,5 +280,97 @@ test "whatever is done to the file, w writes a map just if it's missing or has o
       run.press("h")  // This clears the message.
       scenarios.wait(1s)
     }
+  })
+}
+
+test "a pinned piece that's moved by hand is still pinned, and is in the map" with scenarios {
+  scenarios.run(main.main, autostart: false, () => {
+    write_file("game.json", small_game())
+    run = Run.open()
+    run.press("1", "The sizes alone come to 1,616 bytes more than bank 1 holds.")
+    run.press("+2", "Moved main to Bank 2.")
+    expect run.shows("main ⚑")
+    moved = in_bank(2, routine("main", 2000), is_pinned: true)
+    expect becomes_true(1s, () => intact(game_file()).entries["main"] == moved)
+
+    run.press("w", "Wrote the address map")
+    expect map_line("main").starts_with("02:4000  47CF  008000")
+  })
+}
+
+test "a build's size replaces one that was typed, and nothing is rescued" with scenarios {
+  scenarios.run(main.main, autostart: false, () => {
+    write_file("game.json", small_game())
+    run = Run.open()
+    run.press("le\t\x153000\r", "Edited hero.")
+    expect becomes_true(1s, () => intact(game_file()) == intact(small_game(3000)))
+    write_file("game.json", small_game(4100))
+    expect run.end(:quit) == 0 and has_rescued_nothing()
+
+    Run.open().press("w", "Wrote the address map")
+    expect map_line("hero_art").starts_with("01:5004")
+  })
+}
+
+test "saving goes on once the file is put back as it was" with scenarios {
+  scenarios.run(main.main, autostart: false, () => {
+    write_file("game.json", small_game())
+    run = Run.open()
+    write_file("game.json", small_game(4300))
+    run.press("+", "Not saved")
+    write_file("game.json", small_game())
+    expect becomes_true(1s, () => saved_banks() == 3 and not run.screen().contains("Not saved"))
+
+    run.press("w", "Wrote the address map")
+    expect map_line("hero_art").starts_with("01:4FA0")
+    expect run.end(:quit) == 0 and has_rescued_nothing()
+  })
+}
+
+test "rescued work takes the first free number, and leaves the other files alone" with scenarios {
+  scenarios.run(main.main, autostart: false, () => {
+    write_file("unsaved/1.json", "first")
+    write_file("unsaved/3.json", "third")
+    write_file("game.json", small_game())
+    run = Run.open()
+    write_file("game.json", small_game(4300))
+    run.press("+")
+    expect run.end(:quit) == 1 and run.printed().contains("it's in unsaved/2.json instead")
+    expect saved_in("unsaved/2.json") == small_game_with_three_banks()
+    expect read_file("unsaved/1.json") == "first" and read_file("unsaved/3.json") == "third"
+  })
+}
+
+test "a new game's map replaces an empty file, and doesn't create the game's" with scenarios {
+  scenarios.run(main.main, autostart: false, () => {
+    write_file("out.map", "")
+    run = Run.open("new.json --map out.map")
+    run.press("w", "Wrote the address map to out.map.")
+    expect read_file("out.map")?.count(": 0 used + 0 padding + 16384 free = 16384") == 2
+    expect run.end(:quit) == 0 and read_file("new.json") is none
+  })
+}
+
+test "a plan that's previewed as the terminal shrinks is taken, and is in the map" with scenarios {
+  preview = [
+    "Pieces on the shelf: 1 → 0",
+    "Switches: 0 → 0",
+    "1 piece would move",
+    "hero: Shelf → Bank 1",
+  ]
+  scenarios.run(main.main, autostart: false, () => {
+    write_file("game.json", small_game())
+    var run = Run.open()
+    run.press("o", "No better layout was found for 2 banks.")
+    run.press("\x1b")
+    expect becomes_true(1s, () => not run.screen().contains("No better layout"))
+
+    run.press("lxo")
+    for row in preview { expect run.shows(row) }
+    run.resize(smallest_screen)
+    for row in preview { expect run.shows(row) }
+
+    run.press("\rw", "Wrote the address map")
+    expect map_line("hero_art").starts_with("01:4000") and map_line("hero").starts_with("01:6EE0")
   })
 }

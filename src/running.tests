@@ -43,6 +43,8 @@ pub fn Run.screen(self) -> Text {
   pane.frame(0).text()
 }
 
+pub fn Run.printed(self) -> Text { @process.terminal_output() + @process.stderr() }
+
 // Types the keys, and waits for the screen to show the words, if there are any.
 pub fn Run.press(self, keys: Str, expected: Str? = none) {
   @process.type_text(keys)
