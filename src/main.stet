@@ -11,9 +11,11 @@ import terminal
 import extra/term_ui as ui
 import ./app { App }
 import ./cartridge { Cartridge }
-import ./file_format
+import ./end_of_run { Unsaved }
+import ./map_writing
 import ./plan
 import ./planner { Planner }
+import ./saving
 import ./screen_output { Outbox }
 import ./storage { CartridgeFile }
 import ./view { Screen }
@@ -29,18 +31,10 @@ Options is cli.Cli { file as "FILE", map as "--map MAP" }
 // How long the program has to finish after a signal such as SIGTERM.
 const time_to_stop = 5s
 
-// The keys that arrive together are handled and drawn first, and so share one save. With any longer
-// delay, a slow key that came next could get ahead of it.
-const save_delay = 1us
-const retry_delay = 250ms
-
 // Without the mouse, the terminal lets the user select and copy an address.
 const screen_options = ui.Options { uses_mouse: false, redraw_on: planner.answered }
 
 type Failure { message: Text }
-
-// Why the work isn't in its own file at the end of the run, and the file that it's in, if any.
-type Unsaved { reason: Text, rescued: Text? }
 
 type State { screen: Screen, file: CartridgeFile }
 
@@ -48,39 +42,11 @@ type State { screen: Screen, file: CartridgeFile }
 claim never uses plan.find except [planner.search]
 
 // Work only counts as saved once a save has succeeded.
-claim before App.mark_saved(_) inside save { CartridgeFile.save returned _ }
-
-fn save(path: Path, edit state: State) {
-  // Saving at any other time would rewrite a file that was only looked at.
-  proved require state.screen.app.has_unsaved_changes
-
-  state.file.save(path, state.screen.app.version.cart)
-  state.screen.app.mark_saved()
-}
-
-// The user can go on working after a failure, and the save is tried again.
-fn autosave(path: Path, edit state: State) {
-  if not state.screen.app.has_unsaved_changes { return }
-  if ui.after("save", save_delay) or ui.every("retry", retry_delay) {
-    save(path, edit state) catch e { state.screen.app.save_problem = e.message }
-  }
-}
+claim before App.mark_saved(_) inside saving.save { CartridgeFile.save returned _ }
 
 // No map is written without a fresh look at the file, which may have newer sizes.
-claim before storage.save_map(_, _, _) inside write_map { CartridgeFile.has_changed returned false }
-
-fn write_map(path: Path, map_path: Path, file: CartridgeFile, edit state: App) {
-  if file.has_changed(path) {
-    return state.report_problem(
-      "Can't write the map: the cartridge's file has changed. Quit and open it again."
-    )
-  }
-
-  storage.save_map(map_path, path, state.version.cart) catch e {
-    return state.report_problem("Can't write the map: {e.message}.")
-  }
-
-  state.report_map_written(map_path.display())
+claim before storage.save_map(_, _, _) inside map_writing.write_map {
+  CartridgeFile.has_changed returned false
 }
 
 // The screen would go through all the keys that it has read before it noticed a signal, and they
@@ -96,10 +62,10 @@ fn stop_if_signaled() {
 fn run_pass(path: Path, map_path: Path, edit state: State) {
   stop_if_signaled()
   if state.screen.show() is some(:write_map) {
-    write_map(path, map_path, state.file, edit state.screen.app)
+    map_writing.write_map(path, map_path, state.file, edit state.screen.app)
   }
 
-  autosave(path, edit state)
+  saving.autosave(path, edit state.file, edit state.screen.app)
 }
 
 fn run_view(path: Path, map_path: Path, edit state: State) -> ui.Ending {
@@ -125,7 +91,8 @@ fn run_on_screen(
           run_view(path, map_path, edit state)
         }
 
-        unsaved = as_cleanup(() => keep_work(path, edit state))
+        unsaved =
+          as_cleanup(() => end_of_run.keep_work(path, edit state.file, edit state.screen.app))
         view_ending
       })
     }
@@ -137,51 +104,13 @@ fn run_on_screen(
   :interrupted
 }
 
-fn save_or_confirm(path: Path, edit state: State) {
-  if state.screen.app.has_unsaved_changes {
-    save(path, edit state)
-  } else {
-    storage.confirm_saved(path, state.screen.app.version.cart)
-  }
-}
-
-fn keep_work(path: Path, edit state: State) -> Unsaved? {
-  // An earlier save isn't enough, since something may have overwritten it.
-  claim if result is none and old state.screen.app.has_been_changed {
-    CartridgeFile.save returned _ or storage.confirm_saved returned _
-  }
-
-  claim if result is none { not state.screen.app.has_unsaved_changes }
-  claim if result is some(unsaved) {
-    if unsaved.rescued is none { storage.rescue failed _ } else { storage.rescue returned _ }
-  }
-
-  claim if not old state.screen.app.has_been_changed {
-    CartridgeFile.save never called and storage.rescue never called
-  }
-
-  if not state.screen.app.has_been_changed { return none }
-  save_or_confirm(path, edit state) catch e {
-    rescued: Text? = storage.rescue(state.screen.app.version.cart).display() catch _ { none }
-    return Unsaved { reason: e.message, rescued }
-  }
-
-  none
-}
-
 fn report_unsaved(unsaved: Unsaved?, cart: Cartridge) {
-  Unsaved { reason, rescued } = unsaved else return
-  if rescued is some(name) {
-    fail Failure { message: "can't save the cartridge, so it's in {name} instead: {reason}" }
-  }
-
-  Console.print(file_format.encode(cart))
-  fail Failure { message: "can't save the cartridge, so it's printed above: {reason}" }
+  if unsaved is some(work) { fail Failure { message: end_of_run.report(work, cart) } }
 }
 
 fn run(path: Path, map_path: Path) -> ui.Ending {
   // However the screen ends, even by failing.
-  claim after run_view(_, _, _) returned _ { keep_work called }
+  claim after run_view(_, _, _) returned _ { end_of_run.keep_work called }
   claim if succeeds { storage.rescue never called }
   claim after storage.rescue(_) failed _ { Console.print called }
 
