@@ -3,20 +3,16 @@
 // Shows the cartridge in FILE on the terminal, and saves it there as it changes.
 import cli
 import io
-import screen_io { ScreenIo }
-import sockets
 import system
-import tasks
-import terminal
 import extra/term_ui as ui
 import ./app { App }
-import ./cartridge { Cartridge }
-import ./end_of_run { Unsaved }
+import ./end_of_run
 import ./map_writing
 import ./plan
-import ./planner { Planner }
+import ./planner
 import ./saving
-import ./screen_output { Outbox }
+import ./screen_run { State }
+import ./signals
 import ./storage { CartridgeFile }
 import ./view { Screen }
 
@@ -28,16 +24,10 @@ data Options {
 
 Options is cli.Cli { file as "FILE", map as "--map MAP" }
 
-// How long the program has to finish after a signal such as SIGTERM.
-const time_to_stop = 5s
-
-// Without the mouse, the terminal lets the user select and copy an address.
-const screen_options = ui.Options { uses_mouse: false, redraw_on: planner.answered }
-
 type Failure { message: Text }
 
-type State { screen: Screen, file: CartridgeFile }
-
+// These three claims are here so that they cover the whole program.
+//
 // A search that ran in a key's handler would hold up the other keys, the saves and a signal.
 claim never uses plan.find except [planner.search]
 
@@ -49,68 +39,9 @@ claim before storage.save_map(_, _, _) inside map_writing.write_map {
   CartridgeFile.has_changed returned false
 }
 
-// The screen would go through all the keys that it has read before it noticed a signal, and they
-// can take longer than `time_to_stop`.
-fn stop_if_signaled() {
-  ui.intercept_keys(_ => {
-    is_signaled = tasks.sleep(0s) is not :woke
-    if is_signaled { ui.quit() }
-    is_signaled
-  })
-}
-
-fn run_pass(path: Path, map_path: Path, edit state: State) {
-  stop_if_signaled()
-  if state.screen.show() is some(:write_map) {
-    map_writing.write_map(path, map_path, state.file, edit state.screen.app)
-  }
-
-  saving.autosave(path, edit state.file, edit state.screen.app)
-}
-
-fn run_view(path: Path, map_path: Path, edit state: State) -> ui.Ending {
-  with Planner = planner.Desk.new() {
-    planner.serve_during(() => ui.run(edit state, screen_options, (edit draft, edit provider) => {
-      with ui.View = edit provider { run_pass(path, map_path, edit draft) }
-    }))
-  }
-}
-
-// Takes over the terminal, runs the view until it ends, keeps the work, and only then puts the
-// terminal back, since that may never finish.
-fn run_on_screen(
-  path: Path,
-  map_path: Path,
-  edit state: State,
-  edit unsaved: Unsaved?,
-) -> ui.Ending {
-  (ending, received) = terminal.full_screen(time_to_stop, display => {
-    with ScreenIo = display.io(), Outbox = screen_output.Queue.new() {
-      screen_output.send_during(() => {
-        view_ending = with ScreenIo = screen_output.Queued {} {
-          run_view(path, map_path, edit state)
-        }
-
-        unsaved =
-          as_cleanup(() => end_of_run.keep_work(path, edit state.file, edit state.screen.app))
-        view_ending
-      })
-    }
-  })
-
-  // If a signal stopped the program, it exits by that signal once main has returned.
-  signal = received else return ending
-  Signals.exit_with_signal(signal)
-  :interrupted
-}
-
-fn report_unsaved(unsaved: Unsaved?, cart: Cartridge) {
-  if unsaved is some(work) { fail Failure { message: end_of_run.report(work, cart) } }
-}
-
 fn run(path: Path, map_path: Path) -> ui.Ending {
-  // However the screen ends, even by failing.
-  claim after run_view(_, _, _) returned _ { end_of_run.keep_work called }
+  // Once the view has returned, nothing can skip keeping the work.
+  claim after screen_run.run_view(_, _, _) returned _ { end_of_run.keep_work called }
   claim if succeeds { storage.rescue never called }
   claim after storage.rescue(_) failed _ { Console.print called }
 
@@ -122,17 +53,16 @@ fn run(path: Path, map_path: Path) -> ui.Ending {
   }
 
   var state = State { screen: Screen.new(App.new(opened.cart, opened.overflows)), file }
-  var unsaved: Unsaved? = none
-
-  // These signals still close the screen, but one that comes after that can't cut the report short.
-  sockets.ignore_signals([:term, :int, :hup, :quit], () => {
-    ending = run_on_screen(path, map_path, edit state, edit unsaved) catch e {
-      report_unsaved(unsaved, state.screen.app.version.cart)
-      fail Failure { message: "can't use the terminal: {e}" }
+  signals.ignore_late_ones(() => {
+    (outcome, unsaved) = screen_run.run(path, map_path, edit state)
+    if unsaved is some(work) {
+      fail Failure { message: end_of_run.report(work, state.screen.app.version.cart) }
     }
 
-    report_unsaved(unsaved, state.screen.app.version.cart)
-    ending
+    match outcome {
+      :ended(ending) => ending
+      :terminal_failed(reason) => fail Failure { message: "can't use the terminal: {reason}" }
+    }
   })
 }
 
