@@ -1,9 +1,8 @@
 #!/usr/bin/env python3
 """Presses keys in the preview faster than plans can be found."""
-import json
 import random
 
-from playing import Player, big_game, playing, shelf_of
+from playing import Player, banks_of, big_game, playing, shelf_of
 
 
 def hold_plus_with_unsaved_work(player):
@@ -20,7 +19,7 @@ for end_run in [Player.close_terminal, Player.terminate]:
             player.pause(delay)
             end_run(player)
             assert player.rescued.exists(), f"{end_run.__name__} lost the work after {delay} s"
-            assert len(json.loads(player.rescued.read_text())["banks"]) == 16
+            assert len(banks_of(player.rescued)) == 16
             assert shelf_of(player.rescued) == ["p0"]
             assert player.file.read_text() == big_game(size=201)
 

@@ -1,15 +1,10 @@
 #!/usr/bin/env python3
 """Runs the built program, $PROGRAM, on the largest cartridges, and checks the maps that it writes."""
-import fcntl
 import json
-import os
-import pty
 import random
-import select
-import struct
-import subprocess
-import termios
 import time
+
+from playing import playing
 
 BANK_SIZE = 16384
 
@@ -77,37 +72,30 @@ def nearly_full_banks():
     return banks
 
 
-def write_file(banks, uses):
+def file_of(banks, uses):
     listed = [{"user": u, "target": t, "per_frame": rate} for (u, t), rate in uses.items()]
-    with open("game.json", "w") as file:
-        json.dump({"banks": banks, "uses": listed}, file)
+    return json.dumps({"banks": banks, "uses": listed})
 
 
-def play(steps, seconds=60):
-    """Types each step's keys, and waits for its text to be drawn."""
-    keyboard, terminal = pty.openpty()
-    fcntl.ioctl(terminal, termios.TIOCSWINSZ, struct.pack("4H", 40, 160, 0, 0))
-    command = [os.environ["PROGRAM"], "game.json", "--map", "game.map"]
-    program = subprocess.Popen(command, stdin=terminal, stdout=terminal)
-    os.close(terminal)
-    try:
+def play(game, steps, seconds=60):
+    """Types each step's keys, waits for its text, and quits. Returns the file and any map."""
+    start = time.monotonic()
+    with playing(game, within=seconds, size=(160, 40), map_name="game.map") as player:
+        print(f"opening: {time.monotonic() - start:.2f} s")
         for keys, expected in steps:
-            start, drawn = time.monotonic(), b""
-            os.write(keyboard, keys.encode())
-            while expected.encode() not in drawn:
-                is_ready = select.select([keyboard], [], [], seconds)[0]
-                assert is_ready, f"{keys!r} didn't show {expected}"
-                drawn += os.read(keyboard, 65536)
+            start = time.monotonic()
+            player.press(keys, expected, within=seconds)
             print(f"{keys!r}: {time.monotonic() - start:.2f} s")
-        assert program.wait(60) == 0
-    finally:
-        program.kill()
+        player.close_screen("q", within=seconds)
+        assert player.exit_code() == 0
+        address_map = player.map.read_text() if player.map.exists() else None
+        return player.file.read_bytes().decode(), address_map
 
 
-def check_map(pieces, uses):
+def check_map(banks, uses, saved, address_map):
     """Works out from the map's addresses what its other lines should say."""
-    with open("game.map") as file:
-        lines = file.read().splitlines()
+    pieces = {each["name"]: each for held in banks for each in held}
+    lines = address_map.splitlines()
 
     bank_of, reached = {}, 0
     for line in lines:
@@ -126,15 +114,12 @@ def check_map(pieces, uses):
         (user, target) for user, target in far if bank_of[user] and pieces[target]["kind"] == "data"
     }
 
-    with open("game.json") as file:
-        saved = json.load(file)["banks"]
-    assert bank_of == {each["name"]: bank for bank, held in enumerate(saved) for each in held}
+    listed = json.loads(saved)["banks"]
+    assert bank_of == {each["name"]: bank for bank, held in enumerate(listed) for each in held}
 
 
 for banks, uses in [every_bank(), one_byte_pieces()]:
-    write_file(banks, uses)
-    play([
-        ("", "a frame"),
+    written = play(file_of(banks, uses), [
         ("l", "in bank 1"),
         ("e_\r", "Edited"),
         ("z", "Undone"),
@@ -143,42 +128,33 @@ for banks, uses in [every_bank(), one_byte_pieces()]:
         ("s", "Suggested moves"),
         ("\r", "Moved"),
         ("w", "Wrote the address map"),
-        ("q", "\x1b[?1049l"),  # It leaves the full screen.
     ])
-    check_map({each["name"]: each for held in banks for each in held}, uses)
+    check_map(banks, uses, *written)
 
 # From a few pieces in every bank, through the most that are searched, to thousands of gaps in one.
 for shape in [(256, 8, 2048), (256, 15, 1024), (256, 64, 256), (33, 512, 32), (3, 4096, 4)]:
-    write_file(*crowded(*shape))
-    play(
-        [("", "a frame"), ("s", "To Fixed: tick"), ("\r", "Moved"), ("q", "\x1b[?1049l")],
-        seconds=15,
-    )
+    play(file_of(*crowded(*shape)), [("s", "To Fixed: tick"), ("\r", "Moved")], seconds=15)
 
 banks = nearly_full_banks()
-write_file(banks, {})
-play(
+written = play(
+    file_of(banks, {}),
     [
-        ("", "a frame"),
         ("lx", "Moved"),
-        ("p", "Pinned"),  # Only what changes is drawn, so this comes between the two moves.
+        ("p", "Pinned"),  # This keeps the first move's message from being taken for the second's.
         ("1", "Moved"),
         ("w", "Wrote"),
-        ("q", "\x1b[?1049l"),
     ],
     seconds=5,
 )
-check_map({each["name"]: each for held in banks for each in held}, {})
+check_map(banks, {}, *written)
 
 
 def take_plan(banks, uses, steps=(("o", "would move"),)):
     """Returns the map after these steps and Enter."""
-    write_file(banks, uses)
-    ending = [("\r", "Took the plan"), ("w", "Wrote"), ("q", "\x1b[?1049l")]
-    play([("", "a frame"), *steps, *ending], seconds=15)
-    check_map({each["name"]: each for held in banks for each in held}, uses)
-    with open("game.map") as file:
-        return file.read()
+    ending = [("\r", "Took the plan"), ("w", "Wrote")]
+    saved, address_map = play(file_of(banks, uses), [*steps, *ending], seconds=15)
+    check_map(banks, uses, saved, address_map)
+    return address_map
 
 
 # Two copies get the same plan, and + leaves it at 256 banks.
@@ -203,12 +179,9 @@ def outgrown(shapes, bank_count=256):
 
 def open_outgrown(banks, expected):
     """Opens the file within five seconds, and quits with it as it was."""
-    write_file(banks, {})
-    with open("game.json", "rb") as file:
-        written = file.read()
-    play([("", expected), ("q", "\x1b[?1049l")], seconds=5)
-    with open("game.json", "rb") as file:
-        assert file.read() == written
+    game = file_of(banks, {})
+    left, _ = play(game, [("", expected)], seconds=5)
+    assert left == game
 
 
 open_outgrown(outgrown(lambda: [(260, 1)] * 64), "256 banks can't hold all their pieces, so 256")

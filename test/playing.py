@@ -14,8 +14,8 @@ import tempfile
 import termios
 import time
 
-ROWS, COLUMNS = 24, 80
 FRAME_END = b"\x1b[?2026l"
+FULL_SCREEN_END = b"\x1b[?1049l"
 
 
 def big_game(bank_count=16, per_bank=40, size=200):
@@ -35,27 +35,34 @@ def names_in(path):
     return {piece["name"] for lane in saved["banks"] + [saved.get("shelf", [])] for piece in lane}
 
 
+def banks_of(path):
+    return json.loads(path.read_text())["banks"]
+
+
 def shelf_of(path):
     return [piece["name"] for piece in json.loads(path.read_text()).get("shelf", [])]
 
 
 class Player:
-    def __init__(self, folder):
+    def __init__(self, folder, size=(80, 24), sends_hangup=True, map_name=None):
+        """Only a program's controlling terminal sends it SIGHUP when it closes."""
         self.file, self.rescued = folder / "game.json", folder / "unsaved/1.json"
+        self.map = folder / (map_name or "addresses.map")
+        self.columns, rows = size
         self.keyboard, terminal = pty.openpty()
-        fcntl.ioctl(terminal, termios.TIOCSWINSZ, struct.pack("4H", ROWS, COLUMNS, 0, 0))
+        fcntl.ioctl(terminal, termios.TIOCSWINSZ, struct.pack("4H", rows, self.columns, 0, 0))
         self.program = subprocess.Popen(
-            [os.environ["PROGRAM"], "game.json"],
+            [os.environ["PROGRAM"], "game.json"] + (["--map", map_name] if map_name else []),
             cwd=folder,
             stdin=terminal,
             stdout=terminal,
             stderr=terminal,
             start_new_session=True,
-            preexec_fn=lambda: fcntl.ioctl(0, termios.TIOCSCTTY, 0),
+            preexec_fn=(lambda: fcntl.ioctl(0, termios.TIOCSCTTY, 0)) if sends_hangup else None,
         )
         self.terminal_name = os.ttyname(terminal)
         os.close(terminal)
-        self.cells = [[" "] * COLUMNS for _ in range(ROWS)]
+        self.cells = [[" "] * self.columns for _ in range(rows)]
         self.row, self.column, self.undrawn = 0, 0, b""
 
     def screen(self):
@@ -71,7 +78,7 @@ class Player:
                 self.row, self.column = (int(number) - 1 for number in (numbers or "1;1").split(";"))
             elif command == "K":
                 start = 0 if numbers == "2" else self.column
-                self.cells[self.row][start:] = " " * (COLUMNS - start)
+                self.cells[self.row][start:] = " " * (self.columns - start)
             self.cells[self.row][self.column:self.column + len(text)] = text
             self.column += len(text)
 
@@ -92,6 +99,14 @@ class Player:
         for at, key in enumerate(keys):
             self.pause(gap if at > 0 else 0)
             self.press(key)
+
+    def close_screen(self, key, within=60):
+        """Sends the key, and waits for the program to leave the full screen."""
+        self.press(key)
+        end = time.monotonic() + within
+        while FULL_SCREEN_END not in self.undrawn:
+            assert time.monotonic() < end, f"{key!r} didn't close the screen"
+            self.read(end - time.monotonic())
 
     def stall_terminal(self):
         """From now on it takes no output."""
@@ -131,14 +146,15 @@ def bursts(rng):
 
 
 @contextlib.contextmanager
-def playing(game):
-    """Opens the game in a fresh folder."""
+def playing(game, within=60, **options):
+    """Opens the game in a fresh folder, and waits for its first screen. None is a missing file."""
     with tempfile.TemporaryDirectory(dir=".") as name:
         folder = pathlib.Path(name)
-        (folder / "game.json").write_text(game)
-        player = Player(folder)
+        if game is not None:
+            (folder / "game.json").write_text(game)
+        player = Player(folder, **options)
         try:
-            player.press("", "a frame")
+            player.press("", "a frame", within)
             yield player
         finally:
             player.program.kill()

@@ -36,9 +36,7 @@ for key in ["q", "\x03"]:
     for late in [signal.SIGINT, signal.SIGHUP, signal.SIGTERM, signal.SIGQUIT]:
         with playing(game) as player:
             delete_without_saving(player)
-            player.press(key)
-            while b"\x1b[?1049l" not in player.undrawn:
-                player.read(1)
+            player.close_screen(key)
             time.sleep(0.002)
             player.program.send_signal(late)
             player.exit_code()
