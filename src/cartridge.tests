@@ -62,7 +62,7 @@ test "a cartridge has from 2 to 256 banks, and only an empty one can be removed"
   expect cart.remove_last_bank() fails :last_bank_in_use
 }
 
-fn small_game() -> Cartridge {
+fn three_pieces() -> Cartridge {
   cartridge_with(
     [(routine("main"), :bank(0)), (routine("draw"), :bank(1)), (block("tiles"), :bank(1))],
     [("main", "draw", 1), ("draw", "tiles", 8)],
@@ -70,22 +70,22 @@ fn small_game() -> Cartridge {
 }
 
 test "only a routine can use a piece, and only one that exists" {
-  var cart = small_game()
+  var cart = three_pieces()
   expect cart.set_use(Use { user: "tiles", target: "draw" }, 1) fails :data_cant_use("tiles")
   expect cart.set_use(Use { user: "ghost", target: "draw" }, 1) fails :no_such_piece("ghost")
   expect cart.set_use(Use { user: "draw", target: "ghost" }, 1) fails :no_such_piece("ghost")
-  expect cart == small_game()
+  expect cart == three_pieces()
 }
 
 test "a use can be changed or removed" {
-  var cart = small_game()
+  var cart = three_pieces()
   cart.set_use(Use { user: "draw", target: "tiles" }, 3)
   cart.remove_use(Use { user: "main", target: "draw" })
   expect cart.uses == Map.of_pairs([(Use { user: "draw", target: "tiles" }, 3)])
 }
 
 test "a removed piece takes its uses with it" {
-  var cart = small_game()
+  var cart = three_pieces()
   cart.remove("tiles")
   expect cart.uses.keys() == [Use { user: "main", target: "draw" }]
   cart.remove("main")
@@ -93,7 +93,7 @@ test "a removed piece takes its uses with it" {
 }
 
 test "a renamed piece keeps its address and its uses" {
-  var cart = small_game()
+  var cart = three_pieces()
   cart.revise("draw", routine("paint"))
   expect names_in(cart, :bank(1)) == "paint tiles" and not cart.entries.has("draw")
   expect cart.uses.size == 2
@@ -102,17 +102,17 @@ test "a renamed piece keeps its address and its uses" {
 }
 
 test "a piece that grows pushes the next one along" {
-  var cart = small_game()
+  var cart = three_pieces()
   cart.revise("draw", routine("draw", 16_284))
   expect cart.banks[1].offsets == [0, 16_284]
 }
 
 test "a revision that's refused changes nothing" {
-  var cart = small_game()
+  var cart = three_pieces()
   expect cart.revise("draw", routine("draw", 16_285)) fails :no_room(1, :sizes(1))
   expect cart.revise("draw", routine("main")) fails :name_taken("main")
   expect cart.revise("draw", block("draw")) fails :data_cant_use("draw")
-  expect cart == small_game()
+  expect cart == three_pieces()
 }
 
 // The claims on `revise` say what an edit keeps, but would let it refuse them all.

@@ -6,9 +6,8 @@ import ./drawn { one_of }
 import ./helpers { block, routine }
 import ./packing
 import ./piece { Name, Piece }
-import ./plan
+import ./plan_cases { planned }
 import ./sight
-import ./version { Version }
 
 // `banks` is the layout by hand, which has `main` first.
 type Game { banks: List<List<Piece>>, uses: Map<Use, Rate> = Map() }
@@ -84,10 +83,6 @@ fn any_with_room(edit rng: Rng, banks: [Bank], piece: Piece) -> Lane {
   if rng.choice(roomy) is some(number) { :bank(number) } else { :shelf }
 }
 
-fn planned(cart: Cartridge, bank_count: Size) -> Frozen<Version>? {
-  plan.find(Frozen.of(Version.new(cart)), bank_count).map(offer => offer.after)
-}
-
 // Each hundred is drawn in five batches, which can run side by side.
 test "at least 95 games in 100 are planned as well as by hand" {
   set_time_limit(120s)
@@ -96,7 +91,7 @@ test "at least 95 games in 100 are planned as well as by hand" {
   for _ in 0..20 {
     game = Game.drawn(edit rng)
     by_hand = sight.report(game.cartridge(edit rng, :by_hand))
-    after = planned(game.cartridge(edit rng, start), game.banks.size) else continue
+    after = planned(game.cartridge(edit rng, start))?.after else continue
     if after.pieces_in(:shelf).is_empty()
         and after.report.out_of_sight.is_empty()
         and after.report.switches <= by_hand.switches {
@@ -113,5 +108,6 @@ test "a game is rehoused in as few banks as leave 2 bytes in 100 to spare" {
   bytes = game.banks.sum(held => held.sum(piece => piece.size))
   bank_count = (bytes * 100).ceil_div(16_384 * 98)
   expect bank_count < game.banks.size
-  expect planned(game.cartridge(edit rng, :by_hand), bank_count)?.cart.banks.size == bank_count
+  offer = planned(game.cartridge(edit rng, :by_hand), more_banks: bank_count - game.banks.size)
+  expect offer?.after.cart.banks.size == bank_count
 }

@@ -4,6 +4,7 @@ import ./cartridge { Cartridge, Entry, Lane, Rate, Use }
 import ./console { BankNumber }
 import ./file_format
 import ./piece { Alignment, Kind, Name, Piece, PieceSize }
+import ./sight
 
 pub const example_file: [u8] = embed "../examples/moon_miner.json"
 
@@ -75,6 +76,12 @@ fn array(items: [Text]) -> Text { "[{items.join(", ")}]" }
 
 pub fn names_in(cart: Cartridge, lane: Lane) -> Text {
   cart.pieces_in(lane).map(piece => "{piece.name}").join(" ")
+}
+
+// The reads out of sight, the pieces on the shelf and the switches. Lower is better.
+pub fn faults(cart: Cartridge) -> (Size, Size, Int) {
+  report = sight.report(cart)
+  (report.out_of_sight.size, cart.pieces_in(:shelf).size, report.switches)
 }
 
 // Returns true if the screen has all of these words in a row, however they're wrapped.

@@ -1,7 +1,14 @@
-// The small cartridges that plans are specified by. In each, `main` all but fills the fixed bank.
+// The small cartridges that plans are specified by, and a short way to plan one. In each, `main`
+// all but fills the fixed bank.
 import ./cartridge { Cartridge, Lane, Rate }
 import ./helpers { block, cartridge_with, routine }
 import ./piece { Name, Piece }
+import ./plan { Plan }
+import ./version { Version }
+
+pub fn planned(cart: Cartridge, more_banks: Int = 0) -> Plan? {
+  plan.find(Frozen.of(Version.new(cart)), cart.banks.size + more_banks)
+}
 
 pub fn pinned(take cart: Cartridge, names: [Name]) -> Cartridge {
   for name in names { cart.set_pinned(name, true) }

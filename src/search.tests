@@ -2,25 +2,14 @@ import ./cartridge { Lane, Use }
 import ./console { BankNumber }
 import ./drawn
 import ./file_format
-import ./helpers { Sketch, example, intact, names_in }
+import ./helpers { Sketch, example, faults, intact, names_in }
 import ./piece { Kind, Name }
 import ./plan { Plan }
-import ./plan_cases { bank_to_spare, crossed_art, large_boss, pinned_hero, shelved_song }
+import ./plan_cases { bank_to_spare, crossed_art, large_boss, pinned_hero, planned, shelved_song }
 import ./sight
-import ./version { Version }
-
-fn planned(cart: Cartridge, more_banks: Int = 0) -> Plan? {
-  plan.find(Frozen.of(Version.new(cart)), cart.banks.size + more_banks)
-}
 
 fn found(cart: Cartridge, more_banks: Int = 0) -> Plan {
   planned(cart, more_banks) else panic("no plan was found")
-}
-
-// The reads out of sight, the pieces on the shelf and the switches.
-fn figures(cart: Cartridge) -> (Size, Size, Int) {
-  report = sight.report(cart)
-  (report.out_of_sight.size, cart.pieces_in(:shelf).size, report.switches)
 }
 
 fn moves_text(offer: Plan) -> Text {
@@ -29,19 +18,19 @@ fn moves_text(offer: Plan) -> Text {
 
 test "two pieces trade places where no one move helps" {
   offer = found(crossed_art())
-  expect figures(offer.after.cart) == (0, 0, 0) and offer.moves.size == 2
+  expect faults(offer.after.cart) == (0, 0, 0) and offer.moves.size == 2
 }
 
 test "pinned pieces stay, and another bank mends what it can" {
   expect planned(pinned_hero()) is none
   offer = found(pinned_hero(), more_banks: 1)
-  expect figures(offer.after.cart) == (1, 0, 10)
+  expect faults(offer.after.cart) == (1, 0, 10)
   expect moves_text(offer) == "cave to Bank 3, cave_art to Bank 3"
 }
 
 test "a piece stays on the shelf sooner than go out of sight" {
   after = found(large_boss()).after.cart
-  expect figures(after) == (0, 1, 0)
+  expect faults(after) == (0, 1, 0)
   expect planned(after, more_banks: each(0, 1)) is none
 }
 
@@ -69,7 +58,7 @@ test "a plan keeps the rules, and lists just the pieces that move" (sketch: Sket
   offer = planned(cart, more_banks) else return
   after = offer.after.cart
   expect after.banks.size == cart.banks.size + more_banks
-  expect more_banks < 0 or figures(after) < figures(cart)
+  expect more_banks < 0 or faults(after) < faults(cart)
   expect after.uses == cart.uses and after.entries.size == cart.entries.size
   expect sight.report(after).out_of_sight.all(use => sight.report(cart).out_of_sight.has(use))
 
@@ -94,7 +83,7 @@ test "a plan is at least as good as every suggestion" (sketch: Sketch, seed: u64
     var moved = copy cart
     moved.move(suggestion.names, :bank(suggestion.bank))
     expect offer is some(best)
-      and (figures(best.after.cart), best.moves.size) <= (figures(moved), suggestion.names.size)
+      and (faults(best.after.cart), best.moves.size) <= (faults(moved), suggestion.names.size)
   }
 }
 
@@ -115,7 +104,7 @@ test "a plan doesn't depend on the order in which the pieces and uses were added
 
 test "the example gets the fewest switches that it can have with nothing wrong" {
   after = found(example()).after.cart
-  expect figures(after) == (0, 0, 10)
+  expect faults(after) == (0, 0, 10)
   expect after.entries["main"].lane == :bank(0) and after.entries["vblank"].lane == :bank(0)
 }
 
@@ -126,7 +115,7 @@ fn check_moves_are_needed(cart: Cartridge) {
     var stayed = copy offer.after.cart
     stayed.move(Set.of([move.name]), move.from) catch :no_room(_, _) { continue }
     if sight.report(stayed).out_of_sight.all(use => hidden.has(use)) {
-      expect figures(stayed) > figures(offer.after.cart)
+      expect faults(stayed) > faults(offer.after.cart)
     }
   }
 }
@@ -139,7 +128,7 @@ test "a needless move that the random tries miss is taken back" {
   check_moves_are_needed(drawn.from_seed(255))
 }
 
-// Tries every lane for each piece from `next` on, and returns the best figures and count of moves.
+// Tries every lane for each piece from `next` on, and returns the fewest faults and count of moves.
 fn best_of_all(
   cart: Cartridge,
   tried: Cartridge,
@@ -148,7 +137,7 @@ fn best_of_all(
 ) -> ((Size, Size, Int), Size)? {
   hidden = sight.report(cart).out_of_sight
   if not sight.report(tried).out_of_sight.all(use => hidden.has(use)) { return none }
-  if next == cart.entries.size { return (figures(tried), moved) }
+  if next == cart.entries.size { return (faults(tried), moved) }
 
   name = cart.entries.key_at(next)
   was = cart.entries[name]
@@ -187,6 +176,6 @@ test "a small puzzle gets its best layout, with the fewest moves" {
   cart = tight_puzzle(each(0..100))
   var emptied = copy cart
   emptied.move(Set.of(cart.entries.keys()), :shelf)
-  reached = planned(cart).map(offer => (figures(offer.after.cart), offer.moves.size))
-  expect (reached else (figures(cart), 0)) == best_of_all(cart, emptied)
+  reached = planned(cart).map(offer => (faults(offer.after.cart), offer.moves.size))
+  expect (reached else (faults(cart), 0)) == best_of_all(cart, emptied)
 }

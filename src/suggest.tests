@@ -1,5 +1,5 @@
 import ./drawn
-import ./helpers { Sketch, block, cartridge_with, example, routine, routines }
+import ./helpers { Sketch, block, cartridge_with, example, faults, routine, routines }
 
 fn summary(suggestion: Suggestion) -> Text {
   "{suggestion.names.keys().sorted().map(name => "{name}").join(" ")} to {suggestion.bank}"
@@ -117,12 +117,6 @@ test "each suggestion fits, does what it says, and puts no read out of sight" (
     expect (after.out_of_sight.size, still_shelved, after.switches)
       < (before.out_of_sight.size, shelved, before.switches)
   }
-}
-
-// Lower is better.
-fn faults(cart: Cartridge) -> (Size, Size, Int) {
-  report = sight.report(cart)
-  (report.out_of_sight.size, cart.pieces_in(:shelf).size, report.switches)
 }
 
 // Tries every piece in every bank, as a user could.
