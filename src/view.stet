@@ -15,7 +15,7 @@ import ./uses_form { UsesForm }
 // What a key asks of main, which has the files.
 pub type Request = write_map
 
-type Dialog =
+pub type Dialog =
   | piece(PieceForm)
   | uses(UsesForm)
   | suggestions(SuggestionsDialog)
@@ -28,7 +28,7 @@ const min_rows_for_rules = 19
 // On a narrower screen, the line of keys and many of the messages need a second row.
 const min_columns_for_one_line = 80
 
-pub type Screen { pub app: App, dialog: Dialog? = none }
+pub type Screen { pub app: App, pub readonly dialog: Dialog? = none }
 
 pub fn Screen.new(take state: App) -> Screen { Screen { app: state } }
 

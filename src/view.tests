@@ -1,5 +1,3 @@
-// A Session runs the view with no terminal.
-import extra/tui { Frame }
 import ./address_map
 import ./cartridge { Cartridge, Lane, Rate, Use }
 import ./console
@@ -12,66 +10,10 @@ import ./outgrown_cases { game_with, hero_game, pinned_last, two_banks_over }
 import ./piece { Name }
 import ./plan_cases { bank_to_spare, crossed_art, large_boss, pinned, pinned_hero, shelved_song }
 import ./planner { Planner }
+import ./player { Player, clear, down, end, escape, has_words, left, message, page_down, right, up }
 import ./screen_check
 
 with Planner = planner.Desk.new()
-
-const up = "\x1b[A"
-const down = "\x1b[B"
-const right = "\x1b[C"
-const left = "\x1b[D"
-const page_down = "\x1b[6~"
-const escape = "\x1b"
-const clear = "\x15"
-const end = "\x1b[F"
-
-type Player { screen: Screen, session: ui.Session }
-
-fn Player.new(cart: Cartridge, size: (Int, Int) = (80, 24)) -> Player {
-  Player { screen: Screen.new(App.new(cart)), session: ui.Session.new(size) }
-}
-
-// Returns the screen as it is once any plan has been found.
-fn Player.frame(edit self) -> Frame {
-  planner.serve_during(() => {
-    var frame = @render()
-    if @screen.dialog is some(:plan(_)) {
-      _ = planner.wait_for_outcome()
-      frame = @render()
-      while @session.next_timeout() is some(delay) {
-        @session.advance(delay)
-        frame = @render()
-      }
-    }
-
-    frame
-  })
-}
-
-fn Player.render(edit self) -> Frame {
-  edit screen = @screen
-  @session.render((edit provider) => with ui.View = edit provider { _ = screen.show() })
-}
-
-// Types the keys, and returns the text on the screen.
-fn Player.press(edit self, keys: Str) -> Text {
-  @session.send_keys(keys, uses_alt: false)
-  @frame().text()
-}
-
-// Returns true if a line has these words in a row, however they're spaced.
-fn has_words(screen: Str, words: Str) -> Bool {
-  screen.lines().any(line => line.words().list().join(" ").contains(words))
-}
-
-// Returns the lines below the panel as one, since a message there may be wrapped.
-fn message(screen: Str) -> Text { (screen.cut_text("╯").1 else "").words().list().join(" ") }
-
-fn Player.cart(self) -> Cartridge { @screen.app.version.cart }
-
-fn Player.selected(self) -> Text {
-  @screen.app.selected().map(piece => "{piece.name}") else "nothing"
-}
 
 test "the screen shows the totals, and each bank's bytes and flags" {
   var player = Player.new(example())
@@ -453,34 +395,6 @@ test "if no better layout is found, Enter closes the preview and leaves nothing 
   expect not player.screen.app.has_unsaved_changes
 }
 
-// Returns the text inside the preview's border, without its scroll bar, a refusal or its keys.
-fn preview_rows(screen: Str) -> List<Text> {
-  lines = screen.lines()
-  top = lines.find_where(line => line.contains("╭ Plan")) else panic("the preview is open")
-  bottom = lines.find_where(
-    line => ["Esc close", "can't", "at least"].any(words => line.contains(words))
-  ) else panic("it has a line of keys")
-  first = lines[top].char_list().find_last_where(sign => sign == '╭') else panic("it has a corner")
-  lines[top + 1..bottom].map(line => {
-    inside = line.char_list()[first + 1..].map(sign => "{sign}").join("")
-    "{inside.cut_text("│").0.trim().trim_suffix("┃").trim()}"
-  })
-}
-
-// Returns the preview's figures, and then every row that scrolling brings into view.
-fn Player.read_preview(edit self) -> List<Text> {
-  var shown = preview_rows(@press("")), rows = copy shown
-  loop {
-    scrolled = preview_rows(@press(down))
-    if scrolled == shown {
-      return rows.filter(row => not row.is_empty() and not row.starts_with("─"))
-    }
-
-    rows.push(scrolled[scrolled.size - 1])
-    shown = scrolled
-  }
-}
-
 test "the preview lists what stays on the shelf, whatever is marked" {
   var player = Player.new(shelved_song(), (60, 14))
   _ = player.press("l o")
@@ -678,14 +592,6 @@ test "the help fits on the screen, as does the line of common keys" {
   expect not player.press("q").contains("Keys and signs") and not player.session.has_quit()
 }
 
-fn Player.opening(contents: Str, size: (Int, Int) = (80, 24)) -> Player {
-  opened = file_format.decode(contents)
-  Player {
-    screen: Screen.new(App.new(opened.cart, opened.overflows)),
-    session: ui.Session.new(size),
-  }
-}
-
 test "an outgrown file opens on the piece that went, and says so until the first key" {
   var player = Player.opening(hero_game())
   var screen = player.press("")
@@ -800,16 +706,6 @@ test "whatever is typed, the cursor is on a piece, and the work can be saved and
   expect intact(file_format.encode(player.cart())) == player.cart()
   for _ in 0..200 { player.screen.app.undo() }
   expect player.cart() == example()
-}
-
-fn Player.press_and_check(edit self, keys: Str) {
-  text = @press(keys)
-  if @screen.dialog is not none { return }
-  columns = @frame().columns
-  screen_check.check(text, columns, @cart(), @screen.app.selected())
-  if @screen.app.notice is some(:done(said) | :problem(said) | :refusal(said)) {
-    screen_check.check_message(text, columns, said)
-  }
 }
 
 // The wide screen has room for the addresses of up to 12 banks.
