@@ -1,5 +1,7 @@
+// The screen as a whole, and the keys that need no dialog. The lanes and each form or dialog have
+// their tests beside them.
 import ./address_map
-import ./cartridge { Cartridge, Lane, Rate, Use }
+import ./cartridge { Cartridge, Lane, Rate }
 import ./console
 import ./drawn
 import ./file_format
@@ -10,7 +12,7 @@ import ./outgrown_cases { game_with, hero_game, pinned_last, two_banks_over }
 import ./piece { Name }
 import ./plan_cases { bank_to_spare, crossed_art, large_boss, pinned, pinned_hero, shelved_song }
 import ./planner { Planner }
-import ./player { Player, clear, down, end, escape, has_words, left, message, page_down, right, up }
+import ./player { Player, down, end, escape, has_words, left, message, page_down, right, up }
 import ./screen_check
 
 with Planner = planner.Desk.new()
@@ -211,63 +213,6 @@ test "the last 200 changes can be undone" {
   expect state.version.cart.banks.size == 3
 }
 
-test "a piece is added to the cursor's lane" {
-  var player = Player.new(Cartridge.new())
-  _ = player.press("latiles\t$400\t256\t{right}")
-  expect player.press("\r").contains("Data, 1,024 bytes, aligned to 256, in bank 1 at $4000-$43FF")
-  expect player.cart().pieces_in(:bank(1)) == [block("tiles", 1024, 256)]
-}
-
-test "a form with a mistake stays open at that field" {
-  var player = Player.new(example())
-  expect player.press("a\r").contains("Give it a name")
-  expect player.press("main\r").contains("Give it a size")
-  expect player.press("16385\r").contains("Give it a size")
-  expect player.press("{clear}9\t3\r").contains("power of two")
-  expect player.press("{clear}\r").contains("There's already a piece named main.")
-  expect not player.press(escape).contains("Add a piece") and player.cart() == example()
-}
-
-test "a new piece that doesn't fit goes on the shelf" {
-  var player = Player.new(example())
-  expect message(player.press("aboss\r9000\r")).starts_with(
-    "The sizes alone come to 5,972 bytes more than bank 0 holds. So boss is on the shelf."
-  )
-  expect player.selected() == "boss"
-}
-
-test "a piece is edited, unless it would no longer fit" {
-  var player = Player.new(example())
-  expect player.press("fe2\t{clear}9000\r").contains("4,316 bytes more than bank 1")
-  expect player.press("{clear}50\r").contains("Edited drill2.")
-  expect player.cart().entries["drill2"].piece == routine("drill2", 50)
-  expect has_words(player.press(""), "✗ reads drill_art")
-}
-
-test "a move or an edit that's too large says by how much" {
-  cart = cartridge_with([
-    (block("cave", 9000), :bank(1)),
-    (block("door"), :bank(1)),
-    (block("mine", 8000), :shelf),
-  ])
-  refusal = "The sizes alone come to 616 bytes more than bank 1 holds."
-  var player = Player.new(cart)
-  form = player.press("lje\t{clear}8000\r")
-  expect form.contains(refusal.trim_suffix(" holds.")) and form.contains("│ holds. ")
-  _ = player.press(escape)
-  expect player.press("dlll1").contains(refusal)
-}
-
-test "a new piece that padding keeps out says how far the best order runs over" {
-  var player =
-    Player.new(cartridge_with(["a", "b"].map(name => (block(name, 4100, 4096), Lane.bank(1)))))
-  expect message(player.press("lathird\t4100\t4096\r")).starts_with(
-    "Because of padding no order fits in bank 1, and the best runs 4,100 bytes past the end. "
-      + "So third is on the shelf."
-  )
-  expect names_in(player.cart(), :shelf) == "third"
-}
-
 test "a seventeenth piece with no aligned place is refused, and nothing changes" {
   held = List.filled_by(16, at => (block("b{at}", 100, 1024), Lane.bank(1)))
   cart = cartridge_with(held + [(block("more", 100, 1024), Lane.shelf)])
@@ -284,91 +229,6 @@ test "a deleted piece comes back with its uses" {
   expect player.screen.app.marked.is_empty()
   _ = player.press("z")
   expect player.cart() == example()
-}
-
-test "a routine's uses are listed first, and one is added by part of its name" {
-  var player = Player.new(example())
-  screen = player.press("fu")
-  expect has_words(screen, "▦ drill_art Bank 2 2 a frame")
-  expect player.press("WAV\r").contains("How many times a frame does drill use waves?")
-  expect player.press("-1\r").contains("That has to be a whole number")
-  expect player.press("{clear}0\r").contains("4 reads out of sight")
-  expect player.cart().uses.get(Use { user: "drill", target: "waves" }) == 0
-}
-
-test "a use is changed, or removed by emptying its rate" {
-  var player = Player.new(example())
-  expect player.press("fu{down}\r0\r").contains("100 switches a frame")
-  expect player.press("\r{clear}\r").contains("drill no longer uses drill_art.")
-  expect not player.press(escape).contains("What drill uses")
-  expect player.cart().uses.size == example().uses.size - 1
-}
-
-test "a routine's call of itself can be removed, so that it can become data" {
-  var player = Player.new(cartridge_with([(routine("fill"), :bank(0))], [("fill", "fill", 3)]))
-  _ = player.press("u\r{clear}\r{escape}")
-  expect player.press("e\t\t\t{right}\r").contains("Edited fill.")
-}
-
-test "any use that a cartridge has can be changed and removed by keys" {
-  // Each name is part of the next, so the search has to tell them apart.
-  pieces = [routine("a"), routine("ab"), block("abc")]
-  (user, target) = (each(pieces[0].name, pieces[1].name), pieces[each(0..3)].name)
-  (user_lane, other_lane) = (each(Lane.bank(1), :shelf), each(Lane.bank(0), :bank(1), :shelf))
-  placed = pieces.map(piece => (piece, if piece.name == user { user_lane } else { other_lane }))
-  var player = Player.new(cartridge_with(placed, [(user, target, 3)]))
-  player.screen.app.mark_only(Set.of([user]))
-
-  _ = player.press("u{target}\r{clear}7\r")
-  expect player.cart() == cartridge_with(placed, [(user, target, 7)])
-  _ = player.press("{target}\r{clear}\r")
-  expect player.cart() == cartridge_with(placed)
-}
-
-test "the list of uses changes nothing until a rate is entered" {
-  var player = Player.new(example())
-  expect player.press("u").contains("Select the routine that reads font")
-  expect player.press("funothing\r").contains("No other piece has such a name.")
-  expect player.press("{clear}\r5{escape}").contains("type part of its name")
-  expect player.cart() == example()
-}
-
-test "a suggestion is taken, and does what it said" {
-  var player = Player.new(example())
-  screen = player.press("s")
-  expect has_words(screen, "To Bank 3: bat_think, song_cave 5,000 bytes")
-  expect screen.contains("brings 2 reads into sight, saves 24 switches")
-  expect player.press("\r")
-    .contains("Moved 2 pieces to Bank 3. Switches: 82 → 58. Out of sight: 3 → 1.")
-}
-
-test "a suggestion's pieces can be marked, to look at them first" {
-  var player = Player.new(example())
-  expect player.press("s{down} ").contains("● bat_art") and player.cart() == example()
-}
-
-test "it says so if there's nothing to suggest" {
-  var player = Player.new(Cartridge.new())
-  expect player.press("s\r").contains("No move was found")
-  expect not player.press(escape).contains("No move was found")
-}
-
-test "with nothing to suggest, it mentions o, which works at once" {
-  var player = Player.new(crossed_art(), (60, 14))
-  screen = player.press("s")
-  expect screen.contains("No move was found") and screen.contains("press o to plan")
-  expect player.press(each("o", "\x1bo")).contains("2 pieces would move")
-}
-
-test "a pinned piece isn't suggested, even after it's renamed" {
-  placed = [(routine("main"), Lane.bank(0)), (routine("draw"), Lane.bank(1))]
-  var player = Player.new(cartridge_with(placed, [("main", "draw", 1)]))
-  expect player.press("s").contains("To Bank 1: main")
-  expect player.press("{escape}pe2\r").contains("main2 ⚑")
-
-  screen = player.press("s")
-  expect screen.contains("To Fixed: draw") and not screen.contains("To Bank 1")
-  expect player.press("{escape}p").contains("Unpinned main2.")
 }
 
 test "a plan is shown first, and is taken as one change" {
