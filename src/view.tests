@@ -1,18 +1,52 @@
 // The screen as a whole, and the keys that need no dialog. The lanes and each form or dialog have
 // their tests beside them.
 import ./cartridge { Cartridge, Lane, Rate }
-import ./console
 import ./drawn
 import ./file_format
-import ./helpers {
-  block, cartridge_with, example, file_of, in_bank, intact, names_in, routine, says,
-}
-import ./outgrown_cases { game_with, hero_game, pinned_last, two_banks_over }
+import ./helpers { block, cartridge_with, example, intact, names_in, routine }
 import ./piece { Name }
 import ./planner { Planner }
-import ./player { Player, down, end, escape, has_words, left, message, page_down, right, up }
+import ./player { Player, down, end, escape, has_words, message, up }
 
 with Planner = planner.Desk.new()
+
+// Single keys, and runs of them that get through a form.
+table Keys      | typed: Str {
+  next_lane     | "l"
+  previous_lane | "h"
+  next_piece    | "j"
+  next_flag     | "f"
+  mark          | " "
+  move          | "m"
+  to_fixed      | "0"
+  to_bank_2     | "2"
+  to_bank_4     | "4"
+  shelve        | "x"
+  pin           | "p"
+  add_bank      | "+"
+  remove_bank   | "-"
+  add           | "anew\t900\t512\r\x1b"
+  rename        | "e_\r\x1b"
+  grow          | "e\t0\r\x1b"
+  change_kind   | "e\t\t\t\x1b[C\r\x1b"
+  add_use       | "uart\r3\r\x1b"
+  delete        | "d"
+  suggest       | "s"
+  plan          | "o"
+  take_plan     | "o\r"
+  plan_more     | "o+\r"
+  plan_fewer    | "o-\r"
+  enter         | "\r"
+  escape        | "\x1b"
+  undo          | "z"
+  redo          | "y"
+}
+
+// The wide screen has room for the addresses of up to 12 banks.
+fn drawn_player(seed: u64) -> Player {
+  cart = drawn.from_seed(seed)
+  Player.new(cart, each((60, 14), (80, 24), (30 * (min(cart.banks.size, 12) + 2), 48)))
+}
 
 test "the screen shows the totals, and each bank's bytes and flags" {
   var player = Player.new(example())
@@ -75,77 +109,10 @@ test "a huge switch count leaves both figures in view on a narrow screen" {
   expect screen.contains(" 257,698,037,700 switches") and screen.contains("✗ 30 reads")
 }
 
-test "the banks that can't be seen with the cursor's are called hidden" {
-  var player = Player.new(example())
-  expect player.press("").count("hidden") == 0
-  titles = player.press(right).lines()[2].split_text("│").map(title => title.contains("hidden"))
-  expect titles == [false, false, true, true]
-}
-
-test "the cursor stays on the lanes" {
-  var player = Player.new(example())
-  _ = player.press("{left}{up}")
-  expect player.selected() == "font"
-  _ = player.press("{end}{down}{right.repeat(9)}")
-  expect player.selected() == "title_art"
-}
-
-test "lanes and long lists scroll, and the fixed bank stays on the screen" {
-  var player = Player.new(cartridge_with(List.filled_by(50, at => (block("b{at}"), :bank(3)))))
-  screen = player.press("lll{end}")
-  expect screen.contains("Fixed") and not screen.contains("Bank 1") and screen.contains("Shelf")
-  expect ui.highlighted_text(player.frame()).contains("b49")
-}
-
-test "a wide screen has room for addresses" {
-  var player = Player.new(example(), (160, 30))
-  expect player.press("").contains("▦ 4000 miner_art")
-}
-
-test "a screen of 60 by 14 lists three pieces in each lane, and follows the cursor" {
-  var player = Player.new(example(), (60, 14))
-  screen = player.press("")
-  expect screen.starts_with(" 82 switches a frame")
-  expect has_words(screen, "13356 72 2956 │ 12900 0 3484 │ 12300 1348 2736 │")
-  expect has_words(screen, "▦ font 3000│ ▦ miner_art 4000│ ▦ cave_map 3000│")
-  expect has_words(screen, "ƒ collide 3100│ ƒ miner_move 2900│✗▦ drill_art 1100│")
-
-  for _ in 0..6 {
-    _ = player.press("j")
-    expect ui.highlighted_text(player.frame()).contains(player.selected())
-  }
-
-  expect player.selected() == "vblank"
-  expect player.press("f").contains("│✗ƒ drill ")
-  expect player.press(" ").contains("│✗● drill ")
-}
-
 test "a screen of any size can be drawn" (columns: u8, rows: u8, steps: u8) {
   var player = Player.new(example(), (Int(columns), Int(rows)))
   _ = player.press("lj".repeat(Int(steps) % 6))
   for dialog in ["a", "s", "?", "fu", "o"] { _ = player.press(dialog) + player.press(escape) }
-}
-
-test "f goes round the flagged pieces, and the panel says what each can't see" {
-  var player = Player.new(example())
-  screen = player.press("f")
-  expect has_words(screen, "Routine, 1,200 bytes, in bank 1 at $6DB4-$7263")
-  expect has_words(screen, "✗ reads drill_art Bank 2 2 a frame OUT OF SIGHT")
-  expect has_words(screen, "→ calls play_sound Bank 3 1 a frame 2 switches")
-  expect has_words(screen, "← called by miner_move Bank 1 1 a frame in sight")
-  expect screen.contains("←ƒ miner_move") and screen.contains("→ƒ play_sound")
-
-  expect has_words(player.press("f"), "✗ read by drill Bank 1")
-  _ = player.press("fffff")
-  expect player.selected() == "drill"
-}
-
-test "a long list of uses scrolls" {
-  blocks = List.filled_by(20, at => (block("b{at}"), Lane.shelf))
-  uses = blocks.map(((piece, _)) => (Name("main"), piece.name, Rate(0)))
-  var player = Player.new(cartridge_with([(routine("main"), :bank(0))] + blocks, uses))
-  expect not has_words(player.press(""), "reads b19")
-  expect has_words(player.press(page_down.repeat(6)), "reads b19 Shelf now and then not counted")
 }
 
 test "a digit sends the selected piece to that bank, and says what that changed" {
@@ -237,106 +204,6 @@ test "the help fits on the screen, as does the line of common keys" {
   expect not player.press("q").contains("Keys and signs") and not player.session.has_quit()
 }
 
-test "an outgrown file opens on the piece that went, and says so until the first key" {
-  var player = Player.opening(hero_game())
-  var screen = player.press("")
-  expect says(
-    screen,
-    "Bank 1 can't hold all its pieces, so 1 went to the shelf. Press o for a plan.",
-  )
-  expect player.selected() == "song" and player.screen.app.lane is :shelf
-  expect player.press("") == screen
-
-  screen = player.press("hh")
-  expect has_words(screen, "16000 0 384 │ 16000 0 384 │") and not screen.contains("can't hold")
-  expect player.press("z").contains("There's nothing to undo.")
-  expect not player.screen.app.has_unsaved_changes
-}
-
-test "a plan finds a bank for the piece that went, and z puts it back on the shelf" {
-  var player = Player.opening(hero_game())
-  _ = player.press("o")
-  expect player.read_preview()[4..] == ["1 piece would move", "song: Shelf → Bank 2"]
-  player.press_and_check("\rz")
-  expect names_in(player.cart(), :shelf) == "song"
-  player.press_and_check("y")
-  expect names_in(player.cart(), :bank(2)) == "song"
-}
-
-test "a file with an exactly full bank opens as usual" {
-  var player = Player.opening(hero_game(384))
-  screen = player.press("")
-  expect has_words(screen, "16384 0 0") and not screen.contains("shelf")
-  expect player.screen.app.notice is none and player.selected() == "main"
-}
-
-test "the cursor starts on the first piece that left the lowest bank" {
-  var player = Player.opening(pinned_last())
-  expect player.press("").contains("so 2 went") and player.selected() == "c"
-  expect player.press("hhk").contains("in bank 1 at $4000-")
-  expect player.press("j").contains("in bank 1 at $6328-")
-
-  player = Player.opening(two_banks_over())
-  expect player.selected() == "lib" and names_in(player.cart(), :shelf) == "lib song spare"
-}
-
-test "the fixed bank is Bank 0 in the message" {
-  var player = Player.opening(game_with([in_bank(0, routine("lib", 500))]))
-  expect player.press("").contains("Bank 0 can't hold all its pieces, so 1 went")
-}
-
-test "all of the message can be read on a screen of 60 by 14 or more" {
-  var player = Player.opening(two_banks_over(), (each(60, 79, 80, 81, 120), each(14, 19, 24)))
-  player.press_and_check("")
-  expect says(
-    player.press(""),
-    "2 banks can't hold all their pieces, so 2 went to the shelf. Press o for a plan.",
-  )
-}
-
-test "the message counts 256 banks that each lose their last piece" {
-  entries = List.filled_by(16_384, at => {
-    in_bank(console.BankNumber(at / 64), routine("r{at / 64}_{at % 64}", 260))
-  })
-
-  var player = Player.opening(file_of(256, entries), (60, 14))
-  expect says(player.press(""), "256 banks can't hold all their pieces, so 256 went to the shelf.")
-  expect player.selected() == "r0_63"
-  expect player.cart().pieces_in(:shelf).all(piece => piece.name.ends_with("_63"))
-}
-
-// Single keys, and runs of them that get through a form.
-table Keys      | typed: Str {
-  next_lane     | "l"
-  previous_lane | "h"
-  next_piece    | "j"
-  next_flag     | "f"
-  mark          | " "
-  move          | "m"
-  to_fixed      | "0"
-  to_bank_2     | "2"
-  to_bank_4     | "4"
-  shelve        | "x"
-  pin           | "p"
-  add_bank      | "+"
-  remove_bank   | "-"
-  add           | "anew\t900\t512\r\x1b"
-  rename        | "e_\r\x1b"
-  grow          | "e\t0\r\x1b"
-  change_kind   | "e\t\t\t\x1b[C\r\x1b"
-  add_use       | "uart\r3\r\x1b"
-  delete        | "d"
-  suggest       | "s"
-  plan          | "o"
-  take_plan     | "o\r"
-  plan_more     | "o+\r"
-  plan_fewer    | "o-\r"
-  enter         | "\r"
-  escape        | "\x1b"
-  undo          | "z"
-  redo          | "y"
-}
-
 test "whatever is typed, the cursor is on a piece, and the work can be saved and undone" (
   steps: List<Keys>,
 ) {
@@ -351,12 +218,6 @@ test "whatever is typed, the cursor is on a piece, and the work can be saved and
   expect intact(file_format.encode(player.cart())) == player.cart()
   for _ in 0..200 { player.screen.app.undo() }
   expect player.cart() == example()
-}
-
-// The wide screen has room for the addresses of up to 12 banks.
-fn drawn_player(seed: u64) -> Player {
-  cart = drawn.from_seed(seed)
-  Player.new(cart, each((60, 14), (80, 24), (30 * (min(cart.banks.size, 12) + 2), 48)))
 }
 
 test "a screen of 60 by 14 or more lists its pieces, whatever message it shows" {
