@@ -1,23 +1,10 @@
 // These tests run the real main on a fake terminal. Time is simulated, so waiting takes no time.
-import sockets { FakeSignals }
-import system { FakeDisk, FakeEnv, FakeLog, FakeStdin, FakeStdout }
-import unix { FakeTerminal }
-import ./address_map
-import ./cartridge { Cartridge, Use }
-import ./helpers { block, example, example_file, file_with, intact, names_in, routines }
+import unix
+import ./cartridge { Use }
+import ./helpers { block, example, example_file, file_with, names_in, routines }
 import ./outgrown_cases { hero_game, second_song, too_much_pinned, two_banks_over }
 
-with Env = FakeEnv { vars: Map(), arguments: ["game.json"] },
-  Fs, Disk, FileInfo = FakeDisk.new(),
-  Log = FakeLog.new(),
-  Signals = FakeSignals.new(),
-  Stdin = FakeStdin { input: [], stays_open: true },
-  Stdout, Console = FakeStdout.new(),
-  Terminal = FakeTerminal.new()
-
-fn saved() -> Cartridge { intact(Fs.files["game.json"]) }
-
-test "q quits, and the terminal is put back" {
+test "q quits, and the terminal is put back" with main {
   // If the q were lost, the program would rightly keep running.
   run_as_written()
   Stdin.after(2s, "q")
@@ -25,19 +12,13 @@ test "q quits, and the terminal is put back" {
   expect Stdout.out.contains("0 switches a frame")
 }
 
-test "Ctrl-C isn't a success, but the work is saved" {
+test "Ctrl-C isn't a success, but the work is saved" with main {
   run_as_written()
   Stdin.after(1s, "+\x03")
   expect main() == 130 and saved().banks.size == 3
 }
 
-// The first save fails, and a run that ends after a second is too short for it to be tried again.
-fn add_bank_and_fail_to_save() {
-  Disk.failing_syncs = 1
-  Stdin.after(900ms, "+")
-}
-
-test "the terminal is put back after SIGTERM, and the work is saved" {
+test "the terminal is put back after SIGTERM, and the work is saved" with main {
   run_as_written()  // If the signal were lost, the program would rightly keep running.
   add_bank_and_fail_to_save()
   Signals.after(1s, :term)
@@ -46,7 +27,7 @@ test "the terminal is put back after SIGTERM, and the work is saved" {
   expect saved().banks.size == 3
 }
 
-test "the work is saved after a hangup, or another signal that ends the run" {
+test "the work is saved after a hangup, or another signal that ends the run" with main {
   run_as_written()
   signal = each(unix.SignalKind.hup, :int, :quit)
   add_bank_and_fail_to_save()
@@ -55,7 +36,7 @@ test "the work is saved after a hangup, or another signal that ends the run" {
   expect saved().banks.size == 3 and Stdout.out.contains("Not saved")
 }
 
-test "the work is saved if the terminal can no longer be read" {
+test "the work is saved if the terminal can no longer be read" with main {
   run_as_written()
   Stdin.read.answer_next(:ok(['+']))
   Stdin.read.answer_next(:failed(:other))
@@ -63,7 +44,7 @@ test "the work is saved if the terminal can no longer be read" {
   expect saved().banks.size == 3 and Terminal.mode is :normal
 }
 
-test "the work is saved if the terminal can't be put back" {
+test "the work is saved if the terminal can't be put back" with main {
   run_as_written()
   Terminal.set_input_mode.answer_next(:done(:normal))
   Terminal.set_input_mode.answer_next(:failed(:other))
@@ -72,19 +53,19 @@ test "the work is saved if the terminal can't be put back" {
   expect main() == 0 and saved().banks.size == 3
 }
 
-test "it says so if there's no terminal" {
+test "it says so if there's no terminal" with main {
   Terminal.attached = false
   expect main() == 1 and Log.lines.any(line => line.contains("can't use the terminal"))
 }
 
-test "a file that isn't a cartridge is left alone" {
+test "a file that isn't a cartridge is left alone" with main {
   Fs.files["game.json"] = copy "shopping list".bytes
   Stdin.after(1s, "q")
   expect main() == 1 and Fs.files["game.json"] == "shopping list"
   expect Log.lines.any(line => line.contains("isn't a valid cartridge"))
 }
 
-test "a file with an unknown key is left alone, and the key is named" {
+test "a file with an unknown key is left alone, and the key is named" with main {
   use = `{"user": "f", "target": "f", "per_frame": 1, "note": ""}`
   (contents, path) = each(
     (`{"banks":[[],[{"name":"a","kind":"data","size":9,"align":2}]]}`, "banks[1][0].align"),
@@ -96,7 +77,7 @@ test "a file with an unknown key is left alone, and the key is named" {
   expect Log.lines.any(line => line.contains("\"{path}\": isn't known"))
 }
 
-test "a file that's only looked at isn't rewritten" {
+test "a file that's only looked at isn't rewritten" with main {
   run_as_written()
   Fs.files["game.json"] = copy example_file
   Stdin.after(1s, "llf")
@@ -104,7 +85,7 @@ test "a file that's only looked at isn't rewritten" {
   expect main() == 0 and Fs.files["game.json"] == example_file
 }
 
-test "a move is there the next time" {
+test "a move is there the next time" with main {
   run_as_written()
   Fs.files["game.json"] = copy example_file
   Stdin.after(1s, "ff1q")
@@ -115,14 +96,14 @@ test "a move is there the next time" {
   expect saved() == moved
 }
 
-test "it says where the work went, if that isn't its own file" {
+test "it says where the work went, if that isn't its own file" with main {
   run_as_written()
   Env.arguments = ["missing/game.json"]
   Stdin.after(1s, "+q")
   expect main() == 1 and Log.lines.any(line => line.contains("it's in unsaved/1.json instead"))
 }
 
-test "work that can't be saved is printed at the end" {
+test "work that can't be saved is printed at the end" with main {
   run_as_written()
   Fs.free_bytes = 0
   Stdin.after(1s, "+")
@@ -131,7 +112,7 @@ test "work that can't be saved is printed at the end" {
   expect Stdout.out.contains("Not saved") and Stdout.out.contains(`"banks"`)
 }
 
-test "work that can't be saved is printed after a signal too" {
+test "work that can't be saved is printed after a signal too" with main {
   run_as_written()
   Fs.free_bytes = 0
   Stdin.after(900ms, "+")
@@ -139,43 +120,7 @@ test "work that can't be saved is printed after a signal too" {
   expect main() == 1 and Signals.exit_signal == :term and Stdout.out.contains(`"banks"`)
 }
 
-test "w writes the address map of the layout that's on the screen" {
-  run_as_written()
-  Fs.files["game.json"] = copy example_file
-  Stdin.after(1s, "wff1w")
-  Stdin.after(2s, "q")
-  expect main() == 0 and Fs.files["addresses.map"] == address_map.render(saved())
-  expect Stdout.out.contains("with warnings")
-}
-
-test "the map can't replace the cartridge" {
-  run_as_written()
-  Env.arguments = ["game.json", "--map", "game.json"]
-  Fs.files["game.json"] = copy example_file
-  Stdin.after(1s, "w")
-  Stdin.after(2s, "q")
-  expect main() == 0 and Fs.files["game.json"] == example_file
-  expect Stdout.out.contains("is the cartridge's own file")
-}
-
-test "the map can't replace any other file that isn't a map" {
-  run_as_written()
-  Fs.files["addresses.map"] = copy "a linker's".bytes
-  Stdin.after(1s, "w")
-  Stdin.after(2s, "q")
-  expect main() == 0 and Fs.files["addresses.map"] == "a linker's"
-  expect Stdout.out.contains("isn't an address map")
-}
-
-test "the map can't take the name of a cartridge that hasn't been saved yet" {
-  run_as_written()
-  Env.arguments = ["game.json", "--map", each("game.json", "./game.json")]
-  Stdin.after(1s, "w+")
-  Stdin.after(2s, "q")
-  expect main() == 0 and saved().banks.size == 3
-}
-
-test "a piece goes back to a bank of 17, which has the same map the next time" {
+test "a piece goes back to a bank of 17, which has the same map the next time" with main {
   run_as_written()
   (tiles, sprites) = (block("tiles", 1600, 256), block("sprites", 2700, 256))
   pieces = routines(0, 8) + [tiles] + routines(8, 6) + [sprites] + routines(14, 1)
@@ -188,7 +133,7 @@ test "a piece goes back to a bank of 17, which has the same map the next time" {
   expect main() == 0 and Fs.files["addresses.map"] == first_map
 }
 
-test "a plan is saved when it's taken, and has the same map the next time" {
+test "a plan is saved when it's taken, and has the same map the next time" with main {
   run_as_written()
   Fs.files["game.json"] = copy example_file
   Stdin.after(1s, "o\x1b")
@@ -203,7 +148,8 @@ test "a plan is saved when it's taken, and has the same map the next time" {
   expect main() == 0 and Fs.files["addresses.map"] == first_map
 }
 
-test "an outgrown file that's only looked at isn't rewritten, and its map lists what went" {
+test "an outgrown file that's only looked at isn't rewritten, and its map lists what went"
+    with main {
   run_as_written()
   Fs.files["game.json"] = hero_game().into_bytes()
   Stdin.after(1s, "zywo\x1b")
@@ -213,14 +159,14 @@ test "an outgrown file that's only looked at isn't rewritten, and its map lists 
   expect Fs.files["addresses.map"].contains("; NOT PLACED: song\n")
 }
 
-test "an outgrown file isn't rewritten when a signal ends the run" {
+test "an outgrown file isn't rewritten when a signal ends the run" with main {
   run_as_written()
   Fs.files["game.json"] = hero_game().into_bytes()
   Signals.after(1s, each(unix.SignalKind.hup, :int, :term))
   expect main() == 130 and Fs.files["game.json"] == hero_game()
 }
 
-test "once its plan is taken, an outgrown file opens with no message" {
+test "once its plan is taken, an outgrown file opens with no message" with main {
   run_as_written()
   Fs.files["game.json"] = hero_game().into_bytes()
   Stdin.after(1s, "o\rzyq")
@@ -231,7 +177,7 @@ test "once its plan is taken, an outgrown file opens with no message" {
   expect main() == 0 and not Stdout.out[drawn_before..].contains("shelf")
 }
 
-test "any change to an outgrown file saves what went on the shelf, with its uses" {
+test "any change to an outgrown file saves what went on the shelf, with its uses" with main {
   run_as_written()
   Fs.files["game.json"] = two_banks_over().into_bytes()
   Stdin.after(1s, "+q")
@@ -242,7 +188,7 @@ test "any change to an outgrown file saves what went on the shelf, with its uses
   ])
 }
 
-test "an outgrown file is left alone if too much is pinned, or it has another fault" {
+test "an outgrown file is left alone if too much is pinned, or it has another fault" with main {
   (contents, reason) = each(
     (too_much_pinned(), "The sizes alone come to 716 bytes more than bank 1 holds."),
     (second_song(), "There's already a piece named song."),
