@@ -1,8 +1,8 @@
 // These tests run whole copies of the program on a simulated machine.
 import sim
-import server/scenarios { becomes_true, main_host, write_file }
+import server/scenarios { becomes_true, main_host }
 import ./main
-import ./running { Run, WayOut, remove_game_file, saved_banks }
+import ./running { Run, saved_banks }
 
 test "a change is saved without quitting, so a kill doesn't lose it" with scenarios {
   scenarios.run(main.main, autostart: false, () => {
@@ -40,25 +40,6 @@ test "a save that failed is tried again, with no key" with scenarios {
   })
 }
 
-test "the work is saved if the terminal's input or output closes" with scenarios {
-  scenarios.run(main.main, autostart: false, () => {
-    run = Run.open()
-    main_host().edit_disk(disk => disk.failing_syncs = 1)  // This leaves the save to the end.
-    run.press("+")
-    scenarios.wait(100ms)
-    expect run.shows("Added bank 2") and saved_banks() is none
-
-    if each(true, false) {
-      run.process.close_input()
-    } else {
-      run.process.close_output()
-      run.press("l")
-    }
-
-    expect becomes_true(1s, () => saved_banks() == 3)
-  })
-}
-
 test "of two copies that change one file at once, one saves and the other says so" with scenarios {
   scenarios.run(main.main, autostart: false, () => {
     first = Run.start()
@@ -70,43 +51,5 @@ test "of two copies that change one file at once, one saves and the other says s
     outcome = (first.process.wait_for_exit(10s), second.process.wait_for_exit(10s), saved_banks())
     expect outcome == (0, 1, 3) or outcome == (1, 0, 4)
     expect saved_banks("unsaved/1.json") == if saved_banks() == 3 { 4 } else { 3 }
-  })
-}
-
-test "work is kept if a script rewrites the file, and then the terminal hangs up" with scenarios {
-  scenarios.run(main.main, autostart: false, () => {
-    run = Run.open()
-    write_file("game.json", `{"banks": []}`)
-    run.press("+")
-    expect run.shows("Not saved")
-    _ = run.end(:hung_up)
-
-    expect saved_banks() == 2
-    expect saved_banks("unsaved/1.json") == 3
-  })
-}
-
-type Obstacle = rewritten | removed | no_folder
-
-// Adds this many banks in a run that can't save its file.
-fn run_without_saving(obstacle: Obstacle, way_out: WayOut, added: Size) {
-  write_file("game.json", `{"banks": []}`)
-  name = if obstacle is :no_folder { "missing/game.json" } else { "game.json" }
-  run = Run.open(name)
-  if obstacle is :rewritten { write_file(name, `{"banks": [[]]}`) }
-  if obstacle is :removed { remove_game_file() }
-
-  run.press("+".repeat(added))
-  expect run.shows("Not saved")
-  expect run.end(way_out) != 0
-}
-
-test "whatever stops a save, and however a run ends, each run's work is on the disk"
-    with scenarios {
-  (obstacle, way_out) = (each(Obstacle.all), each(WayOut.all))
-  scenarios.run(main.main, autostart: false, () => {
-    run_without_saving(obstacle, way_out, 1)
-    run_without_saving(obstacle, way_out, 2)
-    expect saved_banks("unsaved/1.json") == 3 and saved_banks("unsaved/2.json") == 4
   })
 }

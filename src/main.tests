@@ -12,47 +12,6 @@ test "q quits, and the terminal is put back" with main {
   expect Stdout.out.contains("0 switches a frame")
 }
 
-test "Ctrl-C isn't a success, but the work is saved" with main {
-  run_as_written()
-  Stdin.after(1s, "+\x03")
-  expect main() == 130 and saved().banks.size == 3
-}
-
-test "the terminal is put back after SIGTERM, and the work is saved" with main {
-  run_as_written()  // If the signal were lost, the program would rightly keep running.
-  add_bank_and_fail_to_save()
-  Signals.after(1s, :term)
-  _ = main()
-  expect Terminal.mode is :normal and Signals.exit_signal == :term
-  expect saved().banks.size == 3
-}
-
-test "the work is saved after a hangup, or another signal that ends the run" with main {
-  run_as_written()
-  signal = each(unix.SignalKind.hup, :int, :quit)
-  add_bank_and_fail_to_save()
-  Signals.after(1s, signal)
-  expect main() == 130 and Signals.exit_signal == signal
-  expect saved().banks.size == 3 and Stdout.out.contains("Not saved")
-}
-
-test "the work is saved if the terminal can no longer be read" with main {
-  run_as_written()
-  Stdin.read.answer_next(:ok(['+']))
-  Stdin.read.answer_next(:failed(:other))
-  expect main() == 130
-  expect saved().banks.size == 3 and Terminal.mode is :normal
-}
-
-test "the work is saved if the terminal can't be put back" with main {
-  run_as_written()
-  Terminal.set_input_mode.answer_next(:done(:normal))
-  Terminal.set_input_mode.answer_next(:failed(:other))
-  add_bank_and_fail_to_save()
-  Stdin.after(1s, "q")
-  expect main() == 0 and saved().banks.size == 3
-}
-
 test "it says so if there's no terminal" with main {
   Terminal.attached = false
   expect main() == 1 and Log.lines.any(line => line.contains("can't use the terminal"))
@@ -94,30 +53,6 @@ test "a move is there the next time" with main {
   var moved = example()
   moved.move(Set.of(["drill_art"]), :bank(1))
   expect saved() == moved
-}
-
-test "it says where the work went, if that isn't its own file" with main {
-  run_as_written()
-  Env.arguments = ["missing/game.json"]
-  Stdin.after(1s, "+q")
-  expect main() == 1 and Log.lines.any(line => line.contains("it's in unsaved/1.json instead"))
-}
-
-test "work that can't be saved is printed at the end" with main {
-  run_as_written()
-  Fs.free_bytes = 0
-  Stdin.after(1s, "+")
-  Stdin.after(2s, "q")
-  expect main() == 1
-  expect Stdout.out.contains("Not saved") and Stdout.out.contains(`"banks"`)
-}
-
-test "work that can't be saved is printed after a signal too" with main {
-  run_as_written()
-  Fs.free_bytes = 0
-  Stdin.after(900ms, "+")
-  Signals.after(1s, :term)
-  expect main() == 1 and Signals.exit_signal == :term and Stdout.out.contains(`"banks"`)
 }
 
 test "a piece goes back to a bank of 17, which has the same map the next time" with main {

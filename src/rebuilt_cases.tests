@@ -1,7 +1,7 @@
 // The games that a build rewrites while they're open.
-import ./cartridge { Entry, Rate }
+import ./cartridge { Cartridge, Entry, Rate }
 import ./console { BankNumber }
-import ./helpers { block, file_of, in_bank, routine }
+import ./helpers { block, file_of, in_bank, intact, routine }
 import ./piece { Name, PieceSize }
 
 pub fn small_pieces(hero_size: PieceSize = 4000) -> List<Entry> {
@@ -17,6 +17,8 @@ pub const small_uses: List<(Name, Name, Rate)> = [("hero", "hero_art", 5)]
 pub fn small_game(hero_size: PieceSize = 4000) -> Text {
   file_of(2, small_pieces(hero_size), small_uses)
 }
+
+pub fn small_game_with_three_banks() -> Cartridge { intact(file_of(3, small_pieces(), small_uses)) }
 
 pub fn big_game() -> Text {
   file_of(
