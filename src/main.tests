@@ -1,8 +1,10 @@
-// These tests run the real main on a fake terminal. Time is simulated, so waiting takes no time.
-import unix
-import ./cartridge { Use }
-import ./helpers { block, example, example_file, file_with, names_in, routines }
-import ./outgrown_cases { hero_game, second_song, too_much_pinned, two_banks_over }
+// Starting and quitting, files that are refused, and whole runs from a file to its map. The tests
+// of saving, of the end of a run and of w are beside saving, end_of_run and map_writing.
+import server/scenarios { becomes_true, write_file }
+import ./helpers { block, file_with, in_bank, intact, routine, routines }
+import ./outgrown_cases { second_song, too_much_pinned }
+import ./rebuilt_cases { small_game }
+import ./running { Run, game_file, map_line, smallest_screen }
 
 test "q quits, and the terminal is put back" with main {
   // If the q were lost, the program would rightly keep running.
@@ -36,25 +38,6 @@ test "a file with an unknown key is left alone, and the key is named" with main 
   expect Log.lines.any(line => line.contains("\"{path}\": isn't known"))
 }
 
-test "a file that's only looked at isn't rewritten" with main {
-  run_as_written()
-  Fs.files["game.json"] = copy example_file
-  Stdin.after(1s, "llf")
-  Stdin.after(2s, "q")
-  expect main() == 0 and Fs.files["game.json"] == example_file
-}
-
-test "a move is there the next time" with main {
-  run_as_written()
-  Fs.files["game.json"] = copy example_file
-  Stdin.after(1s, "ff1q")
-  expect main() == 0
-
-  var moved = example()
-  moved.move(Set.of(["drill_art"]), :bank(1))
-  expect saved() == moved
-}
-
 test "a piece goes back to a bank of 17, which has the same map the next time" with main {
   run_as_written()
   (tiles, sprites) = (block("tiles", 1600, 256), block("sprites", 2700, 256))
@@ -68,61 +51,6 @@ test "a piece goes back to a bank of 17, which has the same map the next time" w
   expect main() == 0 and Fs.files["addresses.map"] == first_map
 }
 
-test "a plan is saved when it's taken, and has the same map the next time" with main {
-  run_as_written()
-  Fs.files["game.json"] = copy example_file
-  Stdin.after(1s, "o\x1b")
-  Stdin.after(2s, "q")
-  expect main() == 0 and Fs.files["game.json"] == example_file
-
-  Stdin.after(1s, "o\rwq")
-  expect main() == 0 and saved().pieces_in(:shelf).is_empty()
-
-  first_map = Fs.files.swap_remove("addresses.map") else panic("w wrote a map")
-  Stdin.after(1s, "wq")
-  expect main() == 0 and Fs.files["addresses.map"] == first_map
-}
-
-test "an outgrown file that's only looked at isn't rewritten, and its map lists what went"
-    with main {
-  run_as_written()
-  Fs.files["game.json"] = hero_game().into_bytes()
-  Stdin.after(1s, "zywo\x1b")
-  Stdin.after(2s, "q")
-  expect main() == 0 and Fs.files["game.json"] == hero_game()
-  expect Stdout.out.contains("Bank 1 can't hold all its pieces, so 1 went to the shelf.")
-  expect Fs.files["addresses.map"].contains("; NOT PLACED: song\n")
-}
-
-test "an outgrown file isn't rewritten when a signal ends the run" with main {
-  run_as_written()
-  Fs.files["game.json"] = hero_game().into_bytes()
-  Signals.after(1s, each(unix.SignalKind.hup, :int, :term))
-  expect main() == 130 and Fs.files["game.json"] == hero_game()
-}
-
-test "once its plan is taken, an outgrown file opens with no message" with main {
-  run_as_written()
-  Fs.files["game.json"] = hero_game().into_bytes()
-  Stdin.after(1s, "o\rzyq")
-  expect main() == 0 and names_in(saved(), :bank(2)) == "song"
-
-  drawn_before = Stdout.out.size
-  Stdin.after(1s, "q")
-  expect main() == 0 and not Stdout.out[drawn_before..].contains("shelf")
-}
-
-test "any change to an outgrown file saves what went on the shelf, with its uses" with main {
-  run_as_written()
-  Fs.files["game.json"] = two_banks_over().into_bytes()
-  Stdin.after(1s, "+q")
-  expect main() == 0 and names_in(saved(), :shelf) == "lib song spare"
-  expect saved().uses == Map.of_pairs([
-    (Use { user: "hero", target: "hero_art" }, 5),
-    (Use { user: "hero", target: "lib" }, 3),
-  ])
-}
-
 test "an outgrown file is left alone if too much is pinned, or it has another fault" with main {
   (contents, reason) = each(
     (too_much_pinned(), "The sizes alone come to 716 bytes more than bank 1 holds."),
@@ -131,4 +59,43 @@ test "an outgrown file is left alone if too much is pinned, or it has another fa
   Fs.files["game.json"] = copy contents.bytes
   expect main() == 1 and Fs.files["game.json"] == contents
   expect Log.lines.any(line => line.contains(reason))
+}
+
+test "a pinned piece that's moved by hand is still pinned, and is in the map" with scenarios {
+  scenarios.run(main, autostart: false, () => {
+    write_file("game.json", small_game())
+    run = Run.open()
+    run.press("1", "The sizes alone come to 1,616 bytes more than bank 1 holds.")
+    run.press("+2", "Moved main to Bank 2.")
+    expect run.shows("main ⚑")
+    moved = in_bank(2, routine("main", 2000), is_pinned: true)
+    expect becomes_true(1s, () => intact(game_file()).entries["main"] == moved)
+
+    run.press("w", "Wrote the address map")
+    expect map_line("main").starts_with("02:4000  47CF  008000")
+  })
+}
+
+test "a plan that's previewed as the terminal shrinks is taken, and is in the map" with scenarios {
+  preview = [
+    "Pieces on the shelf: 1 → 0",
+    "Switches: 0 → 0",
+    "1 piece would move",
+    "hero: Shelf → Bank 1",
+  ]
+  scenarios.run(main, autostart: false, () => {
+    write_file("game.json", small_game())
+    var run = Run.open()
+    run.press("o", "No better layout was found for 2 banks.")
+    run.press("\x1b")
+    expect becomes_true(1s, () => not run.screen().contains("No better layout"))
+
+    run.press("lxo")
+    for row in preview { expect run.shows(row) }
+    run.resize(smallest_screen)
+    for row in preview { expect run.shows(row) }
+
+    run.press("\rw", "Wrote the address map")
+    expect map_line("hero_art").starts_with("01:4000") and map_line("hero").starts_with("01:6EE0")
+  })
 }
