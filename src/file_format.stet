@@ -3,7 +3,7 @@
 import json { Json }
 import printf
 import ./bank { is_settled, none_ends_before, order_decides_layout }
-import ./cartridge { Cartridge, Entry, Lane, Rate, Use, min_banks }
+import ./cartridge { Cartridge, Entry, Lane, Rate, Use }
 import ./console { BankNumber, bank_size }
 import ./overflow { Overflow }
 import ./piece { Alignment, Kind, Name, Piece, PieceSize }
@@ -11,13 +11,13 @@ import ./piece { Alignment, Kind, Name, Piece, PieceSize }
 // How much of an unknown key's path is shown. The longest place in a file takes under 20 bytes.
 const max_path_bytes = 80
 
-data SavedCartridge {
+pub data SavedCartridge {
   banks: List<List<SavedPiece>>,
   shelf: List<SavedPiece> = [],
   uses: List<SavedUse> = [],
 }
 
-data SavedPiece {
+pub data SavedPiece {
   name: Name,
   kind: Kind,
   size: PieceSize,
@@ -25,7 +25,7 @@ data SavedPiece {
   pinned: Bool = false,
 }
 
-data SavedUse { user: Name, target: Name, per_frame: Rate }
+pub data SavedUse { user: Name, target: Name, per_frame: Rate }
 
 SavedCartridge is Json { is_saved = true }
 
@@ -40,7 +40,7 @@ pub fn encode(cart: Cartridge) -> Text {
   "{json.pretty(json.encode(saved_form(cart)))}\n"
 }
 
-fn saved_form(cart: Cartridge) -> SavedCartridge {
+pub fn saved_form(cart: Cartridge) -> SavedCartridge {
   claim result.banks.size == cart.banks.size
   claim every number, listed in result.banks { pieces_of(listed) == cart.banks[number].pieces }
   claim every name, entry in cart.entries {
@@ -95,7 +95,7 @@ fn SavedPiece.entry(self, lane: Lane) -> Entry {
   Entry { piece: @piece(), lane, is_pinned: @pinned }
 }
 
-spec fn SavedCartridge.listed_in(self, lane: Lane) -> [SavedPiece] {
+pub spec fn SavedCartridge.listed_in(self, lane: Lane) -> [SavedPiece] {
   match lane {
     :bank(number) => if number < @banks.size { @banks[number] } else { [] }
     :shelf => @shelf
@@ -114,7 +114,7 @@ spec fn SavedCartridge.is_laid_out_in(self, cart: Cartridge) -> Bool {
     }
 }
 
-spec fn has_just_these_uses(cart: Cartridge, listed: [SavedUse]) -> Bool {
+pub spec fn has_just_these_uses(cart: Cartridge, listed: [SavedUse]) -> Bool {
   (every each in listed { cart.uses.get(each.use()) == each.per_frame })
     and every use, _ in cart.uses {
       any each in listed { each.use() == use }
@@ -123,11 +123,13 @@ spec fn has_just_these_uses(cart: Cartridge, listed: [SavedUse]) -> Bool {
 
 spec fn pieces_of(listed: [SavedPiece]) -> [Piece] { listed.map(each => each.piece()) }
 
-pub fn decode(contents: [u8]) -> Opened {
-  saved = json.decode_saved<SavedCartridge>(contents) catch e {
-    fail Invalid { reason: explain(e) }
-  }
+// Checks each name and number by itself, and not how they go together.
+pub fn parse(contents: [u8]) -> SavedCartridge {
+  json.decode_saved<SavedCartridge>(contents) catch e { fail Invalid { reason: explain(e) } }
+}
 
+pub fn decode(contents: [u8]) -> Opened {
+  saved = parse(contents)
   open(saved) catch cartridge.Refusal(refusal) { fail Invalid { reason: "{refusal}" } }
 }
 
@@ -139,77 +141,6 @@ fn explain(error: json.Error) -> Text {
   start = error.path.first_bytes(max_path_bytes)
   ellipsis = if start.size < error.path.size { "…" } else { "" }
   "\"{printf.replace_control_chars(start)}{ellipsis}\": {error.reason}"
-}
-
-// No key or name in a valid file has a space, so if `now` is valid, all of its spaces are spacing.
-pub fn is_respaced(valid: [u8], now: [u8]) -> Bool {
-  without_spaces(now) == without_spaces(valid) and listing(now) is not none
-}
-
-fn without_spaces(contents: [u8]) -> List<u8> { contents.filter(byte => not byte.is_space()) }
-
-// Returns true if the file lists this cartridge, apart from sizes and order. It isn't opened, since
-// that would send pieces to the shelf if the sizes overfill a bank.
-pub fn lists(contents: [u8], cart: Cartridge) -> Bool {
-  claim if result { SavedCartridge.lists returned true }
-
-  listing(contents) is some(saved) and saved.lists(cart)
-}
-
-fn SavedCartridge.lists(self, cart: Cartridge) -> Bool {
-  // No move, pin, use or added bank can be missing from a file that's taken to hold them.
-  claim if result { max(@banks.size, 2) == cart.banks.size }
-  claim if result { has_just_these_uses(cart, @uses) }
-  claim if result {
-    every name, entry in cart.entries {
-      any each in @listed_in(entry.lane) { each.name == name and each.pinned == entry.is_pinned }
-    }
-  }
-
-  own = saved_form(cart)
-  is_same = @outline() == own.outline()
-  prove if is_same {
-    every name, entry in cart.entries {
-      any each in @listed_in(entry.lane) { each.name == name and each.pinned == entry.is_pinned }
-    }
-  } by {
-    prove every name, entry in cart.entries {
-      any each in outline_of(own.listed_in(entry.lane)) {
-        each.name == name and each.pinned == entry.is_pinned
-      }
-    }
-  }
-
-  is_same
-}
-
-// Returns the same listing with every size set to 1, and each list sorted.
-fn SavedCartridge.outline(self) -> SavedCartridge {
-  claim result.banks.size == max(@banks.size, 2)
-  claim every each: SavedUse { result.uses.has(each) == @uses.has(each) }
-  claim every lane: Lane { result.listed_in(lane) == outline_of(@listed_in(lane)) }
-
-  var banks = @banks.map(listed => outline_of(listed))
-  banks.grow_to(min_banks, [])
-  SavedCartridge {
-    banks,
-    shelf: outline_of(@shelf),
-    uses: @uses.sorted_by(each => (each.user[..], each.target[..])),
-  }
-}
-
-fn outline_of(listed: [SavedPiece]) -> List<SavedPiece> {
-  claim result.size == listed.size
-  claim every each in listed { result.has(SavedPiece { ..each, size: 1 }) }
-  claim every kept in result {
-    any each in listed { kept == SavedPiece { ..each, size: 1 } }
-  }
-
-  listed.map(each => SavedPiece { ..each, size: 1 }).sorted_by(each => each.name[..])
-}
-
-fn listing(contents: [u8]) -> SavedCartridge? {
-  json.decode_saved<SavedCartridge>(contents) catch _ { none }
 }
 
 // Trying the file as it stands comes first, so that one that fits has its banks packed only once.

@@ -107,12 +107,3 @@ test "a damaged file is refused or read, with no panic" (sketch: Sketch, positio
   contents[Int(position) % contents.size] = byte
   _ = decode(contents) catch _ {}
 }
-
-test "a file lists a cartridge without the banks that opening adds, and with any valid size" {
-  var cart = Cartridge.new()
-  cart.add(Piece { name: "a", kind: :data, size: 10 })
-  cart.move(Set.of(["a"]), :bank(0))
-  (size, is_listed) = each((10, true), (16_384, true), (16_385, false), (0, false))
-  contents = `{"banks": [[{"name": "a", "kind": "data", "size": ` + "{size}" + `}]]}`
-  expect lists(contents, cart) == is_listed
-}

@@ -1,6 +1,5 @@
-// For tests that call the real main on a fake terminal and disk, and say `with main`. Time
-// is simulated, so waiting takes no time. running.tests can look at the screen partway through a
-// run.
+// For tests that call the real main on a fake terminal and disk, and say `with main`. Time is
+// simulated, so waiting takes no time. To look at the screen during a run, use running.tests.
 import sockets { FakeSignals }
 import system { FakeDisk, FakeEnv, FakeLog, FakeStdin, FakeStdout }
 import unix { FakeTerminal }

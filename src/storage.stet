@@ -3,7 +3,8 @@
 import io
 import ./address_map
 import ./cartridge { Cartridge }
-import ./file_format { Opened, is_respaced }
+import ./file_comparison { is_respaced }
+import ./file_format { Opened }
 
 // The screen freezes while a save waits for another copy's to finish.
 const time_to_wait = 2s
@@ -64,10 +65,10 @@ pub fn CartridgeFile.has_changed(self, path: Path) -> Bool {
 // Fails unless the file still holds a cartridge that was saved in it. A build may have given it new
 // sizes, or a new order.
 pub fn confirm_saved(path: Path, cart: Cartridge) {
-  claim if succeeds { file_format.lists returned true }
+  claim if succeeds { file_comparison.holds returned true }
 
   now = read_again(path) catch e { fail Error { message: "{e}" } }
-  if not file_format.lists(now, cart) { fail Error { message: changed_message } }
+  if not file_comparison.holds(now, cart) { fail Error { message: changed_message } }
 }
 
 // Saves work that can't go in its own file under a new name, which it returns.
