@@ -5,6 +5,7 @@ import ./cartridge { Cartridge }
 import ./drawn
 import ./file_format
 import ./helpers { block, file_of, file_with, in_bank, intact }
+import ./opening
 import ./piece { Alignment, Piece, PieceSize }
 
 type Way = move | addition | edit_form | file
@@ -161,7 +162,7 @@ test "many pieces that fit in some order are never said not to" (seed: u64) {
 }
 
 fn message_on_opening(contents: Str) -> Text? {
-  opened = file_format.decode(contents)
+  opened = opening.open(contents)
   :refusal(message) = try App.new(opened.cart, opened.overflows).notice else return none
   message
 }

@@ -2,7 +2,7 @@
 import json
 import ./cartridge { Cartridge, Entry, Lane, Rate, Use }
 import ./console { BankNumber }
-import ./file_format
+import ./opening
 import ./piece { Alignment, Kind, Name, Piece, PieceSize }
 import ./sight
 
@@ -10,7 +10,7 @@ pub const example_file: [u8] = embed "../examples/moon_miner.json"
 
 // Opens a file whose banks should all fit as they're listed.
 pub fn intact(contents: [u8]) -> Cartridge {
-  opened = file_format.decode(contents)
+  opened = opening.open(contents)
   expect opened.overflows.is_empty()
   opened.cart
 }

@@ -1,9 +1,10 @@
-// Decides which pieces leave a bank whose list in a file has outgrown it.
+// Mends a file that lists too much for a bank, by sending pieces from there to the shelf.
 part proofs/overflow
 
 import ./bank { Bank, end_in_order, next_aligned, none_ends_before }
 import ./cartridge { Entry }
 import ./console { BankNumber, bank_size }
+import ./file_format { SavedCartridge, pieces_of }
 import ./packing
 import ./piece { Alignment, Name, Piece }
 
@@ -11,9 +12,44 @@ import ./piece { Alignment, Name, Piece }
 // `is_certain`, the packer's search gave up, and some order of all the bank's pieces may fit.
 pub data Overflow { bank: BankNumber, sent: List<Name>, is_certain: Bool }
 
+// A bank that this can't help is left whole, so that it's refused with the figure for its full
+// list.
+pub fn with_overflow_shelved(saved: SavedCartridge) -> (SavedCartridge, List<Overflow>) {
+  claim result.0.uses == saved.uses and result.0.banks.size == saved.banks.size
+  claim every each in saved.shelf { result.0.shelf.has(each) }
+  claim every number, listed in saved.banks {
+    every each in listed {
+      result.0.banks[number].has(each) or (not each.pinned and result.0.shelf.has(each))
+    }
+  }
+
+  claim every each in result.1 {
+    if each.is_certain {
+      none_ends_before(pieces_of(saved.listed_in(:bank(each.bank))), bank_size + 1)
+    }
+  }
+
+  claim if saved.is_settled() { result.0 == saved and result.1.is_empty() }
+
+  var trimmed = copy saved, overflows = List<Overflow>()
+  for number, listed in saved.banks {
+    own = BankNumber(number)
+    at = cutoff(listed.map(each => each.entry(:bank(own)))) else continue
+    sent = listed[at..].filter(each => not each.pinned).reversed()
+    if sent.is_empty() { continue }
+
+    trimmed.banks[number] = listed[..at] + listed[at..].filter(each => each.pinned)
+    trimmed.shelf.extend(sent)
+    is_certain = cant_fit(listed.map(each => each.piece()))
+    overflows.push(Overflow { bank: own, sent: sent.map(each => each.name), is_certain })
+  }
+
+  (trimmed, overflows)
+}
+
 // Unpinned pieces leave from the end of the list until the rest fit. Returns the position from
 // which they all leave, or none if the pinned pieces don't fit alone.
-pub fn cutoff(listed: [Entry]) -> Size? {
+fn cutoff(listed: [Entry]) -> Size? {
   // What stays is accepted, and the packer refuses each list on the way there.
   claim if result is some(at) { at <= listed.size and is_accepted(staying(listed, at)) }
   claim every at in 0..=listed.size {
@@ -62,7 +98,7 @@ fn is_accepted(pieces: [Piece]) -> Bool {
 }
 
 // Returns true only if no order fits. With too many pieces to try every order, it may not notice.
-pub fn cant_fit(pieces: [Piece]) -> Bool {
+fn cant_fit(pieces: [Piece]) -> Bool {
   claim if result { none_ends_before(pieces, bank_size + 1) }
 
   for power in 0..=bank_size.trailing_zeros() {

@@ -2,13 +2,13 @@
 import random { Rng }
 import ./cartridge { Rate }
 import ./drawn
-import ./file_format
 import ./helpers { block, file_of, file_with, in_bank, intact, names_in, routine }
+import ./opening
 import ./outgrown_cases { hero_game, pinned_last, second_song, too_much_pinned }
 
 // Returns the names of the pieces that were sent, or else why the file was refused.
 fn outcome(contents: Str) -> Text {
-  opened = file_format.decode(contents) catch e { return e.reason }
+  opened = opening.open(contents) catch e { return e.reason }
   opened.overflows.flat_map(each => each.sent).map(name => "{name}").join(" ")
 }
 
@@ -18,7 +18,7 @@ test "a piece only leaves if the bank is at least a byte over" {
 
 test "pieces leave from the end, passing over a pinned one, and none is brought back" {
   expect outcome(pinned_last()) == "c b"
-  cart = file_format.decode(pinned_last()).cart
+  cart = opening.open(pinned_last()).cart
   expect names_in(cart, :bank(1)) == "a d" and cart.banks[1].offsets == [0, 0x2328]
 }
 
@@ -109,11 +109,11 @@ test "any file opens as if it had been mended by hand, or is refused if it can't
 
   contents = file_of(bank_count, entries, uses)
   (mended, sent) = mended_by_hand(entries, bank_count) else {
-    expect file_format.decode(contents) fails file_format.Invalid { .. }
+    expect opening.open(contents) fails file_format.Invalid { .. }
     return
   }
 
-  opened = file_format.decode(contents)
+  opened = opening.open(contents)
   expect opened.overflows.flat_map(each => each.sent.map(name => (Int(each.bank), name))) == sent
   expect opened.overflows.all(each => not each.sent.is_empty())
 
@@ -130,13 +130,13 @@ test "thousands of pieces leave one bank, and the first ones stay" {
     block("p{at}", piece.PieceSize(size), piece.Alignment(alignment))
   })
 
-  opened = file_format.decode(file_with(pieces))
+  opened = opening.open(file_with(pieces))
   expect Set.of(opened.cart.banks[1].pieces) == Set.of(pieces[..kept])
   expect opened.overflows[0].sent == pieces[kept..].reversed().map(piece => piece.name)
 }
 
 test "thousands of small pieces leave, if they're listed after large ones that clash" {
   large = List.filled_by(4, at => block("tiles{at}", 2100, 4096)) + [block("song", 2000)]
-  opened = file_format.decode(file_with(large + List.filled_by(6000, at => block("p{at}", 1))))
+  opened = opening.open(file_with(large + List.filled_by(6000, at => block("p{at}", 1))))
   expect opened.cart.banks[1].pieces.size == 4 and opened.overflows[0].sent.size == 6001
 }

@@ -4,7 +4,7 @@ import extra/term_ui as ui
 import extra/tui { Frame }
 import ./app { App }
 import ./cartridge { Cartridge }
-import ./file_format
+import ./opening
 import ./planner
 import ./screen_check
 import ./view { Screen }
@@ -25,7 +25,7 @@ pub fn Player.new(cart: Cartridge, size: (Int, Int) = (80, 24)) -> Player {
 }
 
 pub fn Player.opening(contents: Str, size: (Int, Int) = (80, 24)) -> Player {
-  opened = file_format.decode(contents)
+  opened = opening.open(contents)
   Player {
     screen: Screen.new(App.new(opened.cart, opened.overflows)),
     session: ui.Session.new(size),

@@ -4,7 +4,8 @@ import io
 import ./address_map
 import ./cartridge { Cartridge }
 import ./file_comparison { is_respaced }
-import ./file_format { Opened }
+import ./file_format
+import ./opening { Opened }
 
 // The screen freezes while a save waits for another copy's to finish.
 const time_to_wait = 2s
@@ -27,7 +28,7 @@ pub fn open(path: Path) -> (Opened, CartridgeFile) {
     fail Error { message: "{e}" }
   }
 
-  opened = file_format.decode(contents) catch e {
+  opened = opening.open(contents) catch e {
     fail Error { message: "it isn't a valid cartridge: {e.reason}" }
   }
 

@@ -1,9 +1,11 @@
+// Opens files that were saved, written by hand or damaged. overflow.tests has the outgrown ones.
+import json
 import ./address_map
 import ./drawn
 import ./helpers { Pick, Sketch, block, example_file, file_with, intact, names_in, routines }
 
 fn why_invalid(contents: Str) -> Text {
-  _ = decode(contents) catch e { return e.reason }
+  _ = open(contents) catch e { return e.reason }
   "it's valid"
 }
 
@@ -16,12 +18,12 @@ fn with_uses(uses: Str) -> Text {
 test "a cartridge reads back with the same addresses" (sketch: Sketch, removed: Pick) {
   var cart = sketch.build()
   cart.remove("p{removed}")
-  expect intact(encode(cart)) == cart
+  expect intact(file_format.encode(cart)) == cart
 }
 
 test "a cartridge of any shape reads back with the same addresses and the same map" (seed: u64) {
   cart = drawn.from_seed(seed)
-  reopened = intact(encode(cart))
+  reopened = intact(file_format.encode(cart))
   expect reopened == cart
   expect address_map.render(reopened) == address_map.render(cart)
 }
@@ -103,7 +105,7 @@ test "any unknown key is short and safe to print" (text: Text, object: u8) {
 }
 
 test "a damaged file is refused or read, with no panic" (sketch: Sketch, position: u16, byte: u8) {
-  var contents = encode(sketch.build()).into_bytes()
+  var contents = file_format.encode(sketch.build()).into_bytes()
   contents[Int(position) % contents.size] = byte
-  _ = decode(contents) catch _ {}
+  _ = open(contents) catch _ {}
 }
