@@ -11,6 +11,8 @@ pub type Outcome = pending | found(Frozen<Plan>) | not_found | failed
 
 data Request { now: Frozen<Version>, bank_count: Size }
 
+// `outcome` is that of the latest request. The preview keeps the one that it has drawn, which may
+// still be pending.
 pub type Desk { request: Request? = none, outcome: Outcome = :pending }
 
 pub shared port Planner = Desk { ask, outcome, take_request, answer }
