@@ -2,7 +2,7 @@
 // with its fields between spaces, or a comment that starts with a semicolon.
 import ./bank { Bank }
 import ./cartridge { Cartridge }
-import ./console { BankNumber, Offset, address, bank_size, fixed_bank, image_offset }
+import ./console { BankNumber, Offset, address, bank_size, fixed_bank, hex, image_offset }
 import ./piece { Piece }
 import ./sight
 
@@ -47,5 +47,3 @@ fn piece_line(number: BankNumber, offset: Offset, piece: Piece) -> Text {
 
   "{fields.join("  ")}\n"
 }
-
-pub fn hex(number: Int, digits: Size) -> Text { number.hex(digits).upper_ascii() }

@@ -14,8 +14,9 @@ const max_undo_items = 2_000_000
 // `version` is the other side of a change: what came before it in `past`, or after it in `future`.
 type Step { version: Frozen<Version>, summary: Text }
 
-// What the last key did, or why it couldn't. A refusal says why pieces can't go in a bank.
-pub type Notice = done(Text) | problem(Text) | refusal(Text)
+// The message that lasts until the next key. `not_placed` says why pieces didn't go in a bank, or
+// why they left one as the file was opened.
+pub type Notice = done(Text) | problem(Text) | not_placed(Text)
 
 // The cursor is at `row` of `lane`. In an empty lane, that's row 0.
 pub type App {
@@ -45,7 +46,7 @@ pub fn App.new(take cart: Cartridge, overflows: [Overflow] = []) -> App {
   var state = App { version: Frozen.of(Version.new(cart)) }
   if overflows.first() is some(lowest) {
     state.select(lowest.sent[0])
-    state.notice = :refusal(overflow_message(overflows))
+    state.notice = :not_placed(overflow_message(overflows))
   }
 
   state
@@ -121,7 +122,7 @@ pub fn App.move_to(edit self, names: Set<Name>, to: Lane) {
   if names.is_empty() { return }
   what = if names.size == 1 { "{names.key_at(0)}" } else { "{names.size} pieces" }
   @change("Moved {what} to {to.title()}.", (edit cart) => cart.move(names, to)) catch refusal {
-    @notice = :refusal("{refusal}")
+    @notice = :not_placed("{refusal}")
     return
   }
 
@@ -140,7 +141,7 @@ pub fn App.add(edit self, piece: Piece) {
 
   @select(piece.name)
   if refused is some(refusal) {
-    @notice = :refusal("{refusal} So {piece.name} is on the shelf.")
+    @notice = :not_placed("{refusal} So {piece.name} is on the shelf.")
   }
 }
 

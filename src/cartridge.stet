@@ -13,7 +13,8 @@ pub const max_rate = 0xffff_ffff
 // The shelf holds the pieces that have no bank yet.
 pub type Lane = bank(BankNumber) | shelf
 
-// No suggestion moves a pinned piece, though the user still can.
+// No suggestion or plan moves a pinned piece, and nor does opening an outgrown file. The user
+// still can.
 pub data Entry { piece: Piece, lane: Lane, is_pinned: Bool = false }
 
 // `user` calls `target` if that's a routine, and reads it if it's data.

@@ -18,6 +18,9 @@ pub fn address(bank: BankNumber, offset: Offset) -> Int {
 // Returns where this byte of a bank is in the cartridge's image.
 pub fn image_offset(bank: BankNumber, offset: Offset) -> Int { bank * bank_size + offset }
 
+// Writes an address or a bank's number as the screen and the map have it.
+pub fn hex(number: Int, digits: Size) -> Text { number.hex(digits).upper_ascii() }
+
 test address {
   0, 0x0123   => 0x0123
   1, 0        => 0x4000

@@ -34,7 +34,7 @@ fn offer(pieces: [Piece], way: Way) -> Cartridge {
     else => state.revise(last.name, last) catch refusal { fail Refused { message: "{refusal}" } }
   }
 
-  if state.notice is some(:refusal(message)) { fail Refused { message } }
+  if state.notice is some(:not_placed(message)) { fail Refused { message } }
   state.version.cart
 }
 
@@ -163,7 +163,7 @@ test "many pieces that fit in some order are never said not to" (seed: u64) {
 
 fn message_on_opening(contents: Str) -> Text? {
   opened = opening.open(contents)
-  :refusal(message) = try App.new(opened.cart, opened.overflows).notice else return none
+  :not_placed(message) = try App.new(opened.cart, opened.overflows).notice else return none
   message
 }
 

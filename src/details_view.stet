@@ -1,8 +1,7 @@
 // The panel below the lanes, which describes the selected piece and its uses.
 import extra/term_ui as ui
-import ./address_map { hex }
 import ./app { App }
-import ./console { address }
+import ./console { address, hex }
 import ./look
 import ./piece { Piece }
 import ./sight { Link }

@@ -1,10 +1,9 @@
 // Draws the lanes side by side: each bank's gauge, its byte counts and its pieces.
 import extra/tui { Frame, Style }
-import ./address_map { hex }
 import ./app { App }
 import ./bank { Bank }
 import ./cartridge { Lane }
-import ./console { address, bank_size }
+import ./console { address, bank_size, hex }
 import ./look
 import ./sight { Link }
 

@@ -50,7 +50,7 @@ pub fn Player.press_and_check(edit self, keys: Str) {
   if @screen.dialog is not none { return }
   columns = @frame().columns
   screen_check.check(text, columns, @cart(), @screen.app.selected())
-  if @screen.app.notice is some(:done(said) | :problem(said) | :refusal(said)) {
+  if @screen.app.notice is some(:done(said) | :problem(said) | :not_placed(said)) {
     screen_check.check_message(text, columns, said)
   }
 }

@@ -128,12 +128,12 @@ fn totals_line(state: App) {
   })
 }
 
-// A refusal is wrapped on any screen, since it ends with its figure.
+// `not_placed` is wrapped on any screen, since it ends with its figure or with what to do next.
 fn status_line(state: App, is_narrow: Bool) {
   match state.notice {
     some(:done(message)) => message_line(message, look.plain, wraps: is_narrow)
     some(:problem(message)) => message_line(message, look.wrong, wraps: is_narrow)
-    some(:refusal(message)) => message_line(message, look.wrong, wraps: true)
+    some(:not_placed(message)) => message_line(message, look.wrong, wraps: true)
     none if state.marked.is_empty() => ui.label("")
     none => {
       bytes = state.marked.keys().sum(name => state.version.cart.entries[name].piece.size)
