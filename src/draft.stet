@@ -1,5 +1,5 @@
-// A layout that a search is working on. Pieces are known by number, and a change is scored from the
-// uses that it touches, so that millions can be tried in a second. A change is tried out with
+// A layout that a search is working on. Pieces are known by number, and a trial is scored from the
+// uses that it touches, so that millions can be tried in a second. A trial is made with
 // `send`, and then kept or taken back.
 import ./bank { Bank }
 import ./cartridge { Cartridge, Entry, Lane }
@@ -30,7 +30,7 @@ pub type Draft {
   // Each bank's pieces, in an order that fits.
   pub readonly orders: List<List<Size>>,
   pub readonly score: Score = Score {},
-  // These three include the change that's being tried.
+  // These three include the trial that's under way.
   pub readonly trial_lanes: List<Lane>,
   pub readonly room: List<Int>,
   pub readonly sent: List<Size> = [],
@@ -119,7 +119,7 @@ pub fn Draft.pieces_waiting(self) -> List<Size> {
   waiting
 }
 
-// A change moves a piece once at most.
+// A trial moves a piece once at most.
 pub fn Draft.can_send(self, at: Size) -> Bool {
   @trial_lanes[at] == @lanes[at] and not @network.entries[at].is_pinned
 }
@@ -145,7 +145,7 @@ fn Draft.set_trial_lane(edit self, at: Size, to: Lane) {
   @steps += 1
 }
 
-// Returns a bank that lacks the bytes for the change.
+// Returns a bank that lacks the bytes for the trial.
 pub fn Draft.overfull_bank(self) -> BankNumber? {
   for at in @sent {
     if @trial_lanes[at] is :bank(number) and @room[number] < 0 { return number }
@@ -154,7 +154,7 @@ pub fn Draft.overfull_bank(self) -> BankNumber? {
   none
 }
 
-// Returns none if the change would hide a read that the cartridge doesn't, or if a bank lacks the
+// Returns none if the trial would hide a read that the cartridge doesn't, or if a bank lacks the
 // bytes for it.
 pub fn Draft.trial_score(edit self) -> Score? {
   if @overfull_bank() is not none { return none }
@@ -177,7 +177,7 @@ pub fn Draft.trial_score(edit self) -> Score? {
   score
 }
 
-// Keeps the change, whose score this is, unless padding rules it out. Then it's taken back. Only
+// Keeps the trial, whose score this is, unless padding rules it out. Then it's taken back. Only
 // with `may_search` does it try more orders than the given one and the quick one.
 pub fn Draft.keep(edit self, score: Score, may_search: Bool) -> Bool {
   var touched = List<BankNumber>(), orders = List<List<Size>>()

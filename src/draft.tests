@@ -32,7 +32,7 @@ fn score_of(before: Cartridge, after: Cartridge) -> Score {
   }
 }
 
-test "after any changes, a draft fits, has its layout's score and hides no new read" (seed: u64) {
+test "after any trials, a draft fits, has its layout's score and hides no new read" (seed: u64) {
   cart = each(drawn.from_seed(seed, max_banks: 7), drawn.padded_from_seed(seed))
   if cart.entries.is_empty() { return }
   var rng = random.new(seed)

@@ -1,9 +1,9 @@
-// Looks for a better layout of the whole cartridge, by trying changes at random from a fixed seed.
-// It keeps every change that does no harm. That soon gets stuck, so each later round upsets the
+// Looks for a better layout of the whole cartridge, by random trials from a fixed seed.
+// It keeps every trial that does no harm. That soon gets stuck, so each later round upsets the
 // best layout so far, improves the result in the same way, and keeps it if it's no worse.
 import random { Rng }
 import ./cartridge { Cartridge }
-import ./changes
+import ./trials
 import ./clusters { Network }
 import ./draft { Draft, Score }
 import ./piece { Piece }
@@ -18,8 +18,8 @@ const max_steps = 120_000_000
 // Sending pieces home only takes this long if it often needs the packer's searches.
 const max_homing_steps = 15_000_000
 
-// Drawing a change takes about as long as this many of a draft's steps.
-const steps_per_try = 4
+// Drawing a trial takes about as long as this many of a draft's steps.
+const steps_per_trial = 4
 
 // How many groups of pieces a shake may take out of their banks.
 const max_shaken_groups = 8
@@ -40,8 +40,9 @@ pub fn best_orders(cart: Cartridge, bank_count: Size) -> List<List<Piece>>? uses
   var rng = random.new(0)
   var best = best_of_rounds(Draft.new(network, sorted, bank_count), network, edit rng)
 
-  // The suggestions are thorough where random tries aren't, so the first can beat the whole search.
-  // They break ties by the pieces' order, so the sorted cartridge's is used if it's as good.
+  // The suggestions are thorough where random trials aren't, so the first can beat the whole
+  // search. They break ties by the pieces' order, so the sorted cartridge's is used if it's as
+  // good.
   if bank_count >= cart.banks.size {
     shown = Draft.new(network, after_suggestion(cart), bank_count)
     if is_better(shown.score, best.score) {
@@ -102,16 +103,16 @@ fn rank(score: Score, aim: Aim) -> (Int, Int, Int, Int, Int) {
   }
 }
 
-// Keeps each change that leaves the draft no worse.
+// Keeps each trial that leaves the draft no worse.
 fn improve(edit draft: Draft, network: Network, edit rng: Rng, aim: Aim, until_step: Int) {
   while draft.steps < until_step {
-    // Half of the tries go to the pieces that need a bank, however few they are.
+    // Half of the trials go to the pieces that need a bank, however few they are.
     waiting = draft.pieces_waiting()
     for turn in 0..draft.lanes.size {
       if draft.steps >= until_step { return }
-      draft.steps += steps_per_try
+      draft.steps += steps_per_trial
       at = (if turn % 2 == 1 { rng.choice(waiting) } else { none }) else rng.below(draft.lanes.size)
-      changes.propose(edit draft, network, edit rng, at)
+      trials.propose(edit draft, network, edit rng, at)
       if draft.trial_score() is some(score) and rank(score, aim) <= rank(draft.score, aim) {
         is_gain = rank(score, aim) < rank(draft.score, aim)
         _ = draft.keep(score, may_search: is_gain and draft.steps >= draft.next_search_step)
@@ -124,20 +125,20 @@ fn improve(edit draft: Draft, network: Network, edit rng: Rng, aim: Aim, until_s
 
 fn shake(edit draft: Draft, network: Network, edit rng: Rng) {
   for _ in 0..rng.between(1, max_shaken_groups) {
-    changes.shelve(edit draft, network, edit rng, rng.below(draft.lanes.size))
+    trials.shelve(edit draft, network, edit rng, rng.below(draft.lanes.size))
     score = draft.trial_score() else panic("the shelf has room, and hides no read")
     _ = draft.keep(score, may_search: false)
   }
 }
 
-// Takes back each move that gains nothing, since random tries can miss one.
+// Takes back each move that gains nothing, since random trials can miss one.
 fn send_home(edit draft: Draft, network: Network) {
   end = draft.steps + max_homing_steps
   loop {
     moved = draft.score.moved
     for at, entry in network.entries {
       if draft.steps >= end { return }
-      draft.steps += steps_per_try
+      draft.steps += steps_per_trial
       if draft.lanes[at] == entry.lane or not draft.has_lane(entry.lane) { continue }
       draft.send(at, entry.lane)
       if draft.trial_score() is some(score) and is_better(score, draft.score) {

@@ -124,7 +124,7 @@ test "no piece that a plan moves could as well have stayed" (sketch: Sketch, see
   check_moves_are_needed(any_cartridge(sketch, seed))
 }
 
-test "a needless move that the random tries miss is taken back" {
+test "a needless move that the random trials miss is taken back" {
   check_moves_are_needed(drawn.from_seed(255))
 }
 

@@ -1,4 +1,4 @@
-// Makes up changes for a search to try. A change sends a group of pieces to a bank, and sends
+// Makes up the trials of a search. A trial sends a group of pieces to a bank, and sends
 // others out of that bank to make room.
 import random { Rng }
 import ./cartridge { Lane, max_rate }
@@ -6,14 +6,14 @@ import ./clusters { Network }
 import ./console { BankNumber, bank_size, fixed_bank }
 import ./draft { Draft }
 
-// How many pieces it asks to leave a crowded bank, before it gives up on a change.
+// How many pieces it asks to leave a crowded bank, before it gives up on a trial.
 const max_evictions = 8
 
 // A group of this many takes on only the pieces that have to follow it. A larger one is slow to
 // try, and seldom helps.
 const max_chosen_pieces = 32
 
-// Sends the piece somewhere. The change may still be one that the draft can't keep.
+// Sends the piece somewhere. The trial may still be one that the draft can't keep.
 pub fn propose(edit draft: Draft, network: Network, edit rng: Rng, at: Size) {
   from = draft.lanes[at]
   :bank(to) = likely_lane(draft, network, edit rng, at) else return
@@ -60,7 +60,7 @@ fn trade_banks(edit draft: Draft, first: BankNumber, second: BankNumber) {
   }
 }
 
-// `vacated` is a lane that the change has made room in.
+// `vacated` is a lane that the trial has made room in.
 fn evict(edit draft: Draft, network: Network, edit rng: Rng, bank: BankNumber, vacated: Lane) {
   draft.steps += 1
   at = rng.choice(draft.orders[bank]) else return
