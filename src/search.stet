@@ -38,7 +38,7 @@ pub fn best_orders(cart: Cartridge, bank_count: Size) -> List<List<Piece>>? uses
   sorted = cart.sorted_by_name()
   network = Frozen.of(Network.of(sorted))
   var rng = random.new(0)
-  var best = best_of_rounds(Draft.new(network, sorted, bank_count), network, edit rng)
+  var best = best_of_rounds(Draft.new(network, sorted, bank_count), edit rng)
 
   // The suggestions are thorough where random trials aren't, so the first can beat the whole
   // search. They break ties by the pieces' order, so the sorted cartridge's is used if it's as
@@ -48,32 +48,32 @@ pub fn best_orders(cart: Cartridge, bank_count: Size) -> List<List<Piece>>? uses
     if is_better(shown.score, best.score) {
       best = Draft.new(network, after_suggestion(sorted), bank_count)
       if is_better(shown.score, best.score) { best = shown }
-      improve(edit best, network, edit rng, :best_layout, until_step: round_steps(best) / 4)
+      improve(edit best, edit rng, :best_layout, until_step: round_steps(best) / 4)
     }
   }
 
   if best.score.stranded_bytes > 0 { return none }
-  send_home(edit best, network)
+  send_home(edit best)
   best.orders.map(order => best.pieces_of(order))
 }
 
 fn round_steps(draft: Draft) -> Int { min(draft.lanes.size * round_steps_per_piece, max_steps) }
 
-fn best_of_rounds(take start: Draft, network: Network, edit rng: Rng) -> Draft {
+fn best_of_rounds(take start: Draft, edit rng: Rng) -> Draft {
   steps = round_steps(start)
   var best = start
-  improve(edit best, network, edit rng, :best_layout, until_step: steps)
+  improve(edit best, edit rng, :best_layout, until_step: steps)
   for round in 1..max_rounds {
     end = best.steps + steps
     if best.lanes.is_empty() or end > max_steps { break }
     var next = copy best
     if round % 2 == 1 and rank(best.score, :room) != rank(Score {}, :room) {
-      improve(edit next, network, edit rng, :room, until_step: end - steps / 2)
+      improve(edit next, edit rng, :room, until_step: end - steps / 2)
     } else {
-      shake(edit next, network, edit rng)
+      shake(edit next, edit rng)
     }
 
-    improve(edit next, network, edit rng, :best_layout, until_step: end)
+    improve(edit next, edit rng, :best_layout, until_step: end)
     if is_better(best.score, next.score) { best.steps = next.steps } else { best = next }
   }
 
@@ -104,7 +104,7 @@ fn rank(score: Score, aim: Aim) -> (Int, Int, Int, Int, Int) {
 }
 
 // Keeps each trial that leaves the draft no worse.
-fn improve(edit draft: Draft, network: Network, edit rng: Rng, aim: Aim, until_step: Int) {
+fn improve(edit draft: Draft, edit rng: Rng, aim: Aim, until_step: Int) {
   while draft.steps < until_step {
     // Half of the trials go to the pieces that need a bank, however few they are.
     waiting = draft.pieces_waiting()
@@ -112,7 +112,7 @@ fn improve(edit draft: Draft, network: Network, edit rng: Rng, aim: Aim, until_s
       if draft.steps >= until_step { return }
       draft.steps += steps_per_trial
       at = (if turn % 2 == 1 { rng.choice(waiting) } else { none }) else rng.below(draft.lanes.size)
-      trials.propose(edit draft, network, edit rng, at)
+      trials.propose(edit draft, edit rng, at)
       if draft.trial_score() is some(score) and rank(score, aim) <= rank(draft.score, aim) {
         is_gain = rank(score, aim) < rank(draft.score, aim)
         _ = draft.keep(score, may_search: is_gain and draft.steps >= draft.next_search_step)
@@ -123,16 +123,17 @@ fn improve(edit draft: Draft, network: Network, edit rng: Rng, aim: Aim, until_s
   }
 }
 
-fn shake(edit draft: Draft, network: Network, edit rng: Rng) {
+fn shake(edit draft: Draft, edit rng: Rng) {
   for _ in 0..rng.between(1, max_shaken_groups) {
-    trials.shelve(edit draft, network, edit rng, rng.below(draft.lanes.size))
+    trials.shelve(edit draft, edit rng, rng.below(draft.lanes.size))
     score = draft.trial_score() else panic("the shelf has room, and hides no read")
     _ = draft.keep(score, may_search: false)
   }
 }
 
 // Takes back each move that gains nothing, since random trials can miss one.
-fn send_home(edit draft: Draft, network: Network) {
+fn send_home(edit draft: Draft) {
+  network = copy draft.network  // It's frozen, so this shares it, and the loop can edit the draft.
   end = draft.steps + max_homing_steps
   loop {
     moved = draft.score.moved

@@ -2,7 +2,6 @@
 // others out of that bank to make room.
 import random { Rng }
 import ./cartridge { Lane, max_rate }
-import ./clusters { Network }
 import ./console { BankNumber, bank_size, fixed_bank }
 import ./draft { Draft }
 
@@ -14,37 +13,37 @@ const max_evictions = 8
 const max_chosen_pieces = 32
 
 // Sends the piece somewhere. The trial may still be one that the draft can't keep.
-pub fn propose(edit draft: Draft, network: Network, edit rng: Rng, at: Size) {
+pub fn propose(edit draft: Draft, edit rng: Rng, at: Size) {
   from = draft.lanes[at]
-  :bank(to) = likely_lane(draft, network, edit rng, at) else return
+  :bank(to) = likely_lane(draft, edit rng, at) else return
   if from == :bank(to) or not draft.can_send(at) { return }
-  if from is :bank(own) and network.entries[at].lane == :bank(to) and rng.below(8) == 0 {
+  if from is :bank(own) and draft.network.entries[at].lane == :bank(to) and rng.below(8) == 0 {
     return trade_banks(edit draft, own, to)
   }
 
   may_crowd = rng.below(2) == 0
-  if not send_group(edit draft, network, edit rng, at, :bank(to), may_crowd) { return }
+  if not send_group(edit draft, edit rng, at, :bank(to), may_crowd) { return }
 
   // A bank that has the bytes may still lack an aligned place.
-  if may_crowd and rng.below(4) == 0 { evict(edit draft, network, edit rng, to, from) }
+  if may_crowd and rng.below(4) == 0 { evict(edit draft, edit rng, to, from) }
   for _ in 0..max_evictions {
     crowded = draft.overfull_bank() else return
-    evict(edit draft, network, edit rng, crowded, if crowded == to { from } else { :bank(to) })
+    evict(edit draft, edit rng, crowded, if crowded == to { from } else { :bank(to) })
   }
 }
 
 // Takes the piece out of its bank, perhaps with others.
-pub fn shelve(edit draft: Draft, network: Network, edit rng: Rng, at: Size) {
+pub fn shelve(edit draft: Draft, edit rng: Rng, at: Size) {
   if draft.lanes[at] is :shelf or not draft.can_send(at) { return }
-  _ = send_group(edit draft, network, edit rng, at, :shelf, may_crowd: false)
+  _ = send_group(edit draft, edit rng, at, :shelf, may_crowd: false)
 }
 
 // The lane of a piece that this one uses or is used by, its home, the fixed bank or any bank.
-fn likely_lane(draft: Draft, network: Network, edit rng: Rng, at: Size) -> Lane {
-  edges = network.edges_at[at]
+fn likely_lane(draft: Draft, edit rng: Rng, at: Size) -> Lane {
+  edges = draft.network.edges_at[at]
   match rng.below(8) {
     0..=2 if not edges.is_empty() => draft.trial_lanes[edges[rng.below(edges.size)].other_end(at)]
-    3 if draft.has_lane(network.entries[at].lane) => network.entries[at].lane
+    3 if draft.has_lane(draft.network.entries[at].lane) => draft.network.entries[at].lane
     4 => :bank(fixed_bank)
     else => :bank(BankNumber(rng.below(draft.orders.size)))
   }
@@ -61,25 +60,19 @@ fn trade_banks(edit draft: Draft, first: BankNumber, second: BankNumber) {
 }
 
 // `vacated` is a lane that the trial has made room in.
-fn evict(edit draft: Draft, network: Network, edit rng: Rng, bank: BankNumber, vacated: Lane) {
+fn evict(edit draft: Draft, edit rng: Rng, bank: BankNumber, vacated: Lane) {
   draft.steps += 1
   at = rng.choice(draft.orders[bank]) else return
-  to = if rng.below(2) == 0 { vacated } else { likely_lane(draft, network, edit rng, at) }
+  to = if rng.below(2) == 0 { vacated } else { likely_lane(draft, edit rng, at) }
   if to == :bank(bank) or not draft.can_send(at) { return }
   may_crowd = rng.below(8) == 0
-  _ = send_group(edit draft, network, edit rng, at, to, may_crowd)
+  _ = send_group(edit draft, edit rng, at, to, may_crowd)
 }
 
 // Sends a piece with those that have to follow it to keep their reads in sight, and perhaps with
 // those that it would otherwise cost the most switches to leave. If they can't all go, none does.
-fn send_group(
-  edit draft: Draft,
-  network: Network,
-  edit rng: Rng,
-  first: Size,
-  to: Lane,
-  may_crowd: Bool,
-) -> Bool {
+fn send_group(edit draft: Draft, edit rng: Rng, first: Size, to: Lane, may_crowd: Bool) -> Bool {
+  network = copy draft.network  // It's frozen, so this shares it, and the loop can edit the draft.
   min_rate = match rng.below(3) {
     0 => 0
     1 => rng.choice(network.edges_at[first])?.rate else 0
