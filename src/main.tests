@@ -1,10 +1,13 @@
 // Starting and quitting, files that are refused, and whole runs from a file to its map. The tests
 // of saving, of the end of a run and of w are beside saving, end_of_run and map_writing.
-import server/scenarios { becomes_true, write_file }
+import server/scenarios { becomes_true, read_file, write_file }
 import ./helpers { block, file_with, in_bank, intact, routine, routines }
 import ./outgrown_cases { second_song, too_much_pinned }
 import ./rebuilt_cases { small_game }
 import ./running { Run, game_file, map_line, smallest_screen }
+
+const readme: [u8] = embed "../README.md"
+const first_game: [u8] = embed "../examples/first_game.json"
 
 test "q quits, and the terminal is put back" with main {
   // If the q were lost, the program would rightly keep running.
@@ -97,5 +100,18 @@ test "a plan that's previewed as the terminal shrinks is taken, and is in the ma
 
     run.press("\rw", "Wrote the address map")
     expect map_line("hero_art").starts_with("01:4000") and map_line("hero").starts_with("01:6EE0")
+  })
+}
+
+test "README.md has its example's real file, screen and map" with scenarios {
+  scenarios.run(main, autostart: false, () => {
+    expect readme.contains(first_game)
+    write_file("game.json", first_game)
+    run = Run.open("game.json --map game.map")
+    run.press("f", "OUT OF SIGHT")
+    expect readme.contains(run.screen().lines().map(line => line.trim_end()).join("\n"))
+
+    run.press("o\rw", "Wrote the address map to game.map.")
+    expect run.end(:quit) == 0 and read_file("game.map") is some(map) and readme.contains(map)
   })
 }
