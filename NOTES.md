@@ -73,8 +73,8 @@ These are the ones that neither SPEC.md nor README.md gives.
   cut to 80 bytes, and control characters are replaced.
 
 ### Saving, the map and the end of a run
-- A save that Ctrl-Z has held up waits until the program resumes or ends. One that fails is tried again
-  four times a second, and at the end of the run.
+- A save that Ctrl-Z has held up waits until the program resumes or ends. While one fails, for any
+  reason, the screen says so, and it's tried again four times a second and at the end of the run.
 - The map is written even if reads are flagged or pieces are on the shelf, and lists those at its top.
   It replaces only an earlier map or an empty file, and is refused the cartridge's name.
 - For `w`, a file has changed even if only the order of its keys has, or if it has appeared since the
